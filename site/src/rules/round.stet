@@ -1,6 +1,7 @@
 // A round that can be offered: a line, the ground under it, and where the rope comes to rest.
 // The solver only proposes a shape. The rules are on this type, so the page can't hold a round
 // that breaks one.
+import ./curve { Curve }
 import ./ground { Ground, ground_spots, ground_step, picture_height, picture_width }
 import ./line { Garment, Line, link_length }
 import ./point { Point }
@@ -97,6 +98,8 @@ fn has_room(top: Point, width: F64, height: F64, ground: Ground) -> Bool {
     and 0.0 <= bottom
     and top.y <= picture_height
 }
+
+pub fn Round.curve(self) -> Curve { Curve { points: @joints } }
 
 // Where a garment's peg is once the rope has settled.
 pub fn Round.peg_of(self, garment: Garment) -> Point { @joints[garment.peg] }

@@ -1,0 +1,71 @@
+// The measurements that are taken of a shape. A sketch and the real rope are measured alike.
+import ./point { Point }
+
+// A bend is measured between the points this many metres to each side. That's far enough to
+// ignore an unsteady hand, and near enough to tell a corner from a smooth sweep.
+pub const bend_reach = 0.5
+
+// The points run from the left post to the right one, and are joined by straight lines.
+pub data Curve { points: List<Point> } where points.size >= 2
+
+pub fn Curve.start(self) -> Point { @points[0] }
+pub fn Curve.end(self) -> Point { @points[@points.size - 1] }
+
+pub fn Curve.length(self) -> F64 {
+  var length = 0.0
+  for i in 1..@points.size { length += @points[i - 1].distance_to(@points[i]) }
+
+  length
+}
+
+pub fn Curve.height_at(self, x: F64) -> F64 {
+  next = @points.partition_point(point => point.x < x)
+  if next == 0 { return @start().y }
+  if next == @points.size { return @end().y }
+  (from, to) = (@points[next - 1], @points[next])
+  from.toward(to, (x - from.x) / (to.x - from.x)).y
+}
+
+// The lowest point. If the bottom is flat to within a centimetre, this is the middle of it.
+pub fn Curve.low_point(self) -> Point {
+  lowest = @lowest_index()
+  (from, to) = @stretch_around(lowest, 0.01)
+  Point { x: (from + to) / 2.0, y: @points[lowest].y }
+}
+
+// How wide the stretch is that lies within `height` of the very bottom.
+pub fn Curve.bottom_width(self, height: F64) -> F64 {
+  (from, to) = @stretch_around(@lowest_index(), height)
+  to - from
+}
+
+// The height of the lower post, from which depth is measured.
+pub fn Curve.brim(self) -> F64 { min(@start().y, @end().y) }
+pub fn Curve.depth(self) -> F64 { @brim() - @low_point().y }
+
+// By how many degrees the curve turns upward at `x`. It's negative on a hump.
+pub fn Curve.bend_at(self, x: F64) -> F64 {
+  here = @height_at(x)
+  arriving = (here - @height_at(x - bend_reach)).atan2(bend_reach)
+  leaving = (@height_at(x + bend_reach) - here).atan2(bend_reach)
+  (leaving - arriving).to_degrees()
+}
+
+fn Curve.lowest_index(self) -> Int {
+  var lowest = 0
+  for i, point in @points {
+    if point.y < @points[lowest].y { lowest = i }
+  }
+
+  lowest
+}
+
+// Returns the x of the first and last points, next to this one, that are at most `height` above it.
+fn Curve.stretch_around(self, index: Int, height: F64) -> (F64, F64) {
+  ceiling = @points[index].y + height
+  var first = index, last = index
+  while first > 0 and @points[first - 1].y <= ceiling { first -= 1 }
+  while last + 1 < @points.size and @points[last + 1].y <= ceiling { last += 1 }
+
+  (@points[first].x, @points[last].x)
+}

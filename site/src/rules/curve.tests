@@ -1,0 +1,28 @@
+fn through(places: [(F64, F64)]) -> Curve {
+  Curve { points: places.map(((x, y)) => Point { x, y }) }
+}
+
+test "a lopsided V is measured from its lower post" {
+  curve = through([(0.0, 5.0), (3.0, 1.0), (7.0, 4.0)])
+  expect curve.length() == 10.0
+  expect curve.low_point() == Point { x: 3.0, y: 1.0 }
+  expect curve.depth() == 3.0
+  expect curve.height_at(5.0) == 2.5
+  expect curve.height_at(-1.0) == 5.0 and curve.height_at(9.0) == 4.0
+  expect curve.bend_at(3.0).is_near(90.0, 1e-9)
+  expect curve.bend_at(5.0).is_near(0.0, 1e-9)
+}
+
+test "the low point of a flat bottom is in its middle" {
+  curve = through([(0.0, 5.0), (2.0, 1.0), (5.0, 1.005), (7.0, 5.0)])
+  expect curve.low_point() == Point { x: 3.5, y: 1.0 }
+  expect curve.bottom_width(0.1) == 3.0
+}
+
+test "the low point of two equal dips is in one of them, and not on the hump between" {
+  curve = through([(0.0, 5.0), (2.0, 1.0), (4.0, 3.0), (6.0, 1.0), (8.0, 5.0)])
+  expect curve.low_point() == Point { x: 2.0, y: 1.0 }
+  expect curve.bend_at(4.0).is_near(-90.0, 1e-9)
+}
+
+expect through([(0.0, 5.0), (3.0, 7.0), (7.0, 4.0)]).depth() == 0.0

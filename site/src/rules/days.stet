@@ -1,0 +1,32 @@
+// The seven rounds of a week, which get harder as it goes on.
+import ./line { Kind }
+
+pub table Day | label: Str  | title: Str                | is_uneven: Bool {
+  monday      | "Monday"    | "One wet overcoat"        | false
+  tuesday     | "Tuesday"   | "Socks and a sheet"       | false
+  wednesday   | "Wednesday" | "Both households at once" | false
+  thursday    | "Thursday"  | "Uneven peaks"            | true
+  friday      | "Friday"    | "A full basket"           | true
+  saturday    | "Saturday"  | "The quilt"               | false
+  sunday      | "Sunday"    | "Everything we own"       | true
+}
+
+pub table basket(day: Day) -> List<Kind> {
+  :monday    => [:overcoat]
+  :tuesday   => [:socks, :socks, :sheet]
+  :wednesday => [:overcoat, :sheet, :shirt, :socks]
+  :thursday  => [:overcoat, :sheet]
+  :friday    => [:overcoat, :overcoat, :trousers, :shirt, :socks]
+  :saturday  => [:quilt, :sheet, :socks]
+  :sunday    => [:quilt, :overcoat, :sheet, :trousers, :socks]
+}
+
+pub table hint(day: Day) -> Str {
+  :monday    => "A little spare rope sags further than you'd think."
+  :tuesday   => "The heavier the garment, the sharper the corner at its peg."
+  :wednesday => "The heaviest thing isn't always the lowest."
+  :thursday  => "The low point drifts toward the lower peak."
+  :friday    => "Between two pegs, a well loaded rope runs almost straight."
+  :saturday  => "A tight rope hardly notices a pair of socks."
+  :sunday    => "Place the quilt first, and fit the rest around it."
+}

@@ -1,0 +1,80 @@
+// Makes up the rounds. The same week and day always give the same round, so a week can be shared.
+import random { Rng }
+import ./days { Day }
+import ./ground { Ground, Valley, picture_width }
+import ./line { Garment, Kind, Line, link_length }
+import ./point { Point }
+import ./round { Round }
+import ./statics
+
+// Pegs and lengths are in half metres, which are easy to read from the ruler.
+const links_per_mark = 2
+
+// Garments are this many marks from the posts and from each other, so that they don't overlap.
+const marks_apart = 3
+
+// The ruler has room for 12 m.
+const most_marks = 24
+
+// At least one line in ten is good on any day, so this is never reached in practice.
+const most_attempts = 1000
+
+pub fn deal(week: Int, day: Day) -> Round {
+  var rng = random.stream(week, Int(day))
+  for _ in 0..most_attempts {
+    if attempt(edit rng, day) is some(round) { return round }
+  }
+
+  panic("No line could be found for {day.label}.")
+}
+
+fn attempt(edit rng: Rng, day: Day) -> Round? {
+  line = random_line(edit rng, day)
+  ground = Ground.between(line.left, line.right, random_valley(edit rng))
+  round = try Round.of(line, ground, statics.settle(line))
+  if is_fair(round) { round } else { none }
+}
+
+// It's only fair to ask for the low point if there is a real dip, with one clear bottom.
+fn is_fair(round: Round) -> Bool {
+  rope = round.curve()
+  rope.depth() >= 0.8 and rope.bottom_width(0.15) <= 1.0
+}
+
+fn random_line(edit rng: Rng, day: Day) -> Line {
+  (left, right) = random_posts(edit rng, day.is_uneven)
+  taut_marks = (left.distance_to(right) / (links_per_mark * link_length)).ceil().to_int_clamped()
+  marks = min(taut_marks + rng.between(1, 5), most_marks)
+  garments = random_garments(edit rng, days.basket(day), marks)
+  Line { left, right, links: marks * links_per_mark, garments }
+}
+
+fn random_posts(edit rng: Rng, is_uneven: Bool) -> (Point, Point) {
+  span = F64(rng.between(17, 19)) / 2.0
+  var heights = if is_uneven { [7.4, 7.4 - F64(rng.between(2, 4)) / 2.0] } else { [7.0, 7.0] }
+  rng.shuffle(edit heights)
+  margin = (picture_width - span) / 2.0
+  (Point { x: margin, y: heights[0] }, Point { x: margin + span, y: heights[1] })
+}
+
+// Spaces the garments as closely as they may go, and then shares out the marks that are left over.
+fn random_garments(edit rng: Rng, take kinds: List<Kind>, marks: Int) -> List<Garment> {
+  rng.shuffle(edit kinds)
+  spare_marks = marks - (kinds.size + 1) * marks_apart
+  var shifts = List<Int>()
+  for _ in kinds { shifts.push(rng.between(0, spare_marks)) }
+  shifts.sort()
+
+  var garments = List<Garment>()
+  for i, kind in kinds {
+    peg = ((i + 1) * marks_apart + shifts[i]) * links_per_mark
+    garments.push(Garment { kind, kilograms: rng.between(kind.lightest, kind.heaviest), peg })
+  }
+
+  garments
+}
+
+fn random_valley(edit rng: Rng) -> Valley {
+  top = Point { x: 5.5 + 3.0 * rng.float(), y: 0.8 + 0.6 * rng.float() }
+  Valley { floor: 0.6, top }
+}
