@@ -1,0 +1,92 @@
+// Turns presses and drags into a sketch, and remembers each one so that it can be undone.
+import extra/undo
+import ./line { Line }
+import ./point { Point }
+import ./sketch { Sketch }
+
+type Motion =
+  | resting(at: Point)
+  | drawing(last: Point)
+  | carrying_pin(pin: Point, grabbed_at: Point)
+
+// `reach` is the size of a fingertip or a cursor, in the picture's metres.
+data Gesture { pointer: Int, reach: F64, before: Sketch, motion: Motion }
+
+pub type Pad {
+  pub readonly sketch: Sketch,
+  blank: Sketch,
+  history: undo.History<Sketch> = undo.History<Sketch>.new(),
+  gesture: Gesture? = none,
+}
+
+pub fn Pad.new(line: Line) -> Pad { Pad { sketch: Sketch(line), blank: Sketch(line) } }
+
+pub fn Pad.can_undo(self) -> Bool { @history.can_undo() }
+
+// A second finger is ignored. If the same pointer presses again, its release must have been lost.
+pub fn Pad.press(edit self, pointer: Int, at: Point, reach: F64) {
+  @release(pointer)
+  if @gesture is not none { return }
+
+  motion: Motion = match @sketch.pins().min_by(pin => pin.distance_to(at)) {
+    some(pin) if pin.distance_to(at) <= reach => :carrying_pin(pin, at)
+    else => :resting(at)
+  }
+
+  @gesture = Gesture { pointer, reach, before: @sketch, motion }
+}
+
+pub fn Pad.move(edit self, pointer: Int, to: Point) {
+  edit gesture = @gesture else return
+  if gesture.pointer != pointer { return }
+
+  match copy gesture.motion {
+    // A tap often wobbles a little, and shouldn't turn into a stroke.
+    :resting(at) if at.distance_to(to) < gesture.reach / 2.0 => return
+    :resting(last) | :drawing(last) => {
+      @sketch.draw(last, to)
+      gesture.motion = :drawing(to)
+    }
+    // Starting afresh each time brings back whatever the pin has passed over.
+    :carrying_pin(pin, grabbed_at) => {
+      @sketch = gesture.before
+      @sketch.remove_pin(pin)
+      @sketch.add_pin(pin + to - grabbed_at)
+    }
+  }
+}
+
+pub fn Pad.release(edit self, pointer: Int) {
+  gesture = @end_gesture(pointer) else return
+  if gesture.motion is :resting(at) and @sketch.spans(at.x) { @sketch.add_pin(at) }
+  if @sketch != gesture.before { @history.record(gesture.before) }
+}
+
+// Takes back a gesture that the browser has interrupted.
+pub fn Pad.cancel(edit self, pointer: Int) {
+  if @end_gesture(pointer) is some(gesture) { @sketch = gesture.before }
+}
+
+pub fn Pad.add_pin(edit self, at: Point) {
+  @abandon_gesture()
+  @history.change(edit @sketch, it => it.add_pin(at))
+}
+
+pub fn Pad.clear(edit self) {
+  @abandon_gesture()
+  blank = copy @blank
+  @history.change(edit @sketch, it => it = copy blank)
+}
+
+// In the middle of a gesture, this takes back just that.
+pub fn Pad.undo(edit self) {
+  if @gesture is none { @history.undo(edit @sketch) } else { @abandon_gesture() }
+}
+
+fn Pad.abandon_gesture(edit self) {
+  if @gesture.take() is some(gesture) { @sketch = gesture.before }
+}
+
+fn Pad.end_gesture(edit self, pointer: Int) -> Gesture? {
+  if @gesture?.pointer == pointer { @gesture.take() } else { none }
+}
