@@ -43,6 +43,11 @@ pub fn Curve.bottom_width(self, height: F64) -> F64 {
 pub fn Curve.brim(self) -> F64 { min(@start().y, @end().y) }
 pub fn Curve.depth(self) -> F64 { @brim() - @low_point().y }
 
+// How far a point is below the straight line from post to post.
+pub fn Curve.sag_of(self, point: Point) -> F64 {
+  @start().toward(@end(), (point.x - @start().x) / (@end().x - @start().x)).y - point.y
+}
+
 // By how many degrees the curve turns upward at `x`. It's negative on a hump.
 pub fn Curve.bend_at(self, x: F64) -> F64 {
   here = @height_at(x)

@@ -1,0 +1,104 @@
+// Looks in a sketch for the corners that the garments make. A sketch that is too shallow, or whose
+// low point is in the wrong place, has lost marks for that already, so this allows for both.
+import ./curve { Curve, bend_reach }
+import ./line { Garment }
+import ./point { Point }
+import ./round { Round }
+
+// Angles are in degrees. A garment that bends the rope less than this needn't be drawn.
+const plain_kink = 16.0
+
+// A corner counts for a kink if it's this sharp, and has this share of the kink's own bend.
+const faintest_corner = 10.0
+const least_share = 0.3
+
+// A corner that's this sharp is a mistake, unless a garment accounts for it.
+const stray_corner = 25.0
+
+// How far a corner may be from its garment, in metres.
+const leeway = 0.7
+
+// A freehand stroke seldom starts right on a post, so a hook this near to one is forgiven.
+const post_leeway = 1.0
+
+pub data Kink { garment: Garment, at: Point, degrees: F64, is_drawn: Bool }
+
+data Corner { x: F64, degrees: F64 }
+
+// Returns the kinks that should be drawn, from left to right. There's always the sharpest.
+pub fn find(round: Round, sketch: Curve) -> List<Kink> {
+  rope = round.curve()
+  var kinks = round.line.garments.map(garment => {
+    at = round.peg_of(garment)
+    Kink { garment, at, degrees: rope.bend_at(at.x), is_drawn: false }
+  })
+
+  kinks.sort_by(kink => -kink.degrees)
+  kinks.truncate(max(1, kinks.count(kink => kink.degrees >= plain_kink)))
+
+  // The sharpest kink has first pick, and no corner counts twice.
+  var unused = corners(with_sag_of(sketch, rope))
+  for edit kink in kinks {
+    least = max(faintest_corner, least_share * kink.degrees)
+    sharp_enough = unused.filter(corner => corner.degrees >= least)
+    nearest = sharp_enough.min_by(corner => miss(corner, kink.at, rope, sketch)) else continue
+    if miss(nearest, kink.at, rope, sketch) > leeway { continue }
+    kink.is_drawn = true
+    unused.retain(corner => corner != nearest)
+  }
+
+  kinks.sorted_by(kink => kink.garment.peg)
+}
+
+// Returns the sharp corners that no garment could make. A hump is always one, as nothing pulls up.
+pub fn strays(round: Round, sketch: Curve) -> List<Point> {
+  rope = round.curve()
+  var found = List<Point>()
+  for corner in corners(sketch) {
+    if corner.degrees.abs() < stray_corner { continue }
+    if min(corner.x - rope.start().x, rope.end().x - corner.x) < post_leeway { continue }
+    is_at_peg =
+      round.line.garments.any(it => miss(corner, round.peg_of(it), rope, sketch) <= leeway)
+    if corner.degrees < 0.0 or not is_at_peg {
+      found.push(Point { x: corner.x, y: sketch.height_at(corner.x) })
+    }
+  }
+
+  found
+}
+
+// The places where a curve bends most, no two of which are parts of the same corner.
+fn corners(curve: Curve) -> List<Corner> {
+  var bends = List<Corner>()
+  var x = curve.start().x + bend_reach + 0.1
+  while x < curve.end().x - bend_reach {
+    bends.push(Corner { x, degrees: curve.bend_at(x) })
+    x += 0.05
+  }
+
+  var found = List<Corner>()
+  for bend in bends.sorted_by(it => -it.degrees.abs()) {
+    if bend.degrees.abs() < faintest_corner { break }
+    if found.all(other => (other.x - bend.x).abs() > bend_reach) { found.push(bend) }
+  }
+
+  found
+}
+
+// How far a corner is from a peg, or from where the peg would be if the rope had the sketch's
+// low point.
+fn miss(corner: Corner, peg: Point, rope: Curve, sketch: Curve) -> F64 {
+  low = rope.low_point().x
+  post = if peg.x < low { rope.start().x } else { rope.end().x }
+  shifted = post + (sketch.low_point().x - post) * (peg.x - post) / (low - post)
+  min((corner.x - peg.x).abs(), (corner.x - shifted).abs())
+}
+
+// Stretches a sketch to sag as far as the rope does. The limits keep a wobble from becoming a
+// corner.
+fn with_sag_of(sketch: Curve, rope: Curve) -> Curve {
+  stretch = (greatest_sag(rope) / max(greatest_sag(sketch), 0.01)).clamp(0.5, 2.5)
+  Curve { points: sketch.points.map(it => it - Point { y: sketch.sag_of(it) * (stretch - 1.0) }) }
+}
+
+fn greatest_sag(curve: Curve) -> F64 { curve.points.map(it => curve.sag_of(it)).max() else 0.0 }

@@ -1,0 +1,48 @@
+// Compares a sketch with the settled rope in three separate ways.
+import ./curve { Curve }
+import ./kinks { Kink }
+import ./marks
+import ./point { Point }
+import ./round { Round }
+
+// One measurement, in whole centimetres, so that the figures on the page add up exactly.
+pub data Comparison { drawn: Int, real: Int }
+
+pub fn Comparison.error(self) -> Int { @drawn - @real }
+
+// `depth` is measured down from the lower post, and `low_point` across from the left one.
+pub data Verdict {
+  depth: Comparison,
+  low_point: Comparison,
+  kinks: List<Kink>,
+  strays: List<Point>,
+}
+
+pub fn judge(round: Round, sketch: Curve) -> Verdict {
+  rope = round.curve()
+  left = rope.start().x
+  Verdict {
+    depth: compare(sketch.depth(), rope.depth()),
+    low_point: compare(sketch.low_point().x - left, rope.low_point().x - left),
+    kinks: kinks.find(round, sketch),
+    strays: kinks.strays(round, sketch),
+  }
+}
+
+fn compare(drawn: F64, real: F64) -> Comparison {
+  Comparison { drawn: centimetres(drawn), real: centimetres(real) }
+}
+
+fn centimetres(metres: F64) -> Int { (metres * 100.0).round().to_int_clamped(-100_000, 100_000) }
+
+pub fn Verdict.kinks_drawn(self) -> Size { @kinks.count(kink => kink.is_drawn) }
+
+pub fn Verdict.depth_marks(self) -> Int { marks.depth(@depth.error()) }
+pub fn Verdict.low_point_marks(self) -> Int { marks.low_point(@low_point.error()) }
+pub fn Verdict.kink_marks(self) -> Int { marks.kinks(@kinks_drawn(), @kinks.size, @strays.size) }
+
+pub fn Verdict.score(self) -> Int {
+  claim 0 <= result <= 100
+
+  @depth_marks() + @low_point_marks() + @kink_marks()
+}

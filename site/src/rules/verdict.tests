@@ -1,0 +1,97 @@
+import random
+import ./days { Day }
+import ./deal { deal }
+import ./examples { flat_ground, level_line, offer, triangle_line }
+import ./line { Garment, Line }
+import ./sketch { Sketch }
+
+fn judge_corners(line: Line, corners: [(F64, F64)]) -> Verdict {
+  round = offer(line, flat_ground(0.0)) else panic("The line was refused.")
+  points = [line.left] + corners.map(((x, y)) => Point { x, y }) + [line.right]
+  judge(round, Curve { points })
+}
+
+fn Verdict.parts(self) -> (Int, Int, Int) { (@depth_marks(), @low_point_marks(), @kink_marks()) }
+
+test "a sketch that is only too shallow loses only the marks for depth" {
+  verdict = judge_corners(triangle_line(), [(5.6, 4.0)])
+  expect verdict.depth == Comparison { drawn: 400, real: 480 }
+  expect verdict.parts() == (20, 30, 30) and verdict.score() == 80
+}
+
+test "a sketch whose corner is only in the wrong place loses only the marks for the low point" {
+  verdict = judge_corners(triangle_line(), [(6.6, 3.2)])
+  expect verdict.low_point == Comparison { drawn: 460, real: 360 }
+  expect verdict.parts() == (40, 16, 30)
+}
+
+test "a smooth curve through the right low point loses only the marks for kinks" {
+  smooth = List.filled_by(99, i => {
+    x = 2.1 + F64(i) / 10.0
+    away = if x < 5.6 { (5.6 - x) / 3.6 } else { (x - 5.6) / 6.4 }
+    (x, 3.2 + 4.8 * away * away)
+  })
+
+  verdict = judge_corners(triangle_line(), smooth)
+  expect verdict.parts() == (40, 30, 0) and verdict.strays.is_empty()
+}
+
+test "one corner doesn't do for two garments, and a slight kink isn't asked for" {
+  garments = [
+    Garment { kind: :overcoat, kilograms: 10, peg: 18 },
+    Garment { kind: :sheet, kilograms: 6, peg: 24 },
+    Garment { kind: :socks, kilograms: 1, peg: 36 },
+  ]
+  verdict = judge_corners(level_line(46, garments), [(6.1, 5.4)])
+  expect verdict.kinks.map(it => (it.garment.peg, it.is_drawn)) == [(18, true), (24, false)]
+}
+
+test "a zigzag can't collect the marks for kinks" {
+  zigzag = List.filled_by(11, i => (3.2 + 0.8 * F64(i), if i % 2 == 1 { 3.2 } else { 4.2 }))
+  expect judge_corners(triangle_line(), zigzag).kink_marks() == 0
+}
+
+test "a corner far from any garment is a stray" {
+  verdict = judge_corners(triangle_line(), [(5.6, 3.2), (10.0, 4.0)])
+  expect verdict.strays.size == 1
+    and verdict.strays[0].distance_to(Point { x: 10.0, y: 4.0 }) < 0.06
+  expect verdict.parts() == (40, 30, 24)
+}
+
+// Draws over the rope with its sag scaled, and with a hand that shakes by up to `shake` metres.
+fn traced(round: Round, scale: F64, shake: F64) -> Curve {
+  rope = round.curve()
+  var sketch = Sketch(round.line), rng = random.new(1), last = rope.start()
+  for joint in rope.points {
+    next = joint
+      - Point { y: rope.sag_of(joint) * (scale - 1.0) + shake * (2.0 * rng.float() - 1.0) }
+    sketch.draw(last, next)
+    last = next
+  }
+
+  sketch.curve()
+}
+
+test "tracing the rope earns full marks in any round" (week: u32, day: Day) {
+  round = deal(week, day)
+  expect judge(round, traced(round, 1.0, 0.0)).score() == 100
+}
+
+test "pinning just the pegs earns full marks in any round" (week: u32, day: Day) {
+  round = deal(week, day)
+  var sketch = Sketch(round.line)
+  for garment in round.line.garments { sketch.add_pin(round.peg_of(garment)) }
+  expect judge(round, sketch.curve()).score() == 100
+}
+
+test "an unsteady hand costs nothing for kinks" (week: u32, day: Day) {
+  round = deal(week, day)
+  expect judge(round, traced(round, 1.0, 0.025)).kink_marks() == 30
+}
+
+test "misjudging the sag costs nothing for kinks" (week: u32, day: Day, is_shallow: Bool) {
+  round = deal(week, day)
+  verdict = judge(round, traced(round, if is_shallow { 0.5 } else { 1.3 }, 0.0))
+  expect verdict.kink_marks() == 30 and verdict.depth_marks() < 40
+  if not day.is_uneven { expect verdict.low_point_marks() == 30 }
+}
