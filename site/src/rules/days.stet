@@ -3,7 +3,7 @@ import ./line { Kind }
 
 pub table Day | label: Str  | title: Str                | is_uneven: Bool {
   monday      | "Monday"    | "One wet overcoat"        | false
-  tuesday     | "Tuesday"   | "Socks and a sheet"       | false
+  tuesday     | "Tuesday"   | "A sheet and more"        | false
   wednesday   | "Wednesday" | "Both households at once" | false
   thursday    | "Thursday"  | "Uneven peaks"            | true
   friday      | "Friday"    | "A full basket"           | true
@@ -13,7 +13,7 @@ pub table Day | label: Str  | title: Str                | is_uneven: Bool {
 
 pub table basket(day: Day) -> List<Kind> {
   :monday    => [:overcoat]
-  :tuesday   => [:socks, :socks, :sheet]
+  :tuesday   => [:sheet, :trousers, :socks]
   :wednesday => [:overcoat, :sheet, :shirt, :socks]
   :thursday  => [:overcoat, :sheet]
   :friday    => [:overcoat, :overcoat, :trousers, :shirt, :socks]

@@ -6,10 +6,10 @@ import ./point { Point }
 import ./round { Round }
 
 // Angles are in degrees. A garment that bends the rope less than this needn't be drawn.
-const plain_kink = 16.0
+const plain_kink = 13.0
 
 // A corner counts for a kink if it's this sharp, and has this share of the kink's own bend.
-const faintest_corner = 10.0
+const faintest_corner = 8.0
 const least_share = 0.3
 
 // A corner that's this sharp is a mistake, unless a garment accounts for it.
@@ -25,6 +25,8 @@ pub data Kink { garment: Garment, at: Point, degrees: F64, is_drawn: Bool }
 
 data Corner { x: F64, degrees: F64 }
 
+fn Corner.is_near(self, x: F64) -> Bool { (@x - x).abs() <= leeway }
+
 // Returns the kinks that should be drawn, from left to right. There's always the sharpest.
 pub fn find(round: Round, sketch: Curve) -> List<Kink> {
   rope = round.curve()
@@ -36,29 +38,42 @@ pub fn find(round: Round, sketch: Curve) -> List<Kink> {
   kinks.sort_by(kink => -kink.degrees)
   kinks.truncate(max(1, kinks.count(kink => kink.degrees >= plain_kink)))
 
-  // The sharpest kink has first pick, and no corner counts twice.
-  var unused = corners(with_sag_of(sketch, rope))
+  drawn = corners(with_sag_of(sketch, rope))
+  in_place = pair_up(kinks, drawn, x => x)
+  shifted = pair_up(kinks, drawn, x => shift_with_low_point(x, rope, sketch))
+  is_shifted = shifted.count(it => it.is_drawn) > in_place.count(it => it.is_drawn)
+  (if is_shifted { shifted } else { in_place }).sorted_by(kink => kink.garment.peg)
+}
+
+// Each kink in turn takes the corner that is nearest to where it's expected. No corner counts
+// twice.
+fn pair_up(
+  take kinks: List<Kink>,
+  take unused: List<Corner>,
+  expected_x: fn(F64) -> F64,
+) -> List<Kink> {
   for edit kink in kinks {
+    x = expected_x(kink.at.x)
     least = max(faintest_corner, least_share * kink.degrees)
-    sharp_enough = unused.filter(corner => corner.degrees >= least)
-    nearest = sharp_enough.min_by(corner => miss(corner, kink.at, rope, sketch)) else continue
-    if miss(nearest, kink.at, rope, sketch) > leeway { continue }
+    matches = unused.filter(corner => corner.degrees >= least and corner.is_near(x))
+    nearest = matches.min_by(corner => (corner.x - x).abs()) else continue
     kink.is_drawn = true
     unused.retain(corner => corner != nearest)
   }
 
-  kinks.sorted_by(kink => kink.garment.peg)
+  kinks
 }
 
 // Returns the sharp corners that no garment could make. A hump is always one, as nothing pulls up.
 pub fn strays(round: Round, sketch: Curve) -> List<Point> {
   rope = round.curve()
+  pegs = round.line.garments.map(garment => round.peg_of(garment).x)
   var found = List<Point>()
   for corner in corners(sketch) {
     if corner.degrees.abs() < stray_corner { continue }
     if min(corner.x - rope.start().x, rope.end().x - corner.x) < post_leeway { continue }
     is_at_peg =
-      round.line.garments.any(it => miss(corner, round.peg_of(it), rope, sketch) <= leeway)
+      pegs.any(x => corner.is_near(x) or corner.is_near(shift_with_low_point(x, rope, sketch)))
     if corner.degrees < 0.0 or not is_at_peg {
       found.push(Point { x: corner.x, y: sketch.height_at(corner.x) })
     }
@@ -85,13 +100,11 @@ fn corners(curve: Curve) -> List<Corner> {
   found
 }
 
-// How far a corner is from a peg, or from where the peg would be if the rope had the sketch's
-// low point.
-fn miss(corner: Corner, peg: Point, rope: Curve, sketch: Curve) -> F64 {
+// Where a part of the rope would be, if the rope had the sketch's low point.
+fn shift_with_low_point(x: F64, rope: Curve, sketch: Curve) -> F64 {
   low = rope.low_point().x
-  post = if peg.x < low { rope.start().x } else { rope.end().x }
-  shifted = post + (sketch.low_point().x - post) * (peg.x - post) / (low - post)
-  min((corner.x - peg.x).abs(), (corner.x - shifted).abs())
+  post = if x < low { rope.start().x } else { rope.end().x }
+  post + (sketch.low_point().x - post) * (x - post) / (low - post)
 }
 
 // Stretches a sketch to sag as far as the rope does. The limits keep a wobble from becoming a

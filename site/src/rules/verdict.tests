@@ -86,7 +86,11 @@ test "pinning just the pegs earns full marks in any round" (week: u32, day: Day)
 
 test "an unsteady hand costs nothing for kinks" (week: u32, day: Day) {
   round = deal(week, day)
-  expect judge(round, traced(round, 1.0, 0.025)).kink_marks() == 30
+  expect judge(round, traced(round, 1.0, 0.01)).kink_marks() == 30
+
+  // A shake of 2.5 cm can flatten a corner by 11 degrees, which would rub out a faint one.
+  verdict = judge(round, traced(round, 1.0, 0.025))
+  expect verdict.strays.is_empty() and verdict.kinks.all(it => it.is_drawn or it.degrees < 19.0)
 }
 
 test "misjudging the sag costs nothing for kinks" (week: u32, day: Day, is_shallow: Bool) {
@@ -94,4 +98,9 @@ test "misjudging the sag costs nothing for kinks" (week: u32, day: Day, is_shall
   verdict = judge(round, traced(round, if is_shallow { 0.5 } else { 1.3 }, 0.0))
   expect verdict.kink_marks() == 30 and verdict.depth_marks() < 40
   if not day.is_uneven { expect verdict.low_point_marks() == 30 }
+}
+
+test "the quilt doesn't take its neighbour's corner when a shallow sketch is lowest there" {
+  round = deal(each(142, 894), :sunday)
+  expect judge(round, traced(round, 0.5, 0.0)).kinks.map(it => it.is_drawn) == [true, true]
 }
