@@ -3,4 +3,4 @@
 
 @palette { color: #b8432d; gray: warm }
 
-.scene { width: 900px }
+.scene { width: 900px; text-anchor: middle; --ink: #2b3150; --enlarge: 1; --lettering: 25px }

@@ -5,6 +5,7 @@ import ./ground { Ground, Valley, picture_width }
 import ./line { Garment, Kind, Line, link_length }
 import ./point { Point }
 import ./round { Round }
+import ./ruler
 import ./statics
 
 // Pegs and lengths are in half metres, which are easy to read from the ruler.
@@ -13,8 +14,8 @@ const links_per_mark = 2
 // Garments are this many marks from the posts and from each other, so that they don't overlap.
 const marks_apart = 3
 
-// The ruler has room for 12 m.
-const most_marks = 24
+// The rope has to fit along the ruler.
+const most_marks = 2 * ruler.metres
 
 // At least one line in ten is good on any day, so this is never reached in practice.
 const most_attempts = 1000
