@@ -3,4 +3,26 @@
 
 @palette { color: #b8432d; gray: warm }
 
-.scene { width: 900px; text-anchor: middle; --ink: #2b3150; --enlarge: 1; --lettering: 25px }
+:root {
+  --font-heading: "Iowan Old Style", "Palatino Linotype", Palatino, Georgia, serif;
+  --radius: 10px;
+  --side-width: clamp(17rem, 26vw, 21rem);
+  --side-gap: 1.5rem;
+}
+
+:root, body { background: light-dark(#faf5ea, #1d1a19) }
+p, h1, h2, h3 { margin: 0 }
+h2, h3 { font-family: var(--font-heading) }
+
+/* The page is as wide as it can be while the whole picture still fits in the window's height. */
+.page {
+  --picture-width: max(min(30rem, 120dvh), (100dvh - 7rem) * 4 / 3);
+
+  box-sizing: content-box;
+  max-width: calc(var(--picture-width) + var(--side-gap) + var(--side-width));
+  margin-inline: auto;
+  padding: 0 clamp(0.6rem, 2vw, 1.5rem) 1rem;
+}
+
+.page > header { display: flex; flex-wrap: wrap; align-items: center; gap: 0 1.5rem; min-height: 5.5rem }
+h1 { font-size: clamp(1.35rem, 2.6vw, 2rem) }

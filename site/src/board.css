@@ -1,0 +1,23 @@
+.board {
+  display: grid;
+  grid-template:
+    "frame heading" auto
+    "frame notes" 1fr
+    "frame buttons" auto
+    / minmax(0, 1fr) var(--side-width);
+  gap: 0.9rem var(--side-gap);
+}
+
+hgroup { grid-area: heading; display: grid; gap: 0 }
+hgroup p { color: var(--primary-text); font-size: 0.8rem; font-weight: 700; letter-spacing: 0.1em; text-transform: uppercase }
+hgroup h2 { font-size: 1.6rem }
+
+.frame { grid-area: frame; container-type: inline-size }
+.notes { grid-area: notes; display: flex; flex-direction: column; gap: 0.8rem }
+.buttons { grid-area: buttons; display: flex; gap: 0.5rem }
+.buttons button { min-width: 2.9rem; height: 2.9rem; font-size: 1rem }
+.buttons .primary { flex: 1 }
+
+@media (width < 660px), (orientation: portrait) {
+  .board { grid-template: "heading" "frame" "buttons" "notes" / minmax(0, 1fr) }
+}

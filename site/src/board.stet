@@ -1,0 +1,35 @@
+// One day's round: the picture, the notes beside it and the buttons.
+import icons { Icon }
+import ./briefing { Briefing }
+import ./game
+import ./scene { Scene }
+
+pub view Board() {
+  <main class="board sky-{game.day.name}">
+    <hgroup><p>{game.day.label}</p><h2>{game.day.title}</h2></hgroup>
+    <div class="frame"><Scene/></div>
+    <div class="buttons"><SketchButtons/></div>
+    <div class="notes"><Briefing line={game.round.line} day={game.day}/></div>
+  </main>
+}
+
+view SketchButtons() {
+  <button
+    class="icon"
+    aria-label="Undo"
+    title="Undo"
+    disabled={not game.pad.can_undo()}
+    on.click={game.undo()}
+  >
+    <Icon name={icons.undo_2}/>
+  </button>
+  <button
+    class="icon"
+    aria-label="Clear"
+    title="Clear"
+    disabled={game.pad.sketch.is_blank()}
+    on.click={game.clear()}
+  >
+    <Icon name={icons.eraser}/>
+  </button>
+}

@@ -1,0 +1,26 @@
+// The player's sketch.
+import ../rules/curve { Curve }
+import ../rules/line { Line }
+import ../rules/point { Point }
+import ./svg
+
+pub view Stroke(curve: Curve) {
+  live path = svg.points(curve.points)
+
+  <polyline class="halo" points={@path}/>
+  <polyline class="sketch" points={@path}/>
+}
+
+pub view Pins(pins: List<Point>) {
+  for i, pin in pins key i {
+    <g transform={svg.move_to(pin)}><circle class="pin" r="11"/></g>
+  }
+}
+
+// Shown until the first mark is made.
+pub view Invitation(line: Line) {
+  for i, post in [line.left, line.right] key i {
+    <g transform={svg.move_to(post)}><circle class="beckon" r="24"/></g>
+  }
+  <text class="invitation" x={svg.width / 2.0} y="545">"Draw how the line will hang"</text>
+}

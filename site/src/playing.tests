@@ -1,0 +1,41 @@
+// What a player does, and what they see, for the page tests. Places are in the picture's
+// centimetres, measured from its top left corner.
+import test_tabs { BrowserTab, css, open_tab }
+
+// Monday has 11 m of rope between posts at (225, 350) and (1175, 350), with a 9 kg overcoat 4.5 m
+// along it. If the rope weighed nothing, its legs of 4.5 m and 6.5 m would meet 3.59 m from the
+// left post and 2.71 m down, at (584, 621).
+pub fn open_first_week() -> BrowserTab { open_tab("/?week=1") }
+
+pub fn scene() -> Text { css("#scene") }
+
+// With one place, this is a click.
+pub fn draw(tab: BrowserTab, places: [(F64, F64)]) {
+  tab.point_at(scene(), places[0].0, places[0].1)
+  tab.pointer_down()
+  for (x, y) in places[1..] { tab.point_at(scene(), x, y) }
+  tab.pointer_up()
+}
+
+// Reads back the points of the polyline that has this selector.
+pub fn points_of(tab: BrowserTab, selector: Str) -> List<(F64, F64)> {
+  text = tab.attribute(css(selector), "points") else panic("{selector} has no points.")
+  text.split(' ').list().map(pair => pair_of(pair, ','))
+}
+
+// Reads back where an element has been moved to.
+pub fn place_of(tab: BrowserTab, selector: Str) -> (F64, F64) {
+  text = tab.attribute(css(selector), "transform") else panic("{selector} has no transform.")
+  pair_of(text.replace("translate(", "").replace(")", ""), ' ')
+}
+
+fn pair_of(text: Str, separator: u8) -> (F64, F64) {
+  [x, y] =
+    text.split(separator).list().filter_map(it => it.to_float()) else panic("Not a pair: {text}")
+  (x, y)
+}
+
+// A pointer lands on a whole pixel, which is up to 2 cm from where it was aimed.
+pub fn is_at(place: (F64, F64), x: F64, y: F64) -> Bool {
+  place.0.is_near(x, 2.0) and place.1.is_near(y, 2.0)
+}

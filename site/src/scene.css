@@ -1,0 +1,20 @@
+.scene {
+  --ink: #2b3150;
+  --pencil: #3346c2;
+  --enlarge: 1;
+  --lettering: calc(25px * var(--enlarge));
+
+  display: block;
+  width: 100%;
+  border-radius: 14px;
+  box-shadow: 0 1px 2px #0002, 0 8px 28px #0002;
+  text-anchor: middle;
+  cursor: crosshair;
+  touch-action: none;
+  user-select: none;
+  -webkit-user-select: none;
+}
+
+/* The labels would be too small to read if they shrank with the picture. */
+@container (width < 700px) { .scene { --enlarge: 1.3 } }
+@container (width < 480px) { .scene { --enlarge: 1.7 } }
