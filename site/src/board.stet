@@ -8,7 +8,9 @@ pub view Board() {
   <main class="board sky-{game.day.name}">
     <hgroup><p>{game.day.label}</p><h2>{game.day.title}</h2></hgroup>
     <div class="frame"><Scene/></div>
-    <div class="buttons"><SketchButtons/></div>
+    <div class="buttons">
+      if game.phase == :sketching { <SketchButtons/> } else { <ReviewButtons/> }
+    </div>
     <div class="notes"><Briefing line={game.round.line} day={game.day}/></div>
   </main>
 }
@@ -31,5 +33,22 @@ view SketchButtons() {
     on.click={game.clear()}
   >
     <Icon name={icons.eraser}/>
+  </button>
+  <button class="primary" disabled={not game.can_let_go} on.click={game.let_go()}>
+    "Let go of the rope"
+  </button>
+}
+
+view ReviewButtons() {
+  live is_falling = game.phase == :falling
+
+  <button
+    class="icon"
+    aria-label="Drop it again"
+    title="Drop it again"
+    disabled={@is_falling}
+    on.click={game.drop_rope()}
+  >
+    <Icon name={icons.rotate_ccw}/>
   </button>
 }

@@ -1,5 +1,5 @@
-import test_tabs { css }
-import ./playing { draw, is_at, open_first_week, place_of, points_of, scene }
+import test_tabs { css, wait }
+import ./playing { draw, is_at, let_go, open_first_week, place_of, points_of, scene }
 
 with test_tabs
 
@@ -52,4 +52,49 @@ test "a right click draws nothing" {
   tab = open_first_week()
   tab.right_click(scene())
   expect tab.is_disabled("Clear")
+}
+
+fn length_of(points: [(F64, F64)]) -> F64 {
+  var length = 0.0
+  for i in 1..points.size {
+    length += (points[i].0 - points[i - 1].0).hypot(points[i].1 - points[i - 1].1)
+  }
+
+  length
+}
+
+test "the rope that's drawn is 11 m long, in its coil and once it has settled" {
+  tab = open_first_week()
+  expect length_of(points_of(tab, ".rope")).is_near(1100.0, 1.0)
+  expect tab.is_disabled("Let go of the rope")
+  draw(tab, [(725.0, 550.0)])
+  let_go(tab)
+
+  rope = points_of(tab, ".rope")
+  expect length_of(rope).is_near(1100.0, 0.5)
+  expect rope[0] == (225.0, 350.0) and rope[44] == (1175.0, 350.0)
+  expect is_at(rope[18], 584.0, 621.0) and place_of(tab, ".garment") == rope[18]
+}
+
+test "the sketch can't be changed once the rope is let go, even to drop it again" {
+  tab = open_first_week()
+  draw(tab, [(725.0, 550.0)])
+  sketch = points_of(tab, ".sketch")
+  let_go(tab)
+  draw(tab, [(585.0, 500.0)])
+  tab.click("Drop it again")
+  wait(500ms)
+  expect place_of(tab, ".garment").1 == 95.0 and tab.is_disabled("Drop it again")
+  draw(tab, [(585.0, 621.0)])
+  wait(4s)
+  expect points_of(tab, ".sketch") == sketch
+}
+
+test "with reduced motion, the rope is in place without falling" {
+  tab = open_first_week()
+  tab.set_reduced_motion(true)
+  draw(tab, [(725.0, 550.0)])
+  tab.click("Let go of the rope")
+  wait(600ms)
+  expect is_at(place_of(tab, ".garment"), 584.0, 621.0)
 }

@@ -1,18 +1,70 @@
 // The state of the game, and all that the player can do to it.
+import ./rules/curve { Curve }
 import ./rules/days { Day }
 import ./rules/deal { deal }
+import ./rules/fall { Fall }
 import ./rules/pad { Pad }
 import ./rules/point { Point }
+
+pub type Phase = sketching | falling | settled
 
 pub live day = Day.monday
 pub live round = deal(1, @day)
 
 pub var pad = Pad(@round.line)
-pub live sketch = @pad.sketch.curve()
+pub var fall: Fall? = none
+var handed_in: Curve? = none
 
-pub fn press(pointer: Int, at: Point, reach: F64) { @pad.press(pointer, at, reach) }
+pub live phase: Phase = if @handed_in is none {
+  :sketching
+} else if @fall is none {
+  :settled
+} else {
+  :falling
+}
+
+pub live sketch = @handed_in else @pad.sketch.curve()
+pub live can_let_go = @phase == :sketching and not @pad.sketch.is_blank()
+
+pub fn press(pointer: Int, at: Point, reach: F64) {
+  if @phase == :sketching { @pad.press(pointer, at, reach) }
+}
+
 pub fn move(pointer: Int, to: Point) { @pad.move(pointer, to) }
 pub fn release(pointer: Int) { @pad.release(pointer) }
 pub fn cancel(pointer: Int) { @pad.cancel(pointer) }
 pub fn undo() { @pad.undo() }
 pub fn clear() { @pad.clear() }
+
+pub fn let_go() {
+  if not @can_let_go { return }
+  @handed_in = @sketch
+  drop_rope()
+}
+
+pub action drop_rope() {
+  skip if running
+
+  @fall = Fall(@round)
+  if Window.matches_media("(prefers-reduced-motion: reduce)") {
+    // The pause keeps a double click from going straight on to the next day.
+    await sleep(500ms)
+  } else {
+    await play_fall()
+  }
+
+  @fall = none
+}
+
+fn play_fall() {
+  var last_frame = await Window.next_frame()
+  loop {
+    now = await Window.next_frame()
+    edit falling = @fall else return
+
+    // A hidden tab gets no frames, so a long gap counts as a short one.
+    falling.advance(min(now - last_frame, 100.0) / 1000.0)
+    if falling.is_over() { return }
+    last_frame = now
+  }
+}

@@ -1,6 +1,6 @@
 // What a player does, and what they see, for the page tests. Places are in the picture's
 // centimetres, measured from its top left corner.
-import test_tabs { BrowserTab, css, open_tab }
+import test_tabs { BrowserTab, css, open_tab, wait }
 
 // Monday has 11 m of rope between posts at (225, 350) and (1175, 350), with a 9 kg overcoat 4.5 m
 // along it. If the rope weighed nothing, its legs of 4.5 m and 6.5 m would meet 3.59 m from the
@@ -15,6 +15,12 @@ pub fn draw(tab: BrowserTab, places: [(F64, F64)]) {
   tab.pointer_down()
   for (x, y) in places[1..] { tab.point_at(scene(), x, y) }
   tab.pointer_up()
+}
+
+pub fn let_go(tab: BrowserTab) {
+  tab.set_frame_rate(10)
+  tab.click("Let go of the rope")
+  wait(4s)
 }
 
 // Reads back the points of the polyline that has this selector.

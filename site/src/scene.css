@@ -9,11 +9,11 @@
   border-radius: 14px;
   box-shadow: 0 1px 2px #0002, 0 8px 28px #0002;
   text-anchor: middle;
-  cursor: crosshair;
-  touch-action: none;
   user-select: none;
   -webkit-user-select: none;
 }
+
+.sketching { cursor: crosshair; touch-action: none }
 
 /* The labels would be too small to read if they shrank with the picture. */
 @container (width < 700px) { .scene { --enlarge: 1.3 } }

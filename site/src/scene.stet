@@ -6,6 +6,7 @@ import ./picture/scenery
 import ./picture/svg
 import ./picture/washing
 import ./rules/ground { picture_height, picture_width }
+import ./rules/line { Garment }
 import ./rules/point { Point }
 import ./rules/ruler
 
@@ -26,12 +27,27 @@ fn press(event: PointerEvent) {
   game.press(event.id, place_of(event), reach * metres_per_pixel(event))
 }
 
+live rope = match game.fall {
+  some(fall) => fall.rope()
+  none if game.phase == :sketching => ruler.coil(game.round.line.length(), 0.0)
+  none => game.round.joints
+}
+
+fn peg_of(garment: Garment) -> Point {
+  match game.fall {
+    some(fall) => fall.peg_of(garment)
+    none if game.phase == :sketching => ruler.mark(garment.metres())
+    none => game.round.peg_of(garment)
+  }
+}
+
 pub view Scene() {
   live line = game.round.line
 
   <svg
     id="scene"
     class="scene"
+    class.sketching={game.phase == :sketching}
     viewBox="0 0 {svg.width} {svg.height}"
     role="img"
     aria-label="The valley"
@@ -41,20 +57,28 @@ pub view Scene() {
     on.pointercancel={game.cancel(event.id)}
   >
     <scenery.Backdrop/>
-    <measures.Grid line={@line}/>
+    if game.phase == :sketching { <measures.Grid line={@line}/> }
     <scenery.Land ground={game.round.ground}/>
     <scenery.Households line={@line}/>
     <measures.Ruler line={@line}/>
-    <measures.RopeLength line={@line}/>
-    if game.pad.sketch.is_blank() {
-      <pencil.Invitation line={@line}/>
-    } else {
-      <pencil.Stroke curve={game.sketch}/>
-      <pencil.Pins pins={game.pad.sketch.pins()}/>
-    }
-    <washing.Rope points={ruler.coil(@line.length(), 0.0)}/>
+    if game.phase == :sketching { <Draft/> } else { <pencil.Stroke curve={game.sketch}/> }
+    <washing.Rope points={@rope}/>
     for garment in @line.garments key garment.peg {
-      <washing.Hanging garment={garment} at={ruler.mark(garment.metres())}/>
+      <washing.Hanging
+        garment={garment}
+        at={peg_of(garment)}
+        swing={game.fall?.swing_of(garment) else 0.0}
+      />
     }
   </svg>
+}
+
+view Draft() {
+  <measures.RopeLength line={game.round.line}/>
+  if game.pad.sketch.is_blank() {
+    <pencil.Invitation line={game.round.line}/>
+  } else {
+    <pencil.Stroke curve={game.sketch}/>
+    <pencil.Pins pins={game.pad.sketch.pins()}/>
+  }
 }

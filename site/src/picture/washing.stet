@@ -1,6 +1,6 @@
 // The rope and the garments. Each garment is drawn hanging from the origin, inside the box that its
 // Kind gives, since that box is what a round keeps clear of the ground.
-import ../rules/line { Garment }
+import ../rules/line { Garment, Kind }
 import ../rules/point { Point }
 import ./svg
 
@@ -11,22 +11,17 @@ pub view Rope(points: List<Point>) {
   <polyline class="strand" points={@path}/>
 }
 
-pub view Hanging(garment: Garment, at: Point) {
+pub view Hanging(garment: Garment, at: Point, swing: F64 = 0.0) {
   // The colour and the breeze depend on the peg, so that neighbours differ.
   <g class="garment dye-{garment.peg / 2 % 3}" transform={svg.move_to(at)}>
-    <g
-      class="breeze"
-      class.heavy={garment.kilograms > 3}
-      style.animation-delay="{-F64(garment.peg) / 9.0}s"
-    >
-      match garment.kind {
-        :socks => <Socks/>
-        :shirt => <Shirt/>
-        :trousers => <Trousers/>
-        :sheet => <Sheet/>
-        :overcoat => <Overcoat/>
-        :quilt => <Quilt/>
-      }
+    <g transform="rotate({swing.round_to(1)})">
+      <g
+        class="breeze"
+        class.heavy={garment.kilograms > 3}
+        style.animation-delay="{-F64(garment.peg) / 9.0}s"
+      >
+        <Cloth kind={garment.kind}/>
+      </g>
     </g>
     <rect class="peg" x="-5" y="-14" width="10" height="30" rx="3"/>
     <g transform="translate(0 {svg.x(garment.kind.height)})">
@@ -36,6 +31,17 @@ pub view Hanging(garment: Garment, at: Point) {
       </g>
     </g>
   </g>
+}
+
+view Cloth(kind: Kind) {
+  match kind {
+    :socks => <Socks/>
+    :shirt => <Shirt/>
+    :trousers => <Trousers/>
+    :sheet => <Sheet/>
+    :overcoat => <Overcoat/>
+    :quilt => <Quilt/>
+  }
 }
 
 view Socks() {
