@@ -14,6 +14,11 @@
 p, h1, h2, h3 { margin: 0 }
 h2, h3 { font-family: var(--font-heading) }
 
+/* Each kind of mistake has one colour, in the picture and in the notes. */
+.depth { --aspect: #0b6e78; --aspect-text: light-dark(#0b6e78, #63c9d2) }
+.low-point { --aspect: #9c2b86; --aspect-text: light-dark(#9c2b86, #ec9bdc) }
+.kinks { --aspect: #b4480a; --aspect-text: light-dark(#a84208, #f8a868) }
+
 /* The page is as wide as it can be while the whole picture still fits in the window's height. */
 .page {
   --picture-width: max(min(30rem, 120dvh), (100dvh - 7rem) * 4 / 3);

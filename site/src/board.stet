@@ -1,6 +1,7 @@
 // One day's round: the picture, the notes beside it and the buttons.
 import icons { Icon }
 import ./briefing { Briefing }
+import ./findings { Findings }
 import ./game
 import ./scene { Scene }
 
@@ -11,7 +12,18 @@ pub view Board() {
     <div class="buttons">
       if game.phase == :sketching { <SketchButtons/> } else { <ReviewButtons/> }
     </div>
-    <div class="notes"><Briefing line={game.round.line} day={game.day}/></div>
+    <div class="notes">
+      if game.verdict is some(verdict) {
+        <Findings verdict={verdict} round={game.round}/>
+      } else {
+        <Briefing line={game.round.line} day={game.day}/>
+      }
+    </div>
+    <p class="sr-only" role="status">
+      if game.verdict is some(verdict) {
+        "The rope has settled. You scored {verdict.score()} out of 100."
+      }
+    </p>
   </main>
 }
 

@@ -5,6 +5,7 @@ import ./rules/deal { deal }
 import ./rules/fall { Fall }
 import ./rules/pad { Pad }
 import ./rules/point { Point }
+import ./rules/verdict { Verdict, judge }
 
 pub type Phase = sketching | falling | settled
 
@@ -24,6 +25,7 @@ pub live phase: Phase = if @handed_in is none {
 }
 
 pub live sketch = @handed_in else @pad.sketch.curve()
+pub live verdict: Verdict? = if @phase == :settled { judge(@round, @sketch) } else { none }
 pub live can_let_go = @phase == :sketching and not @pad.sketch.is_blank()
 
 pub fn press(pointer: Int, at: Point, reach: F64) {

@@ -1,5 +1,6 @@
 // The picture, which is also what the player draws on.
 import ./game
+import ./picture/corrections
 import ./picture/measures
 import ./picture/pencil
 import ./picture/scenery
@@ -62,6 +63,9 @@ pub view Scene() {
     <scenery.Households line={@line}/>
     <measures.Ruler line={@line}/>
     if game.phase == :sketching { <Draft/> } else { <pencil.Stroke curve={game.sketch}/> }
+    if game.verdict is some(verdict) {
+      <corrections.Gauges verdict={verdict} rope={game.round.curve()} sketch={game.sketch}/>
+    }
     <washing.Rope points={@rope}/>
     for garment in @line.garments key garment.peg {
       <washing.Hanging
@@ -70,6 +74,7 @@ pub view Scene() {
         swing={game.fall?.swing_of(garment) else 0.0}
       />
     }
+    if game.verdict is some(verdict) { <corrections.Kinks verdict={verdict}/> }
   </svg>
 }
 

@@ -1,4 +1,5 @@
-// How lengths and weights are written.
+// How lengths and errors are written.
+import ../rules/marks
 
 // For a length that's given, such as "10.5 m" or "9 m".
 pub fn metres(length: F64) -> Text {
@@ -7,7 +8,21 @@ pub fn metres(length: F64) -> Text {
 }
 
 // For a length that's measured, such as "2.05 m".
-pub fn centimetres(length: Int) -> Text { "{(F64(length) / 100.0).to_fixed(2)} m" }
+pub fn measured(centimetres: Int) -> Text { "{(F64(centimetres) / 100.0).to_fixed(2)} m" }
+
+pub fn depth_error(centimetres: Int) -> Text {
+  if centimetres.abs() <= marks.exact_depth { return "Spot on" }
+  "{measured(centimetres.abs())} too {if centimetres > 0 { "deep" } else { "shallow" }}"
+}
+
+pub fn low_point_error(centimetres: Int) -> Text {
+  if centimetres.abs() <= marks.exact_low_point { return "Spot on" }
+  "{measured(centimetres.abs())} too far {if centimetres > 0 { "right" } else { "left" }}"
+}
 
 expect [metres(9.0), metres(10.5), metres(10.0)] == ["9 m", "10.5 m", "10 m"]
-expect [centimetres(205), centimetres(7)] == ["2.05 m", "0.07 m"]
+expect [measured(205), measured(7)] == ["2.05 m", "0.07 m"]
+expect [-11, 10, 120].map(depth_error) == ["0.11 m too shallow", "Spot on", "1.20 m too deep"]
+
+expect [-16, -15, 40].map(low_point_error)
+  == ["0.16 m too far left", "Spot on", "0.40 m too far right"]

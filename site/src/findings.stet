@@ -1,0 +1,96 @@
+// The verdict in words, with a card for each of the three ways to be wrong.
+import ./picture/figures
+import ./rules/kinks { Kink }
+import ./rules/marks
+import ./rules/round { Round }
+import ./rules/verdict { Verdict }
+
+table remark(score: Int) -> Str {
+  100     => "Not a thread out of place."
+  90..=99 => "Both households come out to admire it."
+  75..=89 => "That would dry nicely."
+  50..=74 => "The rope had a few ideas of its own."
+  else    => "The neighbours say nothing, politely."
+}
+
+pub view Findings(verdict: Verdict, round: Round) {
+  <div class="result">
+    <p class="score"><strong>"{verdict.score()}"</strong>" / 100"</p>
+    <p class="remark">{remark(verdict.score())}</p>
+  </div>
+  <Card
+    class="depth"
+    title="Depth"
+    earned={verdict.depth_marks()}
+    most={marks.for_depth}
+    headline={figures.depth_error(verdict.depth.error())}
+    detail={depth_detail(verdict, round)}
+  />
+  <Card
+    class="low-point"
+    title="Low point"
+    earned={verdict.low_point_marks()}
+    most={marks.for_low_point}
+    headline={figures.low_point_error(verdict.low_point.error())}
+    detail={low_point_detail(verdict, round)}
+  />
+  <Card
+    class="kinks"
+    title="Kinks"
+    earned={verdict.kink_marks()}
+    most={marks.for_kinks}
+    headline="{verdict.kinks_drawn()} of {verdict.kinks.size} drawn"
+    detail={kink_detail(verdict, round)}
+  />
+}
+
+pub view Card(title: Str, earned: Int, most: Int, headline: Str, detail: Str, ...section) {
+  <section class="finding" ...>
+    <h3>{title}</h3>
+    <p class="earned">"{earned} / {most}"</p>
+    <div class="meter"><div style.width="{100 * earned / most}%"></div></div>
+    <p class="headline">{headline}</p>
+    <p class="detail">{detail}</p>
+  </section>
+}
+
+fn depth_detail(verdict: Verdict, round: Round) -> Text {
+  posts = if round.line.left.y == round.line.right.y { "posts" } else { "lower post" }
+  "The rope sank {figures.measured(verdict.depth.real)} below the {posts}."
+    + " You drew {figures.measured(verdict.depth.drawn)}."
+}
+
+fn low_point_detail(verdict: Verdict, round: Round) -> Text {
+  bottom = round.curve().low_point()
+  lowest = round.line.garments.first_where(garment => round.peg_of(garment).y == bottom.y)
+  landmark = if lowest is some(garment) { ", at the {garment.kind.label}" } else { "" }
+  "It's {figures.measured(verdict.low_point.real)} across from the left post{landmark}."
+    + " You put it at {figures.measured(verdict.low_point.drawn)}."
+}
+
+fn kink_detail(verdict: Verdict, round: Round) -> Text {
+  missing = verdict.kinks.filter(kink => not kink.is_drawn)
+  var sentences = List<Text>()
+  if not missing.is_empty() {
+    sentences.push("Missing: {missing.map(describe).join(", ")}.")
+  }
+
+  if not verdict.strays.is_empty() {
+    strays = verdict.strays.size.with_noun("corner", "corners")
+    sentences.push("You drew {strays} that no garment makes (×).")
+  }
+
+  if sentences.is_empty() {
+    sentences.push("You caught {verdict.kinks.map(describe).join(", ")}.")
+  }
+
+  if verdict.kinks.size < round.line.garments.size {
+    sentences.push("The rest bend the rope too little to count.")
+  }
+
+  sentences.join(" ")
+}
+
+fn describe(kink: Kink) -> Text {
+  "the {kink.garment.kind.label} ({kink.degrees.to_fixed(0)}°)"
+}

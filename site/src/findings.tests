@@ -1,0 +1,74 @@
+import test_tabs { css, wait }
+import ./playing { draw, is_at, let_go, open_first_week, place_of, points_of }
+
+with test_tabs
+
+test "a shallow V with its corner too far right is told so, and keeps its kink" {
+  tab = open_first_week()
+  draw(tab, [(725.0, 550.0)])
+  let_go(tab)
+
+  // The marks are 40 × (150 - 71) / 140 and 30 × (200 - 141) / 185, rounded down.
+  expect tab.texts(css(".headline"))
+    == ["0.71 m too shallow", "1.41 m too far right", "1 of 1 drawn"]
+  expect tab.texts(css(".earned")) == ["22 / 40", "9 / 30", "30 / 30"]
+  expect tab.texts(css(".score")) == ["61 / 100"]
+  expect tab.texts(css(".detail")) == [
+    "The rope sank 2.71 m below the posts. You drew 2.00 m.",
+    "It's 3.59 m across from the left post, at the wet overcoat. You put it at 5.00 m.",
+    "You caught the wet overcoat (56°).",
+  ]
+}
+
+test "the picture's gauges run from the sketch's low point to the rope's" {
+  tab = open_first_week()
+  draw(tab, [(425.0, 700.0)])
+  let_go(tab)
+  depth = points_of(tab, ".depth .bar")
+  expect is_at(depth[0], 40.0, 700.0) and is_at(depth[1], 40.0, 621.0)
+  low_point = points_of(tab, ".low-point .bar")
+  expect is_at(low_point[0], 425.0, 1010.0) and is_at(low_point[1], 584.0, 1010.0)
+  expect is_at(place_of(tab, ".ring"), 584.0, 621.0)
+
+  // The sketch's legs are 4.03 m and 8.28 m long.
+  expect tab.texts(css(".correction text")) == [
+    "Your sketch takes 12.3 m of rope. The line has 11 m.",
+    "0.79 m too deep",
+    "1.59 m too far left",
+    "✓",
+  ]
+}
+
+test "a smooth curve is told which kink it's missing" {
+  tab = open_first_week()
+  draw(tab, List.filled_by(20, i => {
+    x = 225.0 + 50.0 * F64(i)
+    (x, 621.0 - 271.0 * ((x - 700.0) / 475.0).powi(2))
+  }))
+
+  let_go(tab)
+  expect tab.texts(css(".depth .headline")) == ["Spot on"]
+  expect tab.texts(css(".kinks .headline")) == ["0 of 1 drawn"]
+  expect tab.texts(css(".kinks .detail")) == ["Missing: the wet overcoat (56°)."]
+  expect tab.texts(css(".kink.missing")) == ["missing"]
+}
+
+test "a corner where nothing hangs is crossed out" {
+  tab = open_first_week()
+  draw(tab, [(585.0, 621.0)])
+  draw(tab, [(1025.0, 580.0)])
+  let_go(tab)
+  expect tab.texts(css(".earned")) == ["40 / 40", "30 / 30", "24 / 30"]
+  expect tab.texts(css(".kinks .detail")) == ["You drew 1 corner that no garment makes (×)."]
+  expect is_at(place_of(tab, ".stray"), 1025.0, 580.0)
+}
+
+test "the verdict waits until the rope has settled" {
+  tab = open_first_week()
+  draw(tab, [(585.0, 621.0)])
+  tab.click("Let go of the rope")
+  wait(2s)
+  expect tab.count(css(".score, .correction")) == 0
+  wait(2s)
+  expect tab.texts(css(".score")) == ["100 / 100"]
+}
