@@ -30,4 +30,4 @@ h2, h3 { font-family: var(--font-heading) }
 }
 
 .page > header { display: flex; flex-wrap: wrap; align-items: center; gap: 0 1.5rem; min-height: 5.5rem }
-h1 { font-size: clamp(1.35rem, 2.6vw, 2rem) }
+h1 { margin-inline-end: auto; font-size: clamp(1.35rem, 2.6vw, 2rem) }

@@ -3,6 +3,7 @@ import icons { Icon }
 import ./briefing { Briefing }
 import ./findings { Findings }
 import ./game
+import ./rules/days { Day }
 import ./scene { Scene }
 
 pub view Board() {
@@ -62,5 +63,17 @@ view ReviewButtons() {
     on.click={game.drop_rope()}
   >
     <Icon name={icons.rotate_ccw}/>
+  </button>
+  <button
+    class="primary"
+    disabled={@is_falling}
+    autofocus={not @is_falling}
+    on.click={game.go_on()}
+  >
+    if Day.all.get(Int(game.day) + 1) is some(next) {
+      "On to {next.label}"
+    } else {
+      "Bring the washing in"
+    }
   </button>
 }

@@ -6,7 +6,7 @@ with test_tabs
 test "the length, the gap, the peg and the weight are all shown before drawing" {
   tab = open_first_week()
   expect tab.texts(css(".facts dd")) == ["11 m", "9.5 m", "level"]
-  expect tab.texts(css(".basket li")) == ["wet overcoat at 4.5 m 9 kg"]
+  expect tab.texts(css(".basket li")) == ["Wet overcoat at 4.5 m 9 kg"]
   expect tab.texts(css(".caption")) == ["9.5 m across", "11 m"]
   expect tab.texts(css(".tag")) == ["9 kg"]
   expect place_of(tab, ".garment").0 - place_of(tab, ".ruler").0 == 450.0

@@ -14,7 +14,6 @@
 }
 
 .basket strong { text-align: end }
-.name::first-letter { text-transform: uppercase }
 
 .hint {
   padding-inline-start: 0.8rem;

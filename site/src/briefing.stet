@@ -3,6 +3,8 @@ import ./picture/figures
 import ./rules/days { Day }
 import ./rules/line { Line, rope_kilograms_per_metre }
 
+fn capitalised(words: Str) -> Text { words[..1].upper_ascii() + words[1..] }
+
 pub view Briefing(line: Line, day: Day) {
   live rise = line.right.y - line.left.y
 
@@ -21,7 +23,7 @@ pub view Briefing(line: Line, day: Day) {
   <ol class="basket" aria-label="The washing, from left to right">
     for garment in line.garments key garment.peg {
       <li>
-        <span class="name">"{garment.kind.label} "</span>
+        <span>"{capitalised(garment.kind.label)} "</span>
         <span class="muted">"at {figures.metres(garment.metres())} "</span>
         <strong>"{garment.kilograms} kg"</strong>
       </li>

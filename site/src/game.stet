@@ -1,5 +1,5 @@
-// The state of the game, and all that the player can do to it.
-import ./rules/curve { Curve }
+// The round that's in play, and all that the player can do in it.
+import ./progress
 import ./rules/days { Day }
 import ./rules/deal { deal }
 import ./rules/fall { Fall }
@@ -9,12 +9,12 @@ import ./rules/verdict { Verdict, judge }
 
 pub type Phase = sketching | falling | settled
 
-pub live day = Day.monday
-pub live round = deal(1, @day)
+pub live day = progress.this_week.today() else Day.sunday
+pub live round = deal(progress.number, @day)
+live handed_in = progress.this_week.sketches.get(Int(@day))
 
 pub var pad = Pad(@round.line)
 pub var fall: Fall? = none
-var handed_in: Curve? = none
 
 pub live phase: Phase = if @handed_in is none {
   :sketching
@@ -28,6 +28,15 @@ pub live sketch = @handed_in else @pad.sketch.curve()
 pub live verdict: Verdict? = if @phase == :settled { judge(@round, @sketch) } else { none }
 pub live can_let_go = @phase == :sketching and not @pad.sketch.is_blank()
 
+// The round changes with the day, and also by Back or by a move in another tab.
+task clear_the_pad {
+  restart on progress.number, @day
+
+  drop_rope.stop()
+  @fall = none
+  @pad = Pad(@round.line)
+}
+
 pub fn press(pointer: Int, at: Point, reach: F64) {
   if @phase == :sketching { @pad.press(pointer, at, reach) }
 }
@@ -40,8 +49,12 @@ pub fn clear() { @pad.clear() }
 
 pub fn let_go() {
   if not @can_let_go { return }
-  @handed_in = @sketch
+  progress.hand_in(@day, @sketch)
   drop_rope()
+}
+
+pub fn go_on() {
+  if @phase == :settled { progress.go_on_from(@day) }
 }
 
 pub action drop_rope() {

@@ -1,4 +1,5 @@
 // The measurements that are taken of a shape. A sketch and the real rope are measured alike.
+import json { Json }
 import ./point { Point }
 
 // A bend is measured between the points this many metres to each side. That's far enough to
@@ -7,6 +8,7 @@ pub const bend_reach = 0.5
 
 // The points run from the left post to the right one, and are joined by straight lines.
 pub data Curve { points: List<Point> } where points.size >= 2
+pub Curve is Json
 
 pub fn Curve.start(self) -> Point { @points[0] }
 pub fn Curve.end(self) -> Point { @points[@points.size - 1] }

@@ -1,6 +1,9 @@
+import json { Json }
+
 // A place in the picture, in metres from its bottom left corner. So y grows upward.
 pub data Point { x: F64 = 0.0, y: F64 = 0.0 }
 pub Point is vector
+pub Point is Json
 
 pub fn Point.distance_to(self, other: Point) -> F64 {
   (across, up) = (other.x - @x, other.y - @y)

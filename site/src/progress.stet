@@ -1,0 +1,50 @@
+// Which week is being played, and what has been saved of it.
+import router
+import storage
+import ./rules/days { Day }
+import ./rules/deal { deal }
+import ./rules/round { Round }
+import ./rules/verdict { Verdict, judge }
+import ./rules/week { Diary, HandedIn, WeekNumber, last_week }
+
+pub data Outcome { key day: Day, round: Round, sketch: HandedIn, verdict: Verdict }
+
+live diary = storage.slot("diary", Diary {})
+
+// With no week in its address, the page carries on with the latest one.
+var usual_number: WeekNumber = @diary.value.weeks.last()?.number else random_number()
+
+pub live number = number_in_address() else @usual_number
+pub live this_week = @diary.value.week(@number)
+
+// There's one for each sketch that has been handed in.
+pub live outcomes = List.filled_by(@this_week.sketches.size, index => {
+  (day, sketch) = (Day.all[index], @this_week.sketches[index])
+  round = deal(@number, day)
+  Outcome { day, round, sketch, verdict: judge(round, sketch) }
+})
+
+fn random_number() -> WeekNumber { 1 + Random.below(last_week) }
+
+fn number_in_address() -> WeekNumber? { WeekNumber.of(try (try router.query("week")).to_int()) }
+
+// With the week in the address, it can be shared, and Back returns to the week before.
+task note_week {
+  restart on @number
+
+  opened = @number
+  @diary.change(it => _ = it.open(opened))
+  if number_in_address() is none { router.replace("?week={opened}") }
+}
+
+pub fn start_new_week() { router.push("?week={random_number()}") }
+
+pub fn hand_in(day: Day, sketch: HandedIn) {
+  current = @number
+  @diary.change(it => it.open(current).hand_in(day, sketch))
+}
+
+pub fn go_on_from(day: Day) {
+  current = @number
+  @diary.change(it => it.open(current).go_on_from(day))
+}

@@ -1,0 +1,75 @@
+import test_tabs { css, open_blank_tab, open_tab, wait }
+import ./playing { draw, is_at, let_go, open_first_week, place_of, points_of }
+
+with test_tabs
+
+test "the next day starts with a clean pad and its own washing" {
+  tab = open_first_week()
+  draw(tab, [(725.0, 550.0)])
+  tab.click("Let go of the rope")
+  expect tab.is_disabled("On to Tuesday") and tab.count(css(".scored")) == 0
+  wait(4s)
+  expect tab.texts(css(".scored")) == ["Mon 61"] and tab.is_focused("On to Tuesday")
+
+  tab.double_click("On to Tuesday")
+  expect tab.texts(css("[aria-current]")) == ["Tue"]
+  expect tab.is_disabled("Undo") and tab.count(css(".sketch")) == 0
+  expect tab.texts(css(".basket li"))
+    == ["Socks at 1.5 m 1 kg", "Trousers at 5.5 m 3 kg", "Sheet at 8.5 m 5 kg"]
+  expect tab.texts(css(".tag")) == ["1 kg", "3 kg", "5 kg"]
+}
+
+test "reloading while the rope falls doesn't give a second try" {
+  tab = open_first_week()
+  draw(tab, [(725.0, 550.0)])
+  tab.click("Let go of the rope")
+  wait(2s)
+  tab.reload()
+  expect tab.texts(css(".score")) == ["61 / 100"]
+  expect is_at(points_of(tab, ".sketch")[1], 725.0, 550.0)
+}
+
+test "with no week in the address, or a bad one, the page carries on with the latest" {
+  tab = open_tab("/?week=42")
+  tab.visit(each("/", "/?week=0", "/?week=socks", "/?week=100000"))
+  expect tab.address() == "/?week=42"
+}
+
+test "a first visit picks a week, and stays with it" {
+  tab = open_tab("/")
+  address = tab.address()
+  expect address.starts_with("/?week=")
+  tab.visit("/")
+  expect tab.address() == address
+}
+
+test "a half-drawn sketch in one tab gives way to the one that another hands in" {
+  (first, second) = (open_first_week(), open_first_week())
+  draw(second, [(585.0, 621.0)])
+  draw(first, [(725.0, 550.0)])
+  let_go(first)
+  expect second.texts(css(".score")) == ["61 / 100"]
+
+  second.click("Drop it again")
+  first.click("On to Tuesday")
+  wait(200ms)
+  expect second.is_disabled("Let go of the rope") and second.count(css(".sketch")) == 0
+  expect place_of(second, ".garment.dye-0") == (280.0, 95.0)
+}
+
+test "the game can be played when nothing can be saved" {
+  tab = open_blank_tab()
+  tab.set_storage_full(true)
+  tab.visit("/?week=1")
+  draw(tab, [(725.0, 550.0)])
+  let_go(tab)
+  tab.click("On to Tuesday")
+  expect tab.texts(css(".scored")) == ["Mon 61"] and tab.texts(css("[aria-current]")) == ["Tue"]
+}
+
+test "a diary that can't be read is started afresh" {
+  tab = open_blank_tab()
+  tab.store(:local, "diary", `{"weeks":[{"number":1,"days_done":5}]}`)
+  tab.visit("/?week=1")
+  expect tab.texts(css("[aria-current]")) == ["Mon"]
+}

@@ -1,0 +1,41 @@
+import ./point { Point }
+
+fn dip(y: F64) -> HandedIn {
+  Curve { points: [Point { x: 2.0, y: 7.0 }, Point { x: 7.0, y }, Point { x: 12.0, y: 7.0 }] }
+}
+
+test "a day takes one sketch, and can't be skipped or left twice" {
+  var week = Week(1)
+  week.go_on_from(:monday)
+  week.hand_in(:tuesday, dip(3.0))
+  expect week == Week(1)
+
+  week.hand_in(:monday, dip(4.0))
+  week.hand_in(:monday, dip(5.0))
+  week.go_on_from(:monday)
+  week.hand_in(:tuesday, dip(6.0))
+  week.go_on_from(:monday)
+  expect week.sketches == [dip(4.0), dip(6.0)] and week.today() == Day.tuesday
+}
+
+test "the diary keeps the twenty weeks that were opened last" {
+  var diary = Diary {}
+  diary.open(1).hand_in(:monday, dip(4.0))
+  for number in 2..=20 { _ = diary.open(number) }
+  _ = diary.open(1)
+  _ = diary.open(21)
+  expect diary.weeks.map(it => Int(it.number)) == List.filled_by(18, i => i + 3) + [1, 21]
+  expect diary.week(1).sketches == [dip(4.0)]
+}
+
+test "a saved week that makes no sense isn't read" {
+  read = each(
+    `{"number":1,"sketches":[],"days_done":3}`,
+    `{"number":0}`,
+    `{"number":1,"sketches":[{"points":[{"x":5,"y":1},{"x":5,"y":2}]}]}`,
+    `{"number":1,"sketches":[{"points":[{"x":5,"y":1},{"x":1e300,"y":2}]}]}`,
+  )
+  expect json.try_decode<Week>(read) is none
+  expect json.try_decode<Week>(`{"number":1,"sketches":[{"points":[{"x":5,"y":1},{"x":6,"y":2}]}]}`)
+    is not none
+}
