@@ -2,7 +2,7 @@
   position: relative;
   display: flex;
   gap: 0.4rem;
-  margin: 0;
+  margin: 0.9rem 0 0;
   padding: 0.3rem 0.9rem 0.7rem;
   list-style: none;
 }
@@ -48,6 +48,6 @@ li::before {
   background: #a67c4e;
 }
 
-.scored { border-color: transparent; background: linear-gradient(var(--sky-top), var(--sky-bottom)); color: #2b3150 }
+.scored { border-color: transparent; background: linear-gradient(var(--sky-top), var(--sky-bottom)) border-box; color: #2b3150 }
 li[aria-current] { outline: 2px solid var(--primary); font-weight: 700 }
 strong { font: 700 1.05rem/1.1 var(--font-heading) }

@@ -4,6 +4,7 @@ import storage
 import ./rules/days { Day }
 import ./rules/deal { deal }
 import ./rules/round { Round }
+import ./rules/tally
 import ./rules/verdict { Verdict, judge }
 import ./rules/week { Diary, HandedIn, WeekNumber, last_week }
 
@@ -23,6 +24,9 @@ pub live outcomes = List.filled_by(@this_week.sketches.size, index => {
   round = deal(@number, day)
   Outcome { day, round, sketch, verdict: judge(round, sketch) }
 })
+
+pub live total = tally.total(@outcomes.map(outcome => outcome.verdict))
+pub live best_total = @diary.value.best_total
 
 fn random_number() -> WeekNumber { 1 + Random.below(last_week) }
 
@@ -45,6 +49,9 @@ pub fn hand_in(day: Day, sketch: HandedIn) {
 }
 
 pub fn go_on_from(day: Day) {
-  current = @number
-  @diary.change(it => it.open(current).go_on_from(day))
+  (current, earned) = (@number, @total)
+  @diary.change(it => {
+    it.open(current).go_on_from(day)
+    if day == :sunday { it.best_total = max(it.best_total, earned) }
+  })
 }

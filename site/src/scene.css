@@ -1,14 +1,6 @@
 .scene {
-  --ink: #2b3150;
-  --pencil: #3346c2;
-  --enlarge: 1;
-  --lettering: calc(25px * var(--enlarge));
-
-  display: block;
-  width: 100%;
   border-radius: 14px;
   box-shadow: 0 1px 2px #0002, 0 8px 28px #0002;
-  text-anchor: middle;
   user-select: none;
   -webkit-user-select: none;
 }

@@ -47,7 +47,7 @@ pub view Scene() {
 
   <svg
     id="scene"
-    class="scene"
+    class="picture scene"
     class.sketching={game.phase == :sketching}
     viewBox="0 0 {svg.width} {svg.height}"
     role="img"

@@ -1,0 +1,116 @@
+// The end of the week: the total, the player's habits and all seven lines.
+import browser
+import icons { Icon }
+import widgets/toasts
+import ./findings { Card }
+import ./picture/figures
+import ./picture/pencil
+import ./picture/scenery
+import ./picture/svg
+import ./picture/washing
+import ./progress { Outcome }
+import ./rules/marks
+import ./rules/tally { Habit }
+import ./rules/verdict { Verdict }
+
+action copy_result() {
+  skip if running
+
+  scores = progress.outcomes.map(outcome => "{outcome.verdict.score()}").join(" · ")
+  result = "How the Washing Hangs, week {progress.number}: {progress.total} / 700\n{scores}\n{window.location.href}"
+  if await Clipboard.write(result) {
+    toasts.show("Copied. The link gives a friend the same seven lines.", kind: :success)
+  } else {
+    toasts.show("This browser wouldn't copy it, but this page's address gives the same week.")
+  }
+}
+
+pub view Summary() {
+  <main class="summary">
+    <div class="overall">
+      <h2 tabindex="-1" autofocus>"The washing is in"</h2>
+      <p class="total"><strong>"{progress.total}"</strong>" / 700"</p>
+      <p class="best muted">
+        if progress.total >= progress.best_total {
+          "That's your best week so far."
+        } else {
+          "Your best is {progress.best_total}."
+        }
+      </p>
+    </div>
+    <Habits verdicts={progress.outcomes.map(outcome => outcome.verdict)}/>
+    for outcome in progress.outcomes { <Postcard outcome={outcome}/> }
+    <div class="onward">
+      <button class="primary" on.click={progress.start_new_week()}>"Start a new week"</button>
+      <button on.click={copy_result()}><Icon name={icons.share_2}/>"Copy result and link"</button>
+    </div>
+  </main>
+}
+
+view Habits(verdicts: List<Verdict>) {
+  live depth = tally.habit(verdicts.map(it => it.depth.error()), marks.exact_depth)
+  live low_point = tally.habit(verdicts.map(it => it.low_point.error()), marks.exact_low_point)
+  live strays = verdicts.sum(it => it.strays.size)
+
+  <Card
+    class="depth"
+    title="Depth"
+    earned={verdicts.sum(it => it.depth_marks())}
+    most={verdicts.size * marks.for_depth}
+    headline="{figures.measured(@depth.average_miss)} out on average"
+    detail={describe(@depth, "shallow", "deep")}
+  />
+  <Card
+    class="low-point"
+    title="Low point"
+    earned={verdicts.sum(it => it.low_point_marks())}
+    most={verdicts.size * marks.for_low_point}
+    headline="{figures.measured(@low_point.average_miss)} out on average"
+    detail={describe(@low_point, "far left", "far right")}
+  />
+  <Card
+    class="kinks"
+    title="Kinks"
+    earned={verdicts.sum(it => it.kink_marks())}
+    most={verdicts.size * marks.for_kinks}
+    headline="{verdicts.sum(it => it.kinks_drawn())} of {verdicts.sum(it => it.kinks.size)} drawn"
+    detail={
+      if @strays == 0 {
+        "No stray corners."
+      } else {
+        "And {@strays.with_noun("stray corner", "stray corners")}."
+      }
+    }
+  />
+}
+
+fn describe(habit: Habit, under: Str, over: Str) -> Text {
+  match (habit.under, habit.over) {
+    (0, 0) => "Spot on every day."
+    (days, 0) => "Too {under} on {days.with_noun("day", "days")}, and never too {over}."
+    (0, days) => "Too {over} on {days.with_noun("day", "days")}, and never too {under}."
+    (days, others) => "Too {under} on {days.with_noun("day", "days")}, and too {over} on {others}."
+  }
+}
+
+view Postcard(outcome: Outcome) {
+  live round = outcome.round
+
+  <figure class="sky-{outcome.day.name}">
+    <svg
+      class="picture"
+      viewBox="0 0 {svg.width} {svg.height}"
+      role="img"
+      aria-label="{outcome.day.label}'s line and your sketch"
+    >
+      <scenery.Land ground={@round.ground}/>
+      <scenery.Households line={@round.line}/>
+      <washing.Rope points={@round.joints}/>
+      for garment in @round.line.garments key garment.peg {
+        <washing.Hanging garment={garment} at={@round.peg_of(garment)}/>
+      }
+      <pencil.Stroke curve={outcome.sketch}/>
+    </svg>
+    <figcaption>"{outcome.day.label} "<strong>"{outcome.verdict.score()}"</strong></figcaption>
+  </figure>
+}
