@@ -3,6 +3,7 @@ import icons { Icon }
 import ./briefing { Briefing }
 import ./findings { Findings }
 import ./game
+import ./picture/figures
 import ./rules/days { Day }
 import ./scene { Scene }
 
@@ -20,19 +21,28 @@ pub view Board() {
         <Briefing line={game.round.line} day={game.day}/>
       }
     </div>
-    <p class="sr-only" role="status">
-      if game.verdict is some(verdict) {
-        "The rope has settled. You scored {verdict.score()} out of 100."
-      }
-    </p>
+    <p class="sr-only" role="status">{announcement()}</p>
   </main>
+}
+
+// What a screen reader is told, since it can't see the picture change.
+fn announcement() -> Text {
+  if game.verdict is some(verdict) {
+    return "The rope has settled. You scored {verdict.score()} out of 100."
+  }
+
+  if game.phase == :falling { return "The rope is falling." }
+  offset = (game.pencil else return "") - game.round.line.left
+  side = if offset.y > 0.0 { "above" } else { "below" }
+  pins = game.pad.sketch.pins().size.with_noun("corner", "corners")
+  "{figures.metres(offset.x)} across, and {figures.metres(offset.y.abs())} {side} the left post. {pins} pinned."
 }
 
 view SketchButtons() {
   <button
     class="icon"
     aria-label="Undo"
-    title="Undo"
+    data-tip="Undo"
     disabled={not game.pad.can_undo()}
     on.click={game.undo()}
   >
@@ -41,7 +51,7 @@ view SketchButtons() {
   <button
     class="icon"
     aria-label="Clear"
-    title="Clear"
+    data-tip="Clear"
     disabled={game.pad.sketch.is_blank()}
     on.click={game.clear()}
   >
@@ -58,7 +68,7 @@ view ReviewButtons() {
   <button
     class="icon"
     aria-label="Drop it again"
-    title="Drop it again"
+    data-tip="Drop it again"
     disabled={@is_falling}
     on.click={game.drop_rope()}
   >

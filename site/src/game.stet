@@ -16,6 +16,9 @@ live handed_in = progress.this_week.sketches.get(Int(@day))
 pub var pad = Pad(@round.line)
 pub var fall: Fall? = none
 
+// The keyboard's cursor, which appears at the first arrow key.
+pub var pencil: Point? = none
+
 pub live phase: Phase = if @handed_in is none {
   :sketching
 } else if @fall is none {
@@ -35,10 +38,13 @@ task clear_the_pad {
   drop_rope.stop()
   @fall = none
   @pad = Pad(@round.line)
+  @pencil = none
 }
 
 pub fn press(pointer: Int, at: Point, reach: F64) {
-  if @phase == :sketching { @pad.press(pointer, at, reach) }
+  if @phase != :sketching { return }
+  @pencil = none
+  @pad.press(pointer, at, reach)
 }
 
 pub fn move(pointer: Int, to: Point) { @pad.move(pointer, to) }
@@ -47,6 +53,17 @@ pub fn cancel(pointer: Int) { @pad.cancel(pointer) }
 pub fn undo() { @pad.undo() }
 pub fn clear() { @pad.clear() }
 
+// The pencil starts halfway between the posts, and only goes where a pin can.
+pub fn move_pencil(by: Point) {
+  line = @round.line
+  to = (@pencil else line.left.toward(line.right, 0.5)) + by
+  @pencil = @pad.sketch.nearest_pin_place(to)
+}
+
+pub fn pin_at_pencil() {
+  if @pencil is some(at) { @pad.add_pin(at) } else { move_pencil(Point {}) }
+}
+
 pub fn let_go() {
   if not @can_let_go { return }
   progress.hand_in(@day, @sketch)
@@ -54,7 +71,9 @@ pub fn let_go() {
 }
 
 pub fn go_on() {
-  if @phase == :settled { progress.go_on_from(@day) }
+  if @phase != :settled { return }
+  progress.go_on_from(@day)
+  if progress.this_week.today() is not none { Window.focus("scene") }
 }
 
 pub action drop_rope() {

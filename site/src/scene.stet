@@ -28,6 +28,22 @@ fn press(event: PointerEvent) {
   game.press(event.id, place_of(event), reach * metres_per_pixel(event))
 }
 
+fn use_key(event: KeyEvent) {
+  if game.phase != :sketching or event.ctrl or event.meta or event.alt { return }
+  step = if event.shift { 1.0 } else { 0.1 }
+  match event.key {
+    "ArrowLeft" => game.move_pencil(Point { x: -step })
+    "ArrowRight" => game.move_pencil(Point { x: step })
+    "ArrowUp" => game.move_pencil(Point { y: step })
+    "ArrowDown" => game.move_pencil(Point { y: -step })
+    " " => game.pin_at_pencil()
+    "Enter" => game.let_go()
+    else => return
+  }
+
+  event.prevent_default()
+}
+
 live rope = match game.fall {
   some(fall) => fall.rope()
   none if game.phase == :sketching => ruler.coil(game.round.line.length(), 0.0)
@@ -50,8 +66,10 @@ pub view Scene() {
     class="picture scene"
     class.sketching={game.phase == :sketching}
     viewBox="0 0 {svg.width} {svg.height}"
-    role="img"
-    aria-label="The valley"
+    role="application"
+    aria-label="The valley. Arrow keys move the pencil, Space pins a corner and Enter lets go."
+    tabindex="0"
+    on.keydown={use_key(event)}
     on.pointerdown={press(event)}
     on.pointermove={game.move(event.id, place_of(event))}
     on.pointerup={game.release(event.id)}
@@ -86,4 +104,5 @@ view Draft() {
     <pencil.Stroke curve={game.sketch}/>
     <pencil.Pins pins={game.pad.sketch.pins()}/>
   }
+  if game.pencil is some(at) { <pencil.Cursor at={at}/> }
 }

@@ -2,6 +2,7 @@
 .halo { stroke: #fff; stroke-width: calc(12px * var(--enlarge)); opacity: 0.6 }
 .sketch { stroke: var(--pencil); stroke-width: calc(6px * var(--enlarge)) }
 .pin { fill: #fff; stroke: var(--pencil); stroke-width: 5; scale: var(--enlarge); cursor: grab }
+.cursor { stroke: var(--pencil); stroke-width: 5; stroke-linecap: round }
 
 .invitation {
   fill: var(--pencil);

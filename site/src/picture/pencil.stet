@@ -17,6 +17,10 @@ pub view Pins(pins: List<Point>) {
   }
 }
 
+pub view Cursor(at: Point) {
+  <path class="cursor" transform={svg.move_to(at)} d="M-34 0h20M14 0h20M0-34v20M0 14v20"/>
+}
+
 // Shown until the first mark is made.
 pub view Invitation(line: Line) {
   for i, post in [line.left, line.right] key i {

@@ -54,8 +54,14 @@ pub fn Sketch.draw(edit self, from: Point, to: Point) {
   }
 }
 
-pub fn Sketch.add_pin(edit self, point: Point) {
+// A pin goes on a column that's clear of the posts, and inside the picture.
+pub fn Sketch.nearest_pin_place(self, point: Point) -> Point {
   column = @column_of(point.x).clamp(pin_room + 1, @last_column() - pin_room - 1)
+  Point { x: @x_of(column), y: point.y.clamp(0.0, picture_height) }
+}
+
+pub fn Sketch.add_pin(edit self, point: Point) {
+  column = @column_of(@nearest_pin_place(point).x)
   for near in column - pin_room..=column + pin_room { @heights[near] = none }
   @set_height(column, point.y)
 }

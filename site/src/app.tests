@@ -1,0 +1,79 @@
+import test_tabs { BrowserTab, css, role, wait }
+import ./playing { draw, let_go, open_first_week, place_of, points_of, scene }
+
+with test_tabs
+
+fn press_all(tab: BrowserTab, keys: Str) {
+  for key in keys.split(' ') { tab.press(key) }
+}
+
+test "a round can be played with the keyboard alone" {
+  tab = open_first_week()
+  tab.focus(scene())
+  tab.press("enter")
+  expect tab.is_disabled("Let go of the rope")
+
+  press_all(tab, "shift+left left left shift+down shift+down shift+down up up up space")
+  expect points_of(tab, ".sketch") == [(225.0, 350.0), (585.0, 620.0), (1175.0, 350.0)]
+  expect tab.texts(css("main [role=status]"))
+    == ["3.6 m across, and 2.7 m below the left post. 1 corner pinned."]
+
+  press_all(tab, "shift+right space ctrl+z enter space ctrl+z enter")
+  wait(4s)
+  expect tab.texts(css(".score")) == ["100 / 100"]
+  tab.press("enter")
+  expect tab.texts(css("[aria-current]")) == ["Tue"] and tab.is_focused(scene())
+  expect tab.count(css(".cursor")) == 0
+}
+
+test "the pencil can't leave the gap between the posts" {
+  tab = open_first_week()
+  tab.focus(scene())
+  for _ in 0..12 { press_all(tab, "shift+left shift+down") }
+  expect place_of(tab, ".cursor") == (265.0, 1050.0)
+}
+
+test "letting go in the middle of a stroke hands in what has been drawn so far" {
+  tab = open_first_week()
+  tab.point_at(scene(), 300.0, 420.0)
+  tab.pointer_down()
+  tab.point_at(scene(), 585.0, 621.0)
+  sketch = points_of(tab, ".sketch")
+  tab.press("enter")
+  tab.point_at(scene(), 900.0, 900.0)
+  tab.pointer_up()
+  wait(4s)
+  expect points_of(tab, ".sketch") == sketch and tab.is_enabled("On to Tuesday")
+}
+
+test "the help opens and closes without disturbing the sketch" {
+  tab = open_first_week()
+  draw(tab, [(725.0, 550.0)])
+  tab.press("?")
+  expect tab.has_text(role(:dialog), "Within 10 cm is spot on.")
+  tab.press("ctrl+z")
+  tab.click("Back to the washing")
+  expect tab.count(role(:dialog)) == 0 and tab.count(css(".pin")) == 1
+}
+
+test "leaving a week that's under way asks first, and Back returns to it" {
+  tab = open_first_week()
+  draw(tab, [(725.0, 550.0)])
+  let_go(tab)
+  tab.click("New week")
+  tab.click("Cancel")
+  expect tab.address() == "/?week=1"
+
+  tab.click("Drop it again")
+  tab.click("New week")
+  tab.click("Start")
+  expect tab.address() != "/?week=1" and tab.is_visible("Draw how the line will hang")
+  expect place_of(tab, ".garment").1 == 95.0
+  tab.back()
+  expect tab.texts(css(".score")) == ["61 / 100"]
+}
+
+test "clicking about at random breaks nothing" {
+  set_time_limit(120s)
+  open_first_week().run_random_steps(60)
+}

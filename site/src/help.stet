@@ -1,0 +1,43 @@
+import widgets/dialog
+import widgets/shortcuts { KeyCaps }
+import ./rules/marks
+
+pub view Help(on.close) {
+  <dialog.Dialog aria-label="How to play" on.close={on.close()}>
+    <div class="help">
+      <h2>"How to play"</h2>
+      <p>
+        "The ruler shows how long the rope is, and where along it each garment is pegged."
+        " Draw the shape that you think the loaded line will take, and then let go of the rope."
+      </p>
+      <p>
+        "Drag to draw freehand, and draw over any part to redo it."
+        " Or tap to pin a corner, which you can then drag. The dots are a metre apart."
+      </p>
+      <h3>"The marks"</h3>
+      <dl>
+        <dt class="depth">"Depth, {marks.for_depth}"</dt>
+        <dd>"How far the line sinks. Within {marks.exact_depth} cm is spot on."</dd>
+        <dt class="low-point">"Low point, {marks.for_low_point}"</dt>
+        <dd>"Where it's lowest. Within {marks.exact_low_point} cm is spot on."</dd>
+        <dt class="kinks">"Kinks, {marks.for_kinks}"</dt>
+        <dd>
+          "A corner for each garment that plainly bends the rope."
+          " A stray corner costs {marks.per_stray}."
+        </dd>
+      </dl>
+      <h3>"With a keyboard"</h3>
+      <dl>
+        <dt>"Arrow keys"</dt>
+        <dd>"Move the pencil, once you've tabbed to the picture. Shift moves it a metre."</dd>
+        <dt><KeyCaps keys="space"/></dt>
+        <dd>"Pin a corner."</dd>
+        <dt><KeyCaps keys="enter"/></dt>
+        <dd>"Let go of the rope."</dd>
+        <dt><KeyCaps keys="mod+z"/></dt>
+        <dd>"Undo."</dd>
+      </dl>
+      <button class="primary" on.click={on.close()}>"Back to the washing"</button>
+    </div>
+  </dialog.Dialog>
+}
