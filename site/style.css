@@ -10,6 +10,10 @@
   --side-gap: 1.5rem;
 }
 
+@media (width >= 1600px) and (height >= 900px) {
+  :root { font-size: 125% }
+}
+
 :root, body { background: light-dark(#faf5ea, #1d1a19) }
 p, h1, h2, h3 { margin: 0 }
 h2, h3 { font-family: var(--font-heading) }
@@ -42,5 +46,5 @@ h2, h3 { font-family: var(--font-heading) }
 }
 
 .page > header { display: flex; flex-wrap: wrap; align-items: center; justify-content: center; gap: 0 1rem; min-height: 5.5rem }
-.title { display: flex; flex: 1 0 auto; align-items: center; min-height: 3rem }
-h1 { margin-inline-end: auto; font-size: clamp(1.35rem, 2.6vw, 2rem) }
+.title { display: flex; flex: 1 1 auto; align-items: center; min-height: 3rem }
+h1 { margin-inline-end: auto; font-size: clamp(min(1.35rem, 6vw), 2.6vw, 2rem) }

@@ -77,3 +77,17 @@ test "clicking about at random breaks nothing" {
   set_time_limit(120s)
   open_first_week().run_random_steps(60)
 }
+
+test "the picture and the main button are on the screen together, with nothing off the side" {
+  tab = open_first_week()
+  (width, height) =
+    each((320, 640), (390, 720), (768, 1024), (1024, 640), (1280, 720), (1920, 1080))
+  tab.resize(width, height)
+  draw(tab, [(725.0, 550.0)])
+  let_go(tab)
+  expect not tab.overflows_horizontally(css("html"))
+  for target in [scene(), "On to Tuesday"] {
+    box = tab.bounding_box(target)
+    expect box.y >= 0.0 and box.y + box.height <= F64(height)
+  }
+}

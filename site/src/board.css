@@ -18,6 +18,11 @@ hgroup h2 { font-size: 1.6rem }
 .buttons button { min-width: 2.9rem; height: 2.9rem; font-size: 1rem }
 .buttons .primary { flex: 1 }
 
+/* In a short window the notes run off the bottom, so the buttons go above them. */
+@media (height < 720px) {
+  .board { grid-template-areas: "frame heading" "frame buttons" "frame notes"; grid-template-rows: auto auto 1fr }
+}
+
 @media (width < 660px), (orientation: portrait) {
   .board { grid-template: "heading" "frame" "buttons" "notes" / minmax(0, 1fr) }
 }

@@ -8,6 +8,12 @@ fn capitalised(words: Str) -> Text { words[..1].upper_ascii() + words[1..] }
 pub view Briefing(line: Line, day: Day) {
   live rise = line.right.y - line.left.y
 
+  if day == :monday {
+    <p>
+      "Two households share one line across the valley."
+      " What shape will it take once the washing is on it?"
+    </p>
+  }
   <dl class="facts">
     <div><dt>"Rope"</dt><dd>{figures.metres(line.length())}</dd></div>
     <div><dt>"Across"</dt><dd>{figures.metres(line.span())}</dd></div>

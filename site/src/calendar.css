@@ -21,7 +21,7 @@ li {
   position: relative;
   display: grid;
   place-content: start center;
-  width: 2.55rem;
+  width: min(2.55rem, 10.5vw);
   height: 2.9rem;
   margin: 0;
   padding-top: 0.4rem;

@@ -5,6 +5,7 @@
   -webkit-user-select: none;
 }
 
+.scene:focus:not(:focus-visible) { outline: none }
 .sketching { cursor: crosshair; touch-action: none }
 
 /* The labels would be too small to read if they shrank with the picture. */

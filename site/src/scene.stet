@@ -92,7 +92,10 @@ pub view Scene() {
         swing={game.fall?.swing_of(garment) else 0.0}
       />
     }
-    if game.verdict is some(verdict) { <corrections.Kinks verdict={verdict}/> }
+    if game.verdict is some(verdict) {
+      <pencil.Ghost curve={game.sketch}/>
+      <corrections.Kinks verdict={verdict}/>
+    }
   </svg>
 }
 

@@ -12,7 +12,7 @@ const gauge_margin = 0.4
 
 pub view Gauges(verdict: Verdict, rope: Curve, sketch: Curve) {
   <RopeUsed sketched={sketch.length()} real={rope.length()}/>
-  <DepthGauge error={verdict.depth.error()} rope={rope} drawn={sketch.low_point()}/>
+  <DepthGauge error={verdict.depth.error()} real={rope.low_point()} sketch={sketch}/>
   <LowPointGauge
     error={verdict.low_point.error()}
     real={rope.low_point()}
@@ -31,17 +31,17 @@ view RopeUsed(sketched: F64, real: F64) {
 }
 
 // It stands on the higher peak's rock, where there's no house in the way.
-view DepthGauge(error: Int, rope: Curve, drawn: Point) {
-  live real = rope.low_point()
-  live is_left = rope.start().y >= rope.end().y
+view DepthGauge(error: Int, real: Point, sketch: Curve) {
+  live drawn = sketch.low_point()
+  live is_left = sketch.start().y >= sketch.end().y
   live x = if @is_left { gauge_margin } else { picture_width - gauge_margin }
-  live (from, to) = (Point { x: @x, y: drawn.y }, Point { x: @x, y: @real.y })
+  live (from, to) = (Point { x: @x, y: @drawn.y }, Point { x: @x, y: real.y })
 
   <g class="correction depth">
-    <Gauge drawn={drawn} from={@from} to={@to} real={@real}/>
+    <Gauge drawn={@drawn} from={@from} to={@to} real={real}/>
     <Label
       text={figures.depth_error(error)}
-      at={Point { x: @x, y: max(min(drawn.y, @real.y) - 0.5, 1.4) }}
+      at={Point { x: @x, y: max(min(@drawn.y, real.y) - 0.5, 1.4) }}
       lean={if @is_left { 1.0 } else { -1.0 }}
     />
   </g>
@@ -91,7 +91,7 @@ pub view Kinks(verdict: Verdict) {
     for kink in verdict.kinks key kink.garment.peg {
       <g class="kink" class.missing={not kink.is_drawn}>
         <circle class="ring" transform={svg.move_to(kink.at)} r="27"/>
-        <Label text={if kink.is_drawn { "✓" } else { "missing" }} at={kink.at + Point { y: 0.62 }}/>
+        <Label text={if kink.is_drawn { "✓" } else { "missing" }} at={kink.at + Point { y: 0.68 }}/>
       </g>
     }
     for i, stray in verdict.strays key i {

@@ -11,6 +11,11 @@ pub view Stroke(curve: Curve) {
   <polyline class="sketch" points={@path}/>
 }
 
+// Drawn over the washing, so that a garment doesn't hide where the sketch went.
+pub view Ghost(curve: Curve) {
+  <polyline class="ghost-line" points={svg.points(curve.points)}/>
+}
+
 pub view Pins(pins: List<Point>) {
   for i, pin in pins key i {
     <g transform={svg.move_to(pin)}><circle class="pin" r="11"/></g>

@@ -3,7 +3,7 @@ import ./line { Kind }
 
 pub table Day | label: Str  | title: Str                | is_uneven: Bool {
   monday      | "Monday"    | "One wet overcoat"        | false
-  tuesday     | "Tuesday"   | "A sheet and more"        | false
+  tuesday     | "Tuesday"   | "A light wash"            | false
   wednesday   | "Wednesday" | "Both households at once" | false
   thursday    | "Thursday"  | "Uneven peaks"            | true
   friday      | "Friday"    | "A full basket"           | true
