@@ -1,11 +1,30 @@
 // What a player does, and what they see, for the page tests. Places are in the picture's
 // centimetres, measured from its top left corner.
-import test_tabs { BrowserTab, css, open_tab, wait }
+import json
+import test_tabs { BrowserTab, css, open_blank_tab, open_tab, wait }
+import ./rules/days { Day }
+import ./rules/deal { deal }
+import ./rules/sketch { Sketch }
+import ./rules/week { Diary, WeekNumber }
 
 // Monday has 11 m of rope between posts at (225, 350) and (1175, 350), with a 9 kg overcoat 4.5 m
 // along it. If the rope weighed nothing, its legs of 4.5 m and 6.5 m would meet 3.59 m from the
 // left post and 2.71 m down, at (584, 621).
 pub fn open_first_week() -> BrowserTab { open_tab("/?week=1") }
+
+// Opens a week in which a straight line was handed in on each of the days before this one.
+pub fn open_on(number: WeekNumber, today: Day, best_total: Int = 0) -> BrowserTab {
+  var diary = Diary { best_total }
+  for day in Day.all[..Int(today)] {
+    diary.open(number).hand_in(day, Sketch(deal(number, day).line).curve())
+    diary.open(number).go_on_from(day)
+  }
+
+  tab = open_blank_tab()
+  tab.store(:local, "diary", json.encode(diary))
+  tab.visit("/?week={number}")
+  tab
+}
 
 pub fn scene() -> Text { css("#scene") }
 

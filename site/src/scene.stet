@@ -17,7 +17,7 @@ const finger_reach = 20.0
 
 fn metres_per_pixel(event: PointerEvent) -> F64 { picture_width / event.width }
 
-fn place_of(event: PointerEvent) -> Point {
+fn place_under(event: PointerEvent) -> Point {
   scale = metres_per_pixel(event)
   Point { x: event.x * scale, y: picture_height - event.y * scale }
 }
@@ -25,7 +25,7 @@ fn place_of(event: PointerEvent) -> Point {
 fn press(event: PointerEvent) {
   if event.button != 0 { return }
   reach = if event.touch { finger_reach } else { cursor_reach }
-  game.press(event.id, place_of(event), reach * metres_per_pixel(event))
+  game.press(event.id, place_under(event), reach * metres_per_pixel(event))
 }
 
 fn use_key(event: KeyEvent) {
@@ -71,7 +71,7 @@ pub view Scene() {
     tabindex="0"
     on.keydown={use_key(event)}
     on.pointerdown={press(event)}
-    on.pointermove={game.move(event.id, place_of(event))}
+    on.pointermove={game.move(event.id, place_under(event))}
     on.pointerup={game.release(event.id)}
     on.pointercancel={game.cancel(event.id)}
   >

@@ -1,5 +1,5 @@
 import test_tabs { BrowserTab, css }
-import ./playing { draw, let_go, open_first_week }
+import ./playing { draw, let_go, open_first_week, open_on }
 import ./rules/days { Day }
 import ./rules/deal { deal }
 
@@ -50,6 +50,22 @@ test "a whole week is added up, shared, and followed by another" {
   expect tab.is_disabled("Let go of the rope")
   tab.back()
   expect tab.texts(css(".total")) == ["661 / 700"]
+}
+
+test "a better week replaces the best total, and a worse one doesn't" {
+  best = each(600, 5)
+  tab = open_on(1, :sunday, best_total: best)
+  draw(tab, [(625.0, 726.0)])
+  let_go(tab)
+  tab.click("Bring the washing in")
+  total = tab.texts(css("figcaption strong")).sum(it => it.to_int() else panic("It isn't a score."))
+  expect tab.texts(css(".total")) == ["{total} / 700"]
+  expect (tab.stored(:local, "diary") else "").contains(`"best_total":` + "{max(best, total)}")
+  expect tab.is_visible("Your best is 600.") == (best == 600)
+
+  // Six straight lines missed by 2.71, 2.83, 2.91, 2.34, 1.62 and 2.32 m, and Sunday's was right.
+  expect tab.texts(css(".depth .headline")) == ["2.10 m out on average"]
+  expect tab.texts(css(".kinks .headline")) == ["1 of 12 drawn"]
 }
 
 expect describe(Habit { average_miss: 5, under: 0, over: 0 }, "shallow", "deep")
