@@ -10,6 +10,7 @@ test "the length, the gap, the peg and the weight are all shown before drawing" 
   expect tab.texts(css(".caption")) == ["9.5 m across", "11 m"]
   expect tab.texts(css(".tag")) == ["9 kg"]
   expect place_of(tab, ".garment").0 - place_of(tab, ".ruler").0 == 450.0
+  expect tab.attribute(css(".numeral", text: "4"), "x") == "400"
 }
 
 test "a click pins a corner, which can be dragged, undone and cleared" {

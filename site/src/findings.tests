@@ -13,6 +13,8 @@ test "a shallow V with its corner too far right is told so, and keeps its kink" 
     == ["0.71 m too shallow", "1.41 m too far right", "1 of 1 drawn"]
   expect tab.texts(css(".earned")) == ["22 / 40", "9 / 30", "30 / 30"]
   expect tab.texts(css(".score")) == ["61 / 100"]
+  filled = tab.bounding_box(css(".depth .meter div")).width
+  expect (filled / tab.bounding_box(css(".depth .meter")).width).is_near(22.0 / 40.0, 0.01)
   expect tab.texts(css(".detail")) == [
     "The rope sank 2.71 m below the posts. You drew 2.00 m.",
     "It's 3.59 m across from the left post, at the wet overcoat. You put it at 5.00 m.",
@@ -31,6 +33,7 @@ test "the picture's gauges run from the sketch's low point to the rope's" {
   expect is_at(place_of(tab, ".ring"), 584.0, 621.0)
 
   // The sketch's legs are 4.03 m and 8.28 m long.
+  expect tab.attribute(css(".used"), "d") == "M0 6H1230"
   expect tab.texts(css(".correction text")) == [
     "Your sketch takes 12.3 m of rope. The line has 11 m.",
     "0.79 m too deep",

@@ -19,6 +19,7 @@ test "uneven peaks and the quilt are stated, and drawn as stated" {
   expect joints[0] == (225.0, 510.0) and joints[46] == (1175.0, 310.0)
   expect tab.texts(css(".depth .detail"))
     == ["The rope sank 2.16 m below the lower post. You drew 1.00 m."]
+  expect tab.has_text(css(".low-point .detail"), "3.93 m across from the left post, at the quilt.")
   expect tab.texts(css(".kinks .detail"))
     == ["You caught the quilt (53°). The rest bend the rope too little to count."]
 }

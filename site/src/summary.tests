@@ -1,5 +1,5 @@
 import test_tabs { BrowserTab, css }
-import ./playing { draw, let_go, open_first_week, open_on }
+import ./playing { draw, is_at, let_go, open_first_week, open_on, points_of }
 import ./rules/days { Day }
 import ./rules/deal { deal }
 
@@ -66,6 +66,11 @@ test "a better week replaces the best total, and a worse one doesn't" {
   // Six straight lines missed by 2.71, 2.83, 2.91, 2.34, 1.62 and 2.32 m, and Sunday's was right.
   expect tab.texts(css(".depth .headline")) == ["2.10 m out on average"]
   expect tab.texts(css(".kinks .headline")) == ["1 of 12 drawn"]
+
+  // Their low points missed by 1.16, 0.18, 1.07, 3.24, 3.00 and 2.85 m, and Sunday's by 0.07 m.
+  expect tab.texts(css(".low-point .headline")) == ["1.65 m out on average"]
+  expect points_of(tab, ".sky-monday .sketch") == [(225.0, 350.0), (1175.0, 350.0)]
+  expect is_at(points_of(tab, ".sky-monday .rope")[18], 584.0, 621.0)
 }
 
 expect describe(Habit { average_miss: 5, under: 0, over: 0 }, "shallow", "deep")
