@@ -45,6 +45,14 @@ h2, h3 { font-family: var(--font-heading) }
   padding: 0 clamp(0.6rem, 2vw, 1.5rem) 1rem;
 }
 
-.page > header { display: flex; flex-wrap: wrap; align-items: center; justify-content: center; gap: 0 1rem; min-height: 5.5rem }
+.page > header {
+  display: flex;
+  flex-wrap: wrap;
+  align-items: center;
+  justify-content: center;
+  gap: 0 1rem;
+  min-height: 5.5rem;
+}
+
 .title { display: flex; flex: 1 1 auto; align-items: center; min-height: 3rem }
 h1 { margin-inline-end: auto; font-size: clamp(min(1.35rem, 6vw), 2.6vw, 2rem) }

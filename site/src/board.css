@@ -9,7 +9,15 @@
 }
 
 hgroup { grid-area: heading; display: grid; gap: 0 }
-hgroup p { color: var(--primary-text); font-size: 0.8rem; font-weight: 700; letter-spacing: 0.1em; text-transform: uppercase }
+
+hgroup p {
+  color: var(--primary-text);
+  font-size: 0.8rem;
+  font-weight: 700;
+  letter-spacing: 0.1em;
+  text-transform: uppercase;
+}
+
 hgroup h2 { font-size: 1.6rem }
 
 .frame { grid-area: frame; container-type: inline-size }
@@ -20,7 +28,10 @@ hgroup h2 { font-size: 1.6rem }
 
 /* In a short window the notes run off the bottom, so the buttons go above them. */
 @media (height < 720px) {
-  .board { grid-template-areas: "frame heading" "frame buttons" "frame notes"; grid-template-rows: auto auto 1fr }
+  .board {
+    grid-template-areas: "frame heading" "frame buttons" "frame notes";
+    grid-template-rows: auto auto 1fr;
+  }
 }
 
 @media (width < 660px), (orientation: portrait) {

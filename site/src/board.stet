@@ -35,7 +35,8 @@ fn announcement() -> Text {
   offset = (game.pencil else return "") - game.round.line.left
   side = if offset.y > 0.0 { "above" } else { "below" }
   pins = game.pad.sketch.pins().size.with_noun("corner", "corners")
-  "{figures.metres(offset.x)} across, and {figures.metres(offset.y.abs())} {side} the left post. {pins} pinned."
+  "{figures.metres(offset.x)} across, and {figures.metres(offset.y.abs())} {side} the left post."
+    + " {pins} pinned."
 }
 
 view SketchButtons() {

@@ -48,6 +48,11 @@ li::before {
   background: #a67c4e;
 }
 
-.scored { border-color: transparent; background: linear-gradient(var(--sky-top), var(--sky-bottom)) border-box; color: #2b3150 }
+.scored {
+  border-color: transparent;
+  background: linear-gradient(var(--sky-top), var(--sky-bottom)) border-box;
+  color: #2b3150;
+}
+
 li[aria-current] { outline: 2px solid var(--primary); font-weight: 700 }
 strong { font: 700 1.05rem/1.1 var(--font-heading) }

@@ -15,7 +15,13 @@
   background: var(--card);
 }
 
-h3 { color: var(--aspect-text); font: 700 0.8rem var(--font-sans); letter-spacing: 0.08em; text-transform: uppercase }
+h3 {
+  color: var(--aspect-text);
+  font: 700 0.8rem var(--font-sans);
+  letter-spacing: 0.08em;
+  text-transform: uppercase;
+}
+
 .earned { font-weight: 600; font-variant-numeric: tabular-nums }
 .meter, .headline, .detail { grid-column: 1 / -1 }
 .meter { height: 5px; overflow: hidden; border-radius: 3px; background: var(--border) }

@@ -5,7 +5,8 @@ import ./rules/marks
 pub view Help(on.close) {
   <dialog.Dialog aria-label="How to play" on.close={on.close()}>
     <div class="help">
-      <h2>"How to play"</h2>
+      // With the focus up here, a small screen opens at the top and not at the button.
+      <h2 tabindex="-1" autofocus>"How to play"</h2>
       <p>
         "The ruler shows how long the rope is, and where along it each garment is pegged."
         " Draw the shape that you think the loaded line will take, and then let go of the rope."

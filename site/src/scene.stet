@@ -82,7 +82,7 @@ pub view Scene() {
     <measures.Ruler line={@line}/>
     if game.phase == :sketching { <Draft/> } else { <pencil.Stroke curve={game.sketch}/> }
     if game.verdict is some(verdict) {
-      <corrections.Gauges verdict={verdict} rope={game.round.curve()} sketch={game.sketch}/>
+      <corrections.Gauges verdict={verdict} round={game.round} sketch={game.sketch}/>
     }
     <washing.Rope points={@rope}/>
     for garment in @line.garments key garment.peg {

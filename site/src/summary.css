@@ -5,7 +5,14 @@ h2 { font-size: 1.6rem; outline: none }
 .total { color: var(--muted-foreground) }
 .total strong { color: var(--foreground); font: 700 3.6rem/1.1 var(--font-heading) }
 
-figure { margin: 0; padding: 0.45rem; border-radius: 4px; background: var(--card); box-shadow: 0 1px 2px #0002, 0 4px 14px #0001 }
+figure {
+  margin: 0;
+  padding: 0.45rem;
+  border-radius: 4px;
+  background: var(--card);
+  box-shadow: 0 1px 2px #0002, 0 4px 14px #0001;
+}
+
 figure:nth-of-type(odd) { rotate: -0.7deg }
 figure:nth-of-type(even) { rotate: 0.6deg }
 figure svg { --enlarge: 1.5; background: linear-gradient(var(--sky-top), var(--sky-bottom) 75%) }

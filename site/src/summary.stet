@@ -17,8 +17,8 @@ action copy_result() {
   skip if running
 
   scores = progress.outcomes.map(outcome => "{outcome.verdict.score()}").join(" · ")
-  result = "How the Washing Hangs, week {progress.number}: {progress.total} / 700\n{scores}\n{window.location.href}"
-  if await Clipboard.write(result) {
+  heading = "How the Washing Hangs, week {progress.number}: {progress.total} / 700"
+  if await Clipboard.write("{heading}\n{scores}\n{window.location.href}") {
     toasts.show("Copied. The link gives a friend the same seven lines.", kind: :success)
   } else {
     toasts.show("This browser wouldn't copy it, but this page's address gives the same week.")

@@ -1,4 +1,10 @@
-.correction { fill: none; stroke-linecap: round; stroke-linejoin: round; animation: appear 0.45s backwards }
+.correction {
+  fill: none;
+  stroke-linecap: round;
+  stroke-linejoin: round;
+  animation: appear 0.45s backwards;
+}
+
 .low-point { animation-delay: 0.25s }
 .kinks { animation-delay: 0.5s }
 

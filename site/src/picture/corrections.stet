@@ -3,6 +3,7 @@
 import ../rules/curve { Curve }
 import ../rules/ground { picture_width }
 import ../rules/point { Point }
+import ../rules/round { Round }
 import ../rules/ruler
 import ../rules/verdict { Verdict }
 import ./figures
@@ -10,14 +11,12 @@ import ./svg
 
 const gauge_margin = 0.4
 
-pub view Gauges(verdict: Verdict, rope: Curve, sketch: Curve) {
-  <RopeUsed sketched={sketch.length()} real={rope.length()}/>
-  <DepthGauge error={verdict.depth.error()} real={rope.low_point()} sketch={sketch}/>
-  <LowPointGauge
-    error={verdict.low_point.error()}
-    real={rope.low_point()}
-    drawn={sketch.low_point()}
-  />
+pub view Gauges(verdict: Verdict, round: Round, sketch: Curve) {
+  live bottom = round.curve().low_point()
+
+  <RopeUsed sketched={sketch.length()} real={round.settled_length()}/>
+  <DepthGauge error={verdict.depth.error()} real={@bottom} sketch={sketch}/>
+  <LowPointGauge error={verdict.low_point.error()} real={@bottom} drawn={sketch.low_point()}/>
 }
 
 // Lays the sketch out straight along the ruler, which shows why its depth was wrong.

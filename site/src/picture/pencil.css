@@ -10,7 +10,12 @@
   font: italic 600 calc(var(--lettering) * 1.35) var(--font-heading);
 }
 
-.beckon { fill: none; stroke: var(--pencil); stroke-width: 4; animation: beckon 1.8s ease-out infinite }
+.beckon {
+  fill: none;
+  stroke: var(--pencil);
+  stroke-width: 4;
+  animation: beckon 1.8s ease-out infinite;
+}
 
 @keyframes beckon {
   from { scale: 0.3 }

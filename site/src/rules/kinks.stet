@@ -64,7 +64,7 @@ fn pair_up(
   kinks
 }
 
-// Returns the sharp corners that no garment could make. A hump is always one, as nothing pulls up.
+// Returns the sharp corners that no garment could make. A hump is one even at a peg.
 pub fn strays(round: Round, sketch: Curve) -> List<Point> {
   rope = round.curve()
   pegs = round.line.garments.map(garment => round.peg_of(garment).x)
