@@ -52,6 +52,8 @@ These are **only tested**:
 
 - That the shape is the one that a real rope would take. It's compared with a catenary, a
   right-angled triangle, the balance of forces at each joint, and a simulated rope left to swing.
+- The two small helpers that the claims share with the check: the distance between two points, and
+  where each of the ground's points is.
 - That good lines are found at all. At least one in ten passes, and the page gives up after 1,000.
 - Measuring a sketch, finding its kinks, and keeping the three kinds of mistake apart.
 - All that the page shows: that **every weight is shown beforehand**, that the coil and the rope are
