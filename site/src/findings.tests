@@ -1,5 +1,5 @@
 import test_tabs { css, wait }
-import ./playing { draw, is_at, let_go, open_first_week, place_of, points_of }
+import ./playing { draw, is_at, let_go, open_first_week, open_on, place_of, points_of, scene }
 
 with test_tabs
 
@@ -54,6 +54,32 @@ test "a smooth curve is told which kink it's missing" {
   expect tab.texts(css(".kinks .headline")) == ["0 of 1 drawn"]
   expect tab.texts(css(".kinks .detail")) == ["Missing: the wet overcoat (56°)."]
   expect tab.texts(css(".kink.missing")) == ["missing"]
+}
+
+test "a smooth bowl through the true low point scores 70, by mouse or by a finger on a phone" {
+  // The posts are at (250, 410) and (1150, 310).
+  bowl = List.filled_by(61, i => {
+    x = 250.0 + 15.0 * F64(i)
+    (width, rise) = if x < 553.0 { (303.0, 251.0) } else { (597.0, 351.0) }
+    (x, 661.0 - rise * ((x - 553.0) / width).powi(2))
+  })
+
+  tab = open_on(2, :friday)
+  if each("mouse", "finger") == "mouse" {
+    draw(tab, bowl)
+  } else {
+    tab.resize(390, 720)
+    tab.finger_down(scene(), bowl[0].0, bowl[0].1)
+    for (x, y) in bowl[1..] { tab.finger_move(scene(), x, y) }
+    tab.finger_up()
+  }
+
+  let_go(tab)
+  expect tab.texts(css(".kinks .headline")) == ["0 of 2 drawn"]
+  expect tab.texts(css(".earned")) == ["40 / 40", "30 / 30", "0 / 30"]
+  expect tab.texts(css(".score")) == ["70 / 100"]
+  expect tab.texts(css(".kink.missing")) == ["missing", "missing"]
+  expect tab.count(css(".stray")) == 0
 }
 
 test "a corner where nothing hangs is crossed out" {
