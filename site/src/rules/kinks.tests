@@ -9,13 +9,29 @@ fn place(round: Round, across: F64, down: F64) -> Point {
   Point { x: round.line.left.x + across, y: round.curve().brim() - down }
 }
 
-// One stroke from post to post, on which the pointer is heard every `step` metres.
-fn dragged(round: Round, height_at: fn(F64) -> F64, step: F64 = 0.1) -> Curve {
+// A pointer lands on a whole pixel, whose size is in the picture's metres.
+table Pointer | pixel: F64 {
+  exact       | 0.0001
+  mouse       | 0.016
+  finger      | 0.038
+}
+
+// How many centimetres the pointer moves across between one event and the next.
+type Step = Int where 1 <= it <= 25
+
+// One stroke from post to post.
+fn dragged(
+  round: Round,
+  height_at: fn(F64) -> F64,
+  pointer: Pointer = :exact,
+  step: Step = 10,
+) -> Curve {
   (left, right) = (round.line.left, round.line.right)
   var sketch = Sketch(round.line), x = left.x, last = left
   while x < right.x {
-    x = min(x + step, right.x)
-    next = Point { x, y: height_at(x) }
+    x = min(x + F64(step) / 100.0, right.x)
+    (column, row) = ((x / pointer.pixel).round(), (height_at(x) / pointer.pixel).round())
+    next = Point { x: column, y: row } * pointer.pixel
     sketch.draw(last, next)
     last = next
   }
@@ -23,10 +39,29 @@ fn dragged(round: Round, height_at: fn(F64) -> F64, step: F64 = 0.1) -> Curve {
   sketch.curve()
 }
 
-// The height of two half parabolas that start at the posts and meet, level, at `bottom`.
-fn bowl(round: Round, bottom: Point, x: F64) -> F64 {
+type Sweep = parabola | ellipse | sine | catenary
+
+// The height of two half sweeps that start at the posts and meet, level, at `bottom`.
+fn bowl(round: Round, bottom: Point, x: F64, sweep: Sweep = :parabola) -> F64 {
   post = if x < bottom.x { round.line.left } else { round.line.right }
-  bottom.y + (post.y - bottom.y) * ((x - bottom.x) / (post.x - bottom.x)).powi(2)
+  along = (x - bottom.x) / (post.x - bottom.x)
+  risen = match sweep {
+    :parabola => along * along
+    :ellipse => 1.0 - (1.0 - along * along).sqrt()
+    :sine => 1.0 - (90.0 * along).to_radians().cos()
+    :catenary => ((2.0 * along).cosh() - 1.0) / (2.0.cosh() - 1.0)
+  }
+
+  bottom.y + (post.y - bottom.y) * risen
+}
+
+// This runs straight from the left post to `tip`, and is a bowl from there on.
+fn half_bowl(round: Round, tip: Point, x: F64) -> F64 {
+  if x < tip.x {
+    Curve { points: [round.line.left, tip] }.height_at(x)
+  } else {
+    bowl(round, tip, x)
+  }
 }
 
 fn judge_bowl(week: Int, day: Day, across: F64, down: F64) -> Verdict {
@@ -60,10 +95,7 @@ test "a plain parabola misses even a faint kink" {
 
 test "a corner counts beside a sweep, and the sweep doesn't" {
   round = deal(12, :tuesday)
-  tip = place(round, 4.0, 2.9)
-  straight = Curve { points: [round.line.left, tip] }
-  sketch = dragged(round, x => if x < tip.x { straight.height_at(x) } else { bowl(round, tip, x) })
-  verdict = judge(round, sketch)
+  verdict = judge(round, dragged(round, x => half_bowl(round, place(round, 4.0, 2.9), x)))
   expect ticks(verdict) == ["sheet drawn", "trousers missing"] and verdict.kink_marks() == 15
 }
 
@@ -95,4 +127,54 @@ test "a shallow pin catches the quilt" {
   sketch.add_pin(place(round, 7.6, 1.2))
   verdict = judge(round, sketch.curve())
   expect (verdict.depth_marks(), verdict.low_point_marks(), verdict.kink_marks()) == (10, 30, 30)
+}
+
+test "a smooth sweep through the true low point has no corner" (
+  week: u32,
+  day: Day,
+  sweep: Sweep,
+  pointer: Pointer,
+  step: Step,
+) {
+  round = deal(week, day)
+  bottom = round.curve().low_point()
+  verdict = judge(round, dragged(round, x => bowl(round, bottom, x, sweep), pointer, step))
+  expect verdict.kinks_drawn() == 0 and verdict.strays.is_empty()
+}
+
+// The bottom is from 60 cm inside one post to 60 cm inside the other, and from 0.5 m to 4 m down.
+test "a bowl has no corner, however lopsided or tight" (week: u32, day: Day, across: u8, down: u8) {
+  round = deal(week, day)
+  room = round.line.span() - 1.2
+  bottom = place(round, 0.6 + room * F64(across) / 255.0, 0.5 + 3.5 * F64(down) / 255.0)
+  verdict = judge(round, dragged(round, x => bowl(round, bottom, x)))
+  expect verdict.kinks_drawn() == 0 and verdict.strays.is_empty()
+}
+
+test "one corner earns nothing for the sweep beside it" (week: u32, day: Day) {
+  round = deal(week, day)
+  sketch = dragged(round, x => half_bowl(round, round.curve().low_point(), x))
+  expect judge(round, sketch).kinks_drawn() <= 1
+}
+
+test "rounding off the rope's corners costs nothing for kinks" (week: u32, day: Day) {
+  round = deal(week, day)
+  rope = round.curve()
+  expect judge(round, dragged(round, x => rounded(rope, x))).kink_marks() == 30
+}
+
+test "a smooth wave where nothing hangs has no strays, but a sharp notch has three" {
+  // The overcoat hangs at 5.84 m, and the right post is at 11.75 m.
+  round = deal(1, :monday)
+  rope = round.curve()
+  wave = dragged(round, x => {
+    turns = 2.0 * max(x - 5.84, 0.0) / (11.75 - 5.84)
+    rope.height_at(x) + 0.4 * (360.0 * turns).to_radians().sin()
+  })
+
+  verdict = judge(round, wave)
+  expect verdict.strays.is_empty() and verdict.kink_marks() == 30
+
+  notch = dragged(round, x => rope.height_at(x) + max(0.0, 0.6 - (x - 9.05).abs()))
+  expect judge(round, notch).strays.size == 3
 }
