@@ -30,6 +30,27 @@ It's written in Stet, whose pages are experimental. It has only been tried in Ch
   too shallow, or if the corner has moved along with the low point, so that the same mistake isn't
   charged again. A sharp corner that no garment makes costs 6.
 
+## What counts as a corner
+
+A corner is a place where the sketch's turn is gathered, with straighter line on both sides. An even
+sweep isn't one, however tightly it curves, so it's neither ticked nor charged as a stray. A tip
+that's rounded off within 15 cm to each side still counts. To tell, the metre or so of line on each
+side of a bend is fitted with a corner and with a smooth sweep (site/src/rules/corners.stet).
+
+A shaky hand and a faint corner can't always be told apart. **The rule is that a faint corner only
+counts in a sketch that also has a plain one.** A corner is plain if it's a pin, or if it fits three
+times better than any sweep, and faint if it fits just a fifth better.
+
+**Its limit** is that a wobble can still mislead it, either way:
+
+- A shake of 1 cm can hide a kink of under 15°, and one of 2.5 cm a kink of about 25°. If it hides
+  the only plain corner, the faint ones go with it. A finger that traces the rope on a phone loses a
+  kink in up to 1 round in 100.
+- Beside a plain corner, a wobble can be taken for a faint one. And the jolts of a quick finger on a
+  very shallow or very steep bowl can pass for a plain one, as can the straight pieces of a flick.
+- A dragged corner can be read as part of a curve if it's less than a metre from another, or if the
+  metre of line beside it turns more than it does. A pin never is.
+
 ## The rules, and how they're kept
 
 The solver only proposes a shape. It's checked on every deal, and a line that fails is thrown away.
@@ -55,7 +76,9 @@ These are **only tested**:
 - The two small helpers that the claims share with the check: the distance between two points, and
   where each of the ground's points is.
 - That good lines are found at all. At least one in ten passes, and the page gives up after 1,000.
-- Measuring a sketch, finding its kinks, and keeping the three kinds of mistake apart.
+- Measuring a sketch, finding its kinks, and keeping the three kinds of mistake apart. That includes
+  two rules for every round: **a smooth sweep from post to post, drawn with a steady hand, earns no
+  marks for kinks,** and **tracing the real rope, or pinning its pegs, earns 100.**
 - All that the page shows: that **every weight is shown beforehand**, that the coil and the rope are
   drawn to length, that each garment's drawing fits its box, and the figures in the feedback.
 - Drawing by mouse, touch and keyboard, saving, and playing in two tabs at once.
@@ -73,7 +96,8 @@ keeps it off the ground. It's then eased onto the checked shape.
 | The rest | The screens, from app.stet down. |
 
 Rounds aren't saved, but dealt again from the week's number. So a change to rules/deal.stet changes
-saved and shared weeks too.
+saved and shared weeks too. Nor are marks saved: a saved sketch is marked afresh, and only the best
+total stands as it was earned.
 
 The page uses Stet's look, icons, dialog, toasts, tooltips, shortcuts and extra/undo. It leaves out
 extra/data_table, since the washing is a list of at most five things that has to stay in pegged

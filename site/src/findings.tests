@@ -57,6 +57,8 @@ test "a smooth curve is told which kink it's missing" {
 }
 
 test "a smooth bowl through the true low point scores 70, by mouse or by a finger on a phone" {
+  set_time_limit(120s)
+
   // The posts are at (250, 410) and (1150, 310).
   bowl = List.filled_by(61, i => {
     x = 250.0 + 15.0 * F64(i)

@@ -1,6 +1,7 @@
 // Looks in a sketch for the corners that the garments make. A sketch that is too shallow, or whose
 // low point is in the wrong place, has lost marks for that already, so this allows for both.
-import ./curve { Curve, bend_reach }
+import ./corners { Corner }
+import ./curve { Curve }
 import ./line { Garment }
 import ./point { Point }
 import ./round { Round }
@@ -8,8 +9,7 @@ import ./round { Round }
 // Angles are in degrees. A garment that bends the rope less than this needn't be drawn.
 const plain_kink = 13.0
 
-// A corner counts for a kink if it's this sharp, and has this share of the kink's own bend.
-const faintest_corner = 8.0
+// A corner counts for a kink if it has this share of the kink's own bend.
 const least_share = 0.3
 
 // A corner that's this sharp is a mistake, unless a garment accounts for it.
@@ -21,11 +21,14 @@ const leeway = 0.7
 // A freehand stroke seldom starts right on a post, so a hook this near to one is forgiven.
 const post_leeway = 1.0
 
+// How many metres of line, to each side, can show that a bend is a corner. The shortest won't do
+// for a kink, since a quick sweep is made of short straight pieces, which mustn't earn marks.
+const kink_reaches = [0.9, 1.2, 1.5]
+const stray_reaches = [0.6, 0.9, 1.2, 1.5]
+
 pub data Kink { garment: Garment, at: Point, degrees: F64, is_drawn: Bool }
 
-data Corner { x: F64, degrees: F64 }
-
-fn Corner.is_near(self, x: F64) -> Bool { (@x - x).abs() <= leeway }
+fn is_near(corner: Corner, x: F64) -> Bool { (corner.x - x).abs() <= leeway }
 
 // Returns the kinks that should be drawn, from left to right. There's always the sharpest.
 pub fn find(round: Round, sketch: Curve) -> List<Kink> {
@@ -38,7 +41,7 @@ pub fn find(round: Round, sketch: Curve) -> List<Kink> {
   kinks.sort_by(kink => -kink.degrees)
   kinks.truncate(max(1, kinks.count(kink => kink.degrees >= plain_kink)))
 
-  drawn = corners(with_sag_of(sketch, rope))
+  drawn = corners.find(with_sag_of(sketch, rope), kink_reaches)
   in_place = pair_up(kinks, drawn, x => x)
   shifted = pair_up(kinks, drawn, x => shift_with_low_point(x, rope, sketch))
   is_shifted = shifted.count(it => it.is_drawn) > in_place.count(it => it.is_drawn)
@@ -54,8 +57,8 @@ fn pair_up(
 ) -> List<Kink> {
   for edit kink in kinks {
     x = expected_x(kink.at.x)
-    least = max(faintest_corner, least_share * kink.degrees)
-    matches = unused.filter(corner => corner.degrees >= least and corner.is_near(x))
+    least = least_share * kink.degrees
+    matches = unused.filter(corner => corner.degrees >= least and is_near(corner, x))
     nearest = matches.min_by(corner => (corner.x - x).abs()) else continue
     kink.is_drawn = true
     unused.retain(corner => corner != nearest)
@@ -69,32 +72,14 @@ pub fn strays(round: Round, sketch: Curve) -> List<Point> {
   rope = round.curve()
   pegs = round.line.garments.map(garment => round.peg_of(garment).x)
   var found = List<Point>()
-  for corner in corners(sketch) {
+  for corner in corners.find(sketch, stray_reaches) {
     if corner.degrees.abs() < stray_corner { continue }
     if min(corner.x - rope.start().x, rope.end().x - corner.x) < post_leeway { continue }
     is_at_peg =
-      pegs.any(x => corner.is_near(x) or corner.is_near(shift_with_low_point(x, rope, sketch)))
+      pegs.any(x => is_near(corner, x) or is_near(corner, shift_with_low_point(x, rope, sketch)))
     if corner.degrees < 0.0 or not is_at_peg {
       found.push(Point { x: corner.x, y: sketch.height_at(corner.x) })
     }
-  }
-
-  found
-}
-
-// The places where a curve bends most, no two of which are parts of the same corner.
-fn corners(curve: Curve) -> List<Corner> {
-  var bends = List<Corner>()
-  var x = curve.start().x + bend_reach + 0.1
-  while x < curve.end().x - bend_reach {
-    bends.push(Corner { x, degrees: curve.bend_at(x) })
-    x += 0.05
-  }
-
-  var found = List<Corner>()
-  for bend in bends.sorted_by(it => -it.degrees.abs()) {
-    if bend.degrees.abs() < faintest_corner { break }
-    if found.all(other => (other.x - bend.x).abs() > bend_reach) { found.push(bend) }
   }
 
   found

@@ -178,3 +178,20 @@ test "a smooth wave where nothing hangs has no strays, but a sharp notch has thr
   notch = dragged(round, x => rope.height_at(x) + max(0.0, 0.6 - (x - 9.05).abs()))
   expect judge(round, notch).strays.size == 3
 }
+
+test "a pin is a corner even when the next one is close" {
+  round = deal(1, :monday)
+  var sketch = Sketch(round.line)
+  sketch.add_pin(place(round, 3.2, 2.6))
+  sketch.add_pin(place(round, 3.2 + each(0.4, 0.6, 0.8), 2.6))
+  expect judge(round, sketch.curve()).kink_marks() == 30
+}
+
+// At just under one column a step, the sketch gets ripples on its steep parts.
+test "the ripples that a steady drag leaves aren't corners" {
+  (week, day) = each((462, Day.thursday), (485, Day.friday))
+  round = deal(week, day)
+  bottom = round.curve().low_point()
+  sketch = dragged(round, x => bowl(round, bottom, x, :catenary), step: 9)
+  expect judge(round, sketch).kinks_drawn() == 0
+}

@@ -5,10 +5,10 @@ import ./ground { picture_height }
 import ./line { Line }
 import ./point { Point }
 
-const column_width = 0.1
+pub const column_width = 0.1
 
 // A pin clears this many columns to each side, which leaves it standing alone as a corner.
-const pin_room = 3
+pub const pin_room = 3
 
 // The first and last heights are the posts', and never change.
 pub type Sketch { left_x: F64, heights: List<F64?> }

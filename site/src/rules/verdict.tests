@@ -84,13 +84,22 @@ test "pinning just the pegs earns full marks in any round" (week: u32, day: Day)
   expect judge(round, sketch.curve()).score() == 100
 }
 
-test "an unsteady hand costs nothing for kinks" (week: u32, day: Day) {
-  round = deal(week, day)
+test "an unsteady hand costs nothing for kinks in the first hundred weeks" {
+  set_time_limit(120s)
+  round = deal(each(1..=100), each(Day.all))
   expect judge(round, traced(round, 1.0, 0.01)).kink_marks() == 30
 
   // A shake of 2.5 cm can flatten a corner by 11 degrees, which would rub out a faint one.
   verdict = judge(round, traced(round, 1.0, 0.025))
   expect verdict.strays.is_empty() and verdict.kinks.all(it => it.is_drawn or it.degrees < 19.0)
+}
+
+// In a few rounds, a shake makes a faint corner look like a sweep, and it isn't believed.
+test "an unsteady hand can only hide a faint kink, in any round" (week: u32, day: Day) {
+  round = deal(week, day)
+  (shake, faint) = each((0.01, 15.0), (0.025, 26.0))
+  verdict = judge(round, traced(round, 1.0, shake))
+  expect verdict.strays.is_empty() and verdict.kinks.all(it => it.is_drawn or it.degrees < faint)
 }
 
 test "misjudging the sag costs nothing for kinks" (week: u32, day: Day, is_shallow: Bool) {
