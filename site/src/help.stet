@@ -24,6 +24,7 @@ pub view Help(on.close) {
         <dt class="kinks">"Kinks, {marks.for_kinks}"</dt>
         <dd>
           "A corner for each garment that plainly bends the rope."
+          " A smooth curve earns nothing for kinks."
           " A stray corner costs {marks.per_stray}."
         </dd>
       </dl>
