@@ -1,5 +1,9 @@
+import json
 import test_tabs { css, open_blank_tab, open_tab, wait }
 import ./playing { draw, is_at, let_go, open_first_week, place_of, points_of }
+import ./rules/curve { Curve }
+import ./rules/point { Point }
+import ./rules/week { Diary }
 
 with test_tabs
 
@@ -65,6 +69,24 @@ test "the game can be played when nothing can be saved" {
   let_go(tab)
   tab.click("On to Tuesday")
   expect tab.texts(css(".scored")) == ["Mon 61"] and tab.texts(css("[aria-current]")) == ["Tue"]
+}
+
+test "a saved sketch is marked afresh, and the best total stands" {
+  // This is a smooth bowl for week 4's Monday, whose posts are 7 m up.
+  bowl = List.filled_by(96, i => {
+    across = 0.1 * F64(i)
+    width = if across < 1.3 { 1.3 } else { 8.2 }
+    Point { x: 2.25 + across, y: 4.87 + 2.13 * ((across - 1.3) / width).powi(2) }
+  })
+
+  var saved = Diary { best_total: 700 }
+  saved.open(4).hand_in(:monday, Curve { points: bowl })
+  tab = open_blank_tab()
+  tab.store(:local, "diary", json.encode(saved))
+  tab.visit("/?week=4")
+  expect tab.texts(css(".kinks .headline")) == ["0 of 1 drawn"]
+  expect tab.texts(css(".kinks .earned")) == ["0 / 30"]
+  expect (tab.stored(:local, "diary") else "").contains(`"best_total":700`)
 }
 
 test "a diary that can't be read is started afresh" {
