@@ -57,13 +57,12 @@ fn bends(curve: Curve) -> List<Corner> {
 
 fn clarity_at(curve: Curve, x: F64, reaches: [F64]) -> Clarity {
   if is_pinned(curve, x) { return :plain }
-  close = around(curve, x, close_reach)
-  if Clarity.smooth.is_shown_by(sweep_misfit(close), corner_misfit(close)) { return :smooth }
+  (close_corner, close_sweep) = misfits(around(curve, x, close_reach))
+  if Clarity.smooth.is_shown_by(close_sweep, close_corner) { return :smooth }
 
   var clarity = Clarity.smooth
   for reach in reaches {
-    points = around(curve, x, reach)
-    (corner, sweep) = (corner_misfit(points), sweep_misfit(points))
+    (corner, sweep) = misfits(around(curve, x, reach))
     if Clarity.plain.is_shown_by(corner, sweep) { return :plain }
     if Clarity.faint.is_shown_by(corner, sweep) { clarity = :faint }
   }
@@ -88,44 +87,55 @@ fn around(curve: Curve, x: F64, reach: F64) -> List<Point> {
     .map(across => Point { x: across, y: curve.height_at(x + across) })
 }
 
-// A corner has two straight arms, or one that's straight and one that curves on from the tip.
-fn corner_misfit(points: [Point]) -> F64 {
-  var least = F64.infinity()
+// The mean squares by which the points miss the best corner and the best sweep.
+fn misfits(points: [Point]) -> (F64, F64) {
+  across = points.map(it => it.x)
+  heights = less_straight_line(points.map(it => it.y), across)
+
+  // A corner has two straight arms, or one that's straight and one that curves on from the tip.
+  var corner = F64.infinity()
   for curved_side in [0.0, -1.0, 1.0] {
-    arms = points.map(it => it.x.abs() + max(curved_side * it.x, 0.0).powi(2))
-    least = min(least, misfit(points, [arms]))
+    arms = across.map(x => x.abs() + max(curved_side * x, 0.0).powi(2))
+    corner = min(corner, left_over(heights, less_straight_line(arms, across)))
   }
 
-  least
-}
-
-// A sweep is two parabolas that join smoothly, at the bend or a little to one side of it.
-fn sweep_misfit(points: [Point]) -> F64 {
-  var least = F64.infinity()
+  // A sweep is a parabola, whose curve may change smoothly at the bend or a little to one side.
+  parabola = less_straight_line(across.map(x => x * x), across)
+  off_parabola = less(heights, parabola)
+  var sweep = F64.infinity()
   for join in [0.0, -0.3, 0.3] {
-    throughout = points.map(it => it.x.powi(2))
-    past_join = points.map(it => max(it.x - join, 0.0).powi(2))
-    least = min(least, misfit(points, [throughout, past_join]))
-  }
-
-  least
-}
-
-// The mean square by which the points miss the best mixture of a straight line and these shapes.
-// Each shape has a height for each point. This is least squares, by the Gram-Schmidt process.
-fn misfit(points: [Point], shapes: List<List<F64>>) -> F64 {
-  var rows = [points.map(_ => 1.0), points.map(it => it.x)] + shapes + [points.map(it => it.y)]
-  for later in 1..rows.size {
-    for earlier in 0..later {
-      share = dot(rows[later], rows[earlier]) / dot(rows[earlier], rows[earlier])
-      for i in 0..points.size { rows[later][i] -= share * rows[earlier][i] }
-    }
+    change = less_straight_line(across.map(x => max(x - join, 0.0).powi(2)), across)
+    sweep = min(sweep, left_over(off_parabola, less(change, parabola)))
   }
 
   // On a steep line, a small slip sideways is a large one in height. So measure square to the line.
-  left_over = rows[rows.size - 1]
   run = points[points.size - 1] - points[0]
-  dot(left_over, left_over) / F64(points.size) / (1.0 + (run.y / run.x).powi(2))
+  scale = F64(points.size) * (1.0 + (run.y / run.x).powi(2))
+  (corner / scale, sweep / scale)
+}
+
+// Takes away the straight line that fits best.
+fn less_straight_line(take values: List<F64>, across: [F64]) -> List<F64> {
+  count = F64(across.size)
+  (middle, mean) = (across.sum() / count, values.sum() / count)
+  spread = dot(across, across) - count * middle * middle
+  slope = (dot(values, across) - count * middle * mean) / spread
+  for i, x in across { values[i] -= mean + slope * (x - middle) }
+
+  values
+}
+
+// Takes away the multiple of `shape` that fits best.
+fn less(take values: List<F64>, shape: [F64]) -> List<F64> {
+  multiple = dot(values, shape) / dot(shape, shape)
+  for i, height in shape { values[i] -= multiple * height }
+
+  values
+}
+
+// The sum of the squares that `less` would leave.
+fn left_over(values: [F64], shape: [F64]) -> F64 {
+  dot(values, values) - dot(values, shape).powi(2) / dot(shape, shape)
 }
 
 fn dot(first: [F64], second: [F64]) -> F64 {
