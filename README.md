@@ -44,8 +44,8 @@ times better than any sweep, and faint if it fits just a fifth better.
 **Its limit** is that a wobble can still mislead it, either way:
 
 - A shake of 1 cm can hide a kink of under 15°, and one of 2.5 cm a kink of about 25°. If it hides
-  the only plain corner, the faint ones go with it. A finger that traces the rope on a phone loses a
-  kink in up to 1 round in 100.
+  the only plain corner, the faint ones go with it. Whole pixels are a shake too: tracing the rope
+  loses a kink in up to 1 round in 100 by a finger on a phone, and about 1 in 700 at worst by mouse.
 - Beside a plain corner, a wobble can be taken for a faint one. And the jolts of a quick finger on a
   very shallow or very steep bowl can pass for a plain one, as can the straight pieces of a flick.
 - A dragged corner can be read as part of a curve if it's less than a metre from another, or if the
