@@ -3,6 +3,7 @@ import test_tabs { css }
 import ./playing { draw, let_go, open_on, place_of, points_of, scene }
 import ./rules/days { Day }
 import ./rules/deal { deal }
+import ./rules/week { last_week }
 
 with test_tabs
 
@@ -22,6 +23,29 @@ test "uneven peaks and the quilt are stated, and drawn as stated" {
   expect tab.has_text(css(".low-point .detail"), "3.93 m across from the left post, at the quilt.")
   expect tab.texts(css(".kinks .detail"))
     == ["You caught the quilt (53°). The rest bend the rope too little to count."]
+}
+
+// The page writes centimetres from the top left corner, to one decimal place.
+fn is_drawing_of(drawn: [(F64, F64)], points: [Point]) -> Bool {
+  if drawn.size != points.size { return false }
+  for i, (x, y) in drawn {
+    if Point { x: x / 100.0, y: 10.5 - y / 100.0 }.distance_to(points[i]) > 0.001 { return false }
+  }
+
+  true
+}
+
+test "on every day, the page shows each weight beforehand, and draws the round that was dealt" {
+  set_time_limit(120s)
+  day = each(Day.all)
+  (tab, round) = (open_on(last_week, day), deal(last_week, day))
+  weights = round.line.garments.map(it => "{it.kilograms} kg")
+  expect tab.texts(css(".tag")) == weights and tab.texts(css(".basket strong")) == weights
+  expect is_drawing_of(points_of(tab, ".turf")[..57], round.ground.outline())
+
+  for key in ["down", "space"] { tab.press_in(scene(), key) }
+  let_go(tab)
+  expect is_drawing_of(points_of(tab, ".rope"), round.joints)
 }
 
 test "the settled washing is in its pegged order, inside its boxes and above the ground" {
