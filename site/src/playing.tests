@@ -16,8 +16,8 @@ pub fn open_first_week() -> BrowserTab { open_tab("/?week=1") }
 pub fn open_on(number: WeekNumber, today: Day, best_total: Int = 0) -> BrowserTab {
   var diary = Diary { best_total }
   for day in Day.all[..Int(today)] {
-    diary.open(number).hand_in(day, Sketch(deal(number, day).line).curve())
-    diary.open(number).go_on_from(day)
+    diary.hand_in(number, day, Sketch(deal(number, day).line).curve())
+    diary.go_on_from(number, day, 0)
   }
 
   tab = open_blank_tab()

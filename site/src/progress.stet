@@ -37,7 +37,7 @@ task note_week {
   restart on @number
 
   opened = @number
-  @diary.change(it => _ = it.open(opened))
+  @diary.change(it => it.open(opened))
   if number_in_address() is none { router.replace("?week={opened}") }
 }
 
@@ -45,13 +45,10 @@ pub fn start_new_week() { router.push("?week={random_number()}") }
 
 pub fn hand_in(day: Day, sketch: HandedIn) {
   current = @number
-  @diary.change(it => it.open(current).hand_in(day, sketch))
+  @diary.change(it => it.hand_in(current, day, sketch))
 }
 
 pub fn go_on_from(day: Day) {
   (current, earned) = (@number, @total)
-  @diary.change(it => {
-    it.open(current).go_on_from(day)
-    if day == :sunday { it.best_total = max(it.best_total, earned) }
-  })
+  @diary.change(it => it.go_on_from(current, day, earned))
 }

@@ -61,6 +61,19 @@ test "a half-drawn sketch in one tab gives way to the one that another hands in"
   expect place_of(second, ".garment.dye-0") == (280.0, 95.0)
 }
 
+test "two tabs on different weeks each keep their own" {
+  (first, second) = (open_first_week(), open_tab("/?week=2"))
+  draw(first, [(725.0, 550.0)])
+  draw(second, [(525.0, 450.0)])
+  first.click("Let go of the rope")
+  let_go(second)
+  first.click("On to Tuesday")
+
+  for tab in [first, second] { tab.reload() }
+  expect first.texts(css(".scored")) == ["Mon 61"] and first.texts(css("[aria-current]")) == ["Tue"]
+  expect is_at(points_of(second, ".sketch")[1], 525.0, 450.0) and second.is_enabled("On to Tuesday")
+}
+
 test "the game can be played when nothing can be saved" {
   tab = open_blank_tab()
   tab.set_storage_full(true)
@@ -80,7 +93,7 @@ test "a saved sketch is marked afresh, and the best total stands" {
   })
 
   var saved = Diary { best_total: 700 }
-  saved.open(4).hand_in(:monday, Curve { points: bowl })
+  saved.hand_in(4, :monday, Curve { points: bowl })
   tab = open_blank_tab()
   tab.store(:local, "diary", json.encode(saved))
   tab.visit("/?week=4")

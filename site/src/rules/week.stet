@@ -33,41 +33,120 @@ pub type Week {
 
 pub Week is Json
 
-pub fn Week.new(number: WeekNumber) -> Week { Week { number } }
+pub fn Week.new(number: WeekNumber) -> Week {
+  claim result.number == number and result.today() == Day.monday and result.sketches.is_empty()
+
+  Week { number }
+}
 
 // This is none once the week is over.
 pub fn Week.today(self) -> Day? { Day.all.get(@days_done) }
 
-// Each day takes one sketch, which then stands. The caller names the day, as another tab may have
-// moved on since.
+// The caller names the day, as another tab may have moved on since.
 pub fn Week.hand_in(edit self, day: Day, sketch: HandedIn) {
-  spec is_due = Int(day) == old @days_done and old @sketches.size == old @days_done
-  claim identical(@sketches, if is_due { old @sketches + [sketch] } else { old @sketches })
-  claim @days_done == old @days_done
+  claim has_handed_in(old self, self, day, sketch)
 
   if Int(day) == @days_done and @sketches.size == @days_done { @sketches.push(sketch) }
 }
 
+// Each day takes one sketch, which then stands.
+spec fn has_handed_in(was: Week, now: Week, day: Day, sketch: HandedIn) -> Bool {
+  is_due = Int(day) == was.days_done and was.sketches.size == was.days_done
+  identical(now.sketches, if is_due { was.sketches + [sketch] } else { was.sketches })
+    and now.days_done == was.days_done
+    and now.number == was.number
+}
+
 pub fn Week.go_on_from(edit self, day: Day) {
-  claim identical(@sketches, old @sketches)
+  claim has_gone_on(old self, self, day)
 
   if Int(day) == @days_done and @sketches.size > @days_done { @days_done += 1 }
+}
+
+// Only today can be left, only once it has its sketch, and only for the day after.
+spec fn has_gone_on(was: Week, now: Week, day: Day) -> Bool {
+  if was.today() != day or was.sketches.size <= Int(day) { return identical(now, was) }
+  now.today() == day_after(day)
+    and identical(now.sketches, was.sketches)
+    and now.number == was.number
+}
+
+spec fn day_after(day: Day) -> Day? {
+  match day {
+    :monday => Day.tuesday
+    :tuesday => Day.wednesday
+    :wednesday => Day.thursday
+    :thursday => Day.friday
+    :friday => Day.saturday
+    :saturday => Day.sunday
+    :sunday => none
+  }
 }
 
 // The week that was opened last comes last.
 pub data Diary { weeks: List<Week> = [], best_total: Int = 0 }
 pub Diary is Json
 
+// A week that isn't saved starts afresh.
 pub fn Diary.week(self, number: WeekNumber) -> Week {
+  claim result.number == number
+  claim if @weeks.any(week => week.number == number) {
+    any week in @weeks { identical(result, week) }
+  } else {
+    identical(result, Week(number))
+  }
+
   @weeks.first_where(week => week.number == number) else Week(number)
 }
 
-// Makes a week the latest, so that it can be changed. The oldest is forgotten if there are too
-// many.
-pub fn Diary.open(edit self, number: WeekNumber) -> edit Week {
+spec fn Diary.has_room_for(self, number: WeekNumber) -> Bool {
+  @weeks.size < 20 or @weeks.any(week => week.number == number)
+}
+
+// The other weeks that are still saved once this one has been opened.
+spec fn Diary.kept_beside(self, number: WeekNumber) -> [Week] {
+  if @has_room_for(number) { @weeks.filter(week => week.number != number) } else { @weeks[1..] }
+}
+
+// Makes a week the latest. The oldest is forgotten if there's no room for a new one.
+pub fn Diary.open(edit self, number: WeekNumber) {
+  claim identical(@weeks, old @kept_beside(number) + [old @week(number)])
+  claim @best_total == old @best_total
+
+  // A player who goes back to any week finds it as they left it, unless it was that oldest one.
+  claim every other: WeekNumber {
+    identical(@week(other), old @week(other))
+      or (not old @has_room_for(number) and other == old @weeks[0].number)
+  }
+
   opened = @week(number)
-  @weeks.retain(week => week.number != number)
-  if @weeks.size >= weeks_kept { @weeks.remove(0) }
+  if @weeks.any(week => week.number == number) {
+    @weeks.retain(week => week.number != number)
+  } else if @weeks.size >= weeks_kept {
+    @weeks.remove(0)
+  }
+
   @weeks.push(opened)
-  @weeks[@weeks.size - 1]
+}
+
+// A move opens its week first, since another tab may have opened a different one.
+pub fn Diary.hand_in(edit self, number: WeekNumber, day: Day, sketch: HandedIn) {
+  claim has_handed_in(old @week(number), @week(number), day, sketch)
+  claim identical(@weeks, old @kept_beside(number) + [@week(number)])
+  claim @best_total == old @best_total
+
+  @open(number)
+  @weeks[@weeks.size - 1].hand_in(day, sketch)
+}
+
+// `total` is what the week has earned so far.
+pub fn Diary.go_on_from(edit self, number: WeekNumber, day: Day, total: Int) {
+  spec is_record = day == :sunday and total > old @best_total
+  claim has_gone_on(old @week(number), @week(number), day)
+  claim identical(@weeks, old @kept_beside(number) + [@week(number)])
+  claim @best_total == if is_record { total } else { old @best_total }
+
+  @open(number)
+  @weeks[@weeks.size - 1].go_on_from(day)
+  if day == :sunday { @best_total = max(@best_total, total) }
 }

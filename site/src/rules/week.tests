@@ -20,12 +20,18 @@ test "a day takes one sketch, and can't be skipped or left twice" {
 
 test "the diary keeps the twenty weeks that were opened last" {
   var diary = Diary {}
-  diary.open(1).hand_in(:monday, dip(4.0))
-  for number in 2..=20 { _ = diary.open(number) }
-  _ = diary.open(1)
-  _ = diary.open(21)
+  diary.hand_in(1, :monday, dip(4.0))
+  for number in 2..=20 { diary.open(number) }
+  diary.open(1)
+  diary.open(21)
   expect diary.weeks.map(it => Int(it.number)) == List.filled_by(18, i => i + 3) + [1, 21]
   expect diary.week(1).sketches == [dip(4.0)]
+}
+
+test "going back to a saved week forgets none, even in a diary that was overfilled by hand" {
+  var diary = Diary { weeks: List.filled_by(21, i => Week(i + 1)) }
+  diary.open(1)
+  expect diary.weeks.map(it => Int(it.number)) == List.filled_by(20, i => i + 2) + [1]
 }
 
 test "a saved week that makes no sense isn't read" {
