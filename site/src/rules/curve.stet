@@ -30,15 +30,26 @@ pub fn Curve.height_at(self, x: F64) -> F64 {
 
 // The lowest point. If the bottom is flat to within a centimetre, this is the middle of it.
 pub fn Curve.low_point(self) -> Point {
+  claim any point in @points { identical(point.y, result.y) }
+  claim every point in @points { not (point.y < result.y) }
+
   lowest = @lowest_index()
   (from, to) = @stretch_around(lowest, 0.01)
   Point { x: (from + to) / 2.0, y: @points[lowest].y }
 }
 
-// How wide the stretch is that lies within `height` of the very bottom.
-pub fn Curve.bottom_width(self, height: F64) -> F64 {
-  (from, to) = @stretch_around(@lowest_index(), height)
-  to - from
+// Whether all the points within `height` of the very bottom are within `width` of each other.
+pub fn Curve.has_one_bottom(self, height: F64, width: F64) -> Bool {
+  spec top = @low_point().y + height
+  claim result == every one in @points {
+    every other in @points {
+      if one.y <= top and other.y <= top { other.x - one.x <= width }
+    }
+  }
+
+  ceiling = @low_point().y + height
+  bottom = @points.filter(point => point.y <= ceiling)
+  bottom.all(one => bottom.all(other => other.x - one.x <= width))
 }
 
 // The height of the lower post, from which depth is measured.
@@ -61,6 +72,9 @@ pub fn Curve.bend_at(self, x: F64) -> F64 {
 fn Curve.lowest_index(self) -> Int {
   var lowest = 0
   for i, point in @points {
+    invariant 0 <= lowest < @points.size
+    invariant every j in 0..i { not (@points[j].y < @points[lowest].y) }
+
     if point.y < @points[lowest].y { lowest = i }
   }
 

@@ -16,12 +16,13 @@ test "a lopsided V is measured from its lower post" {
 test "the low point of a flat bottom is in its middle" {
   curve = through([(0.0, 5.0), (2.0, 1.0), (5.0, 1.005), (7.0, 5.0)])
   expect curve.low_point() == Point { x: 3.5, y: 1.0 }
-  expect curve.bottom_width(0.1) == 3.0
+  expect curve.has_one_bottom(0.1, 3.0) and not curve.has_one_bottom(0.1, 2.999)
 }
 
 test "the low point of two equal dips is in one of them, and not on the hump between" {
   curve = through([(0.0, 5.0), (2.0, 1.0), (4.0, 3.0), (6.0, 1.0), (8.0, 5.0)])
   expect curve.low_point() == Point { x: 2.0, y: 1.0 }
+  expect not curve.has_one_bottom(0.1, 1.0)
   expect curve.bend_at(4.0).is_near(-90.0, 1e-9)
 }
 

@@ -20,7 +20,21 @@ const most_marks = 2 * ruler.metres
 // At least one line in ten is good on any day, so this is never reached in practice.
 const most_attempts = 1000
 
+// The bottom is at least 80 cm below the lower end of the rope, and the joints that come within
+// 15 cm of its height are all within a metre of each other.
+spec fn has_one_clear_low_point(round: Round) -> Bool {
+  bottom = round.curve().low_point().y
+  min(round.joints[0].y, round.joints[round.line.links].y) - bottom >= 0.8
+    and every one in round.joints {
+      every other in round.joints {
+        if one.y <= bottom + 0.15 and other.y <= bottom + 0.15 { other.x - one.x <= 1.0 }
+      }
+    }
+}
+
 pub fn deal(week: Int, day: Day) -> Round {
+  claim has_one_clear_low_point(result)
+
   var rng = random.stream(week, Int(day))
   for _ in 0..most_attempts {
     if attempt(edit rng, day) is some(round) { return round }
@@ -30,6 +44,8 @@ pub fn deal(week: Int, day: Day) -> Round {
 }
 
 fn attempt(edit rng: Rng, day: Day) -> Round? {
+  claim if result is some(round) { has_one_clear_low_point(round) }
+
   line = random_line(edit rng, day)
   ground = Ground.between(line.left, line.right, random_valley(edit rng))
   round = try Round.of(line, ground, statics.settle(line))
@@ -38,8 +54,10 @@ fn attempt(edit rng: Rng, day: Day) -> Round? {
 
 // It's only fair to ask for the low point if there is a real dip, with one clear bottom.
 fn is_fair(round: Round) -> Bool {
+  claim result == has_one_clear_low_point(round)
+
   rope = round.curve()
-  rope.depth() >= 0.8 and rope.bottom_width(0.15) <= 1.0
+  rope.depth() >= 0.8 and rope.has_one_bottom(0.15, 1.0)
 }
 
 fn random_line(edit rng: Rng, day: Day) -> Line {
