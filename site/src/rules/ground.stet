@@ -12,10 +12,20 @@ pub const ground_spots = 57
 pub data Ground { heights: List<F64> } where heights.size == ground_spots
 
 pub fn Ground.spot(self, index: Int) -> Point {
+  require 0 <= index < ground_spots
+  claim never panics
+  claim identical(result, Point { x: F64(index) * 0.25, y: @heights[index] })
+
   Point { x: F64(index) * ground_step, y: @heights[index] }
 }
 
-pub fn Ground.outline(self) -> List<Point> { List.filled_by(ground_spots, index => @spot(index)) }
+// This is what's drawn. It runs from one side of the picture to the other.
+pub fn Ground.outline(self) -> List<Point> {
+  claim result.size == ground_spots and every i, point in result { identical(point, @spot(i)) }
+  claim result[0].x == 0.0 and result[ground_spots - 1].x == picture_width
+
+  List.filled_by(ground_spots, index => @spot(index))
+}
 
 // The floor of a valley, with one knoll on it. `top` is the knoll's highest point.
 pub data Valley { floor: F64, top: Point }

@@ -6,6 +6,12 @@ pub Point is vector
 pub Point is Json
 
 pub fn Point.distance_to(self, other: Point) -> F64 {
+  spec run = other.x - @x
+  spec rise = other.y - @y
+  claim if run.abs() <= 20.0 and rise.abs() <= 20.0 {
+    result >= 0.0 and (result * result - (run * run + rise * rise)).abs() <= 1e-11
+  }
+
   (across, up) = (other.x - @x, other.y - @y)
   (across * across + up * up).sqrt()
 }

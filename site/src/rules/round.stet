@@ -3,7 +3,7 @@
 // that breaks one.
 import ./curve { Curve }
 import ./ground { Ground, ground_spots, ground_step, picture_height, picture_width }
-import ./line { Garment, Line, link_length }
+import ./line { Garment, Kind, Line, link_length }
 import ./point { Point }
 
 // A link's length, and the knot at the right post, are right to within this many metres.
@@ -27,22 +27,34 @@ pub type Round {
   claim every i in 0..@line.links { @joints[i].x < @joints[i + 1].x }
   claim every garment in @line.garments { 0 < garment.peg < @line.links }
   claim every i in 1..@line.garments.size { @line.garments[i - 1].peg < @line.garments[i].peg }
-  // The rope and the washing clear the ground, and are inside the picture.
-  claim every joint in @joints { hangs_free(joint, 0.0, 0.0, @ground) }
+  // Each link and each garment is in a box that clears the ground, and is inside the picture.
+  claim every i in 0..@line.links { hangs_free(link_box(@joints[i], @joints[i + 1]), @ground) }
   claim every garment in @line.garments {
-    hangs_free(@joints[garment.peg], garment.kind.width, garment.kind.height, @ground)
+    hangs_free(garment_box(@joints[garment.peg], garment.kind), @ground)
   }
 
-// Whether a box that hangs by the middle of its top edge is in the picture, and above the ground.
-// The spots just beside the box count too, since the ground slopes up to them.
-spec fn hangs_free(top: Point, width: F64, height: F64, ground: Ground) -> Bool {
-  0.0 <= top.x - width / 2.0
-    and top.x + width / 2.0 <= picture_width
-    and 0.0 <= top.y - height
-    and top.y <= picture_height
-    and every i in 0..ground_spots {
-      (ground.spot(i).x - top.x).abs() >= width / 2.0 + ground_step
-        or ground.heights[i] + clearance <= top.y - height
+data Bounds { left: F64, right: F64, bottom: F64, top: F64 }
+
+fn link_box(from: Point, to: Point) -> Bounds {
+  Bounds { left: from.x, right: to.x, bottom: min(from.y, to.y), top: max(from.y, to.y) }
+}
+
+fn garment_box(peg: Point, kind: Kind) -> Bounds {
+  half = kind.width / 2.0
+  Bounds { left: peg.x - half, right: peg.x + half, bottom: peg.y - kind.height, top: peg.y }
+}
+
+// The box is in the picture, and above both ends of each straight piece of ground that's under it.
+spec fn hangs_free(box: Bounds, ground: Ground) -> Bool {
+  0.0 <= box.left
+    and box.right <= picture_width
+    and 0.0 <= box.bottom
+    and box.top <= picture_height
+    and every i in 1..ground_spots {
+      if ground.spot(i - 1).x <= box.right and box.left <= ground.spot(i).x {
+        ground.heights[i - 1] <= box.bottom - clearance
+          and ground.heights[i] <= box.bottom - clearance
+      }
     }
 }
 
@@ -55,11 +67,12 @@ pub fn Round.of(line: Line, ground: Ground, joints: List<Point>) -> Round? {
   }
 
   if not (is_whole_rope(line, joints) and is_pegged_in_order(line)) { return none }
-  if not joints.all(joint => has_room(joint, 0.0, 0.0, ground)) { return none }
+  for i in 0..line.links {
+    if not has_room(link_box(joints[i], joints[i + 1]), ground) { return none }
+  }
+
   for garment in line.garments {
-    if not has_room(joints[garment.peg], garment.kind.width, garment.kind.height, ground) {
-      return none
-    }
+    if not has_room(garment_box(joints[garment.peg], garment.kind), ground) { return none }
   }
 
   Round { line, ground, joints }
@@ -83,20 +96,17 @@ fn is_pegged_in_order(line: Line) -> Bool {
   line.garments.all(garment => 0 < garment.peg < line.links)
 }
 
-fn has_room(top: Point, width: F64, height: F64, ground: Ground) -> Bool {
-  claim result == hangs_free(top, width, height, ground)
+fn has_room(box: Bounds, ground: Ground) -> Bool {
+  claim result == hangs_free(box, ground)
 
-  (half_width, bottom) = (width / 2.0, top.y - height)
-  for i in 0..ground_spots {
-    spot = ground.spot(i)
-    is_beside = (spot.x - top.x).abs() >= half_width + ground_step
-    if not (is_beside or spot.y + clearance <= bottom) { return false }
+  highest = box.bottom - clearance
+  for i in 1..ground_spots {
+    (from, to) = (ground.spot(i - 1), ground.spot(i))
+    is_under = from.x <= box.right and box.left <= to.x
+    if is_under and not (from.y <= highest and to.y <= highest) { return false }
   }
 
-  0.0 <= top.x - half_width
-    and top.x + half_width <= picture_width
-    and 0.0 <= bottom
-    and top.y <= picture_height
+  0.0 <= box.left and box.right <= picture_width and 0.0 <= box.bottom and box.top <= picture_height
 }
 
 pub fn Round.curve(self) -> Curve { Curve { points: @joints } }
@@ -142,4 +152,58 @@ proof fn runs_rightward(round: Round, from: Size, to: Size) {
   claim round.joints[from].x < round.joints[to].x
 
   if from < to - 1 { runs_rightward(round, from, to - 1) }
+}
+
+// This is true of every point on the straight line from `from` rightward to `to`.
+spec fn is_between(point: Point, from: Point, to: Point) -> Bool {
+  from.x <= point.x <= to.x and (from.y <= point.y <= to.y or to.y <= point.y <= from.y)
+}
+
+// The point is in the picture, and at least 20 cm above whatever ground is straight below it.
+spec fn is_in_the_clear(point: Point, ground: Ground) -> Bool {
+  0.0 <= point.x <= picture_width
+    and 0.0 <= point.y <= picture_height
+    and every i in 1..ground_spots {
+      every y: F64 {
+        if is_between(Point { x: point.x, y }, ground.spot(i - 1), ground.spot(i)) {
+          y <= point.y - 0.2
+        }
+      }
+    }
+}
+
+// No part of the rope comes near the ground or leaves the picture, even between two joints.
+pub proof fn all_of_the_rope_is_clear(round: Round, link: Size, point: Point) {
+  require link < round.line.links
+  require is_between(point, round.joints[link], round.joints[link + 1])
+  claim is_in_the_clear(point, round.ground)
+
+  all_of_a_box_is_clear(link_box(round.joints[link], round.joints[link + 1]), round.ground, point)
+}
+
+// Nor does any part of a garment.
+pub proof fn all_of_the_washing_is_clear(round: Round, garment: Garment, point: Point) {
+  require round.line.garments.has(garment)
+
+  spec peg = round.joints[garment.peg]
+
+  require peg.x - garment.kind.width / 2.0 <= point.x <= peg.x + garment.kind.width / 2.0
+  require peg.y - garment.kind.height <= point.y <= peg.y
+
+  claim is_in_the_clear(point, round.ground)
+
+  all_of_a_box_is_clear(garment_box(peg, garment.kind), round.ground, point)
+}
+
+proof fn all_of_a_box_is_clear(box: Bounds, ground: Ground, point: Point) {
+  require hangs_free(box, ground)
+  require box.left <= point.x <= box.right and box.bottom <= point.y <= box.top
+  claim is_in_the_clear(point, ground)
+
+  rounding_keeps_order(box.bottom, point.y)
+}
+
+proof fn rounding_keeps_order(lower: F64, higher: F64) {
+  require 0.0 <= lower <= higher <= picture_height
+  claim lower - clearance <= higher - clearance
 }

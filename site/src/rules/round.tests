@@ -18,6 +18,14 @@ test "a line is refused if the bare rope would lie on a rock" {
   expect offer(triangle_line(), ground) is not none
 }
 
+test "a line is refused if the ground slopes up into a garment from a point beside it" {
+  // The quilt runs from 4.9 m to 6.3 m, and the ground's points are 25 cm apart.
+  (spot, is_offered) = each((18, true), (19, false), (26, false), (27, true))
+  var ground = flat_ground(1.0)
+  ground.heights[spot] = 3.4
+  expect (offer(triangle_line(), ground) is not none) == is_offered
+}
+
 test "a line is refused if it would leave the picture" {
   shift = each((-2.1, 0.0), (2.1, 0.0), (0.0, 2.6), (0.0, -1.7))
   var line = triangle_line()
