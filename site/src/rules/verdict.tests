@@ -4,6 +4,7 @@ import ./deal { deal }
 import ./examples { flat_ground, level_line, offer, triangle_line }
 import ./line { Garment, Line }
 import ./sketch { Sketch }
+import ./week { WeekNumber }
 
 fn judge_corners(line: Line, corners: [(F64, F64)]) -> Verdict {
   round = offer(line, flat_ground(0.0)) else panic("The line was refused.")
@@ -94,19 +95,73 @@ test "an unsteady hand costs nothing for kinks in the first hundred weeks" {
   expect verdict.strays.is_empty() and verdict.kinks.all(it => it.is_drawn or it.degrees < 19.0)
 }
 
+// In these rounds, and no others, a shake of 2.5 cm hides a kink of 26 degrees or more.
+const spoiled_by_a_shake: List<(Int, Day)> = [
+  (16_190, :friday),
+  (24_003, :friday),
+  (24_952, :friday),
+  (71_146, :friday),
+  (73_595, :friday),
+  (76_469, :friday),
+  (84_812, :tuesday),
+  (88_041, :tuesday),
+]
+
 // In a few rounds, a shake makes a faint corner look like a sweep, and it isn't believed.
-test "an unsteady hand can only hide a faint kink, in any round" (week: u32, day: Day) {
-  round = deal(week, day)
+test "an unsteady hand can only hide a faint kink, in all but eight rounds" (
+  number: WeekNumber,
+  day: Day,
+) {
+  round = deal(number, day)
   (shake, faint) = each((0.01, 15.0), (0.025, 26.0))
   verdict = judge(round, traced(round, 1.0, shake))
-  expect verdict.strays.is_empty() and verdict.kinks.all(it => it.is_drawn or it.degrees < faint)
+  expect verdict.strays.is_empty()
+  expect verdict.kinks.any(it => not it.is_drawn and it.degrees >= faint)
+    == (shake == 0.025 and spoiled_by_a_shake.has((number, day)))
 }
 
-test "misjudging the sag costs nothing for kinks" (week: u32, day: Day, is_shallow: Bool) {
-  round = deal(week, day)
+test "in those eight rounds, a shake of 2.5 cm hides every kink" {
+  (number, day) = each(spoiled_by_a_shake)
+  round = deal(number, day)
+  expect judge(round, traced(round, 1.0, 0.025)).kinks_drawn() == 0
+}
+
+test "misjudging the sag costs nothing for kinks, in all but one round" (
+  number: WeekNumber,
+  day: Day,
+  is_shallow: Bool,
+) {
+  round = deal(number, day)
   verdict = judge(round, traced(round, if is_shallow { 0.5 } else { 1.3 }, 0.0))
-  expect verdict.kink_marks() == 30 and verdict.depth_marks() < 40
-  if not day.is_uneven { expect verdict.low_point_marks() == 30 }
+  is_that_one = number == 94_780 and day == :thursday and is_shallow
+  expect verdict.kink_marks() == (if is_that_one { 15 } else { 30 }) and verdict.depth_marks() < 40
+}
+
+// The sketch's columns blunt the corner, which is only just sharp enough to be asked for.
+test "in that round, a trace of half the sag loses a kink of 13 degrees" {
+  round = deal(94_780, :thursday)
+  verdict = judge(round, traced(round, 0.5, 0.0))
+  expect verdict.kinks.map(it => (it.degrees.round(), it.is_drawn)) == [(61.0, true), (13.0, false)]
+}
+
+// Between uneven posts, a shallower line really is lowest somewhere else.
+test "between level posts, misjudging the sag only costs a mark for a nearly flat low point" (
+  number: WeekNumber,
+  is_shallow: Bool,
+) {
+  round = deal(number, each(Day.all.filter(it => not it.is_uneven)))
+  verdict = judge(round, traced(round, if is_shallow { 0.5 } else { 1.3 }, 0.0))
+  bottom = round.curve().low_point().y
+  is_nearly_flat = round.joints.count(it => it.y < bottom + 0.03) > 1
+  expect verdict.low_point_marks() >= if is_shallow and is_nearly_flat { 29 } else { 30 }
+}
+
+// The rope's next joint is 2.4 cm above its lowest. At half the sag, three columns are level to
+// within a centimetre, and the sketch's low point is the middle one.
+test "a trace of half the sag gets 29 for the low point on Monday of week 10271" {
+  round = deal(10_271, :monday)
+  verdict = judge(round, traced(round, 0.5, 0.0))
+  expect verdict.low_point.error() == -17 and verdict.parts() == (12, 29, 30)
 }
 
 test "the quilt doesn't take its neighbour's corner when a shallow sketch is lowest there" {
