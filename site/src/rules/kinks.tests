@@ -1,5 +1,6 @@
 // Sketches are dragged as a player drags them. Places are in metres, across from the left post and
 // then down from the lower one.
+import random
 import ./days { Day }
 import ./deal { deal }
 import ./sketch { Sketch }
@@ -129,17 +130,85 @@ test "a shallow pin catches the quilt" {
   expect (verdict.depth_marks(), verdict.low_point_marks(), verdict.kink_marks()) == (10, 30, 30)
 }
 
-test "a smooth sweep through the true low point has no corner" (
+fn judge_sweep(week: Int, day: Day, sweep: Sweep, pointer: Pointer, step: Step) -> Verdict {
+  round = deal(week, day)
+  bottom = round.curve().low_point()
+  judge(round, dragged(round, x => bowl(round, bottom, x, sweep), pointer, step))
+}
+
+test "a smooth sweep through the true low point has no stray, and only pixels can give it a tick" (
   week: u32,
   day: Day,
   sweep: Sweep,
   pointer: Pointer,
   step: Step,
 ) {
-  round = deal(week, day)
-  bottom = round.curve().low_point()
-  verdict = judge(round, dragged(round, x => bowl(round, bottom, x, sweep), pointer, step))
-  expect verdict.kinks_drawn() == 0 and verdict.strays.is_empty()
+  expect judge_sweep(week, day, sweep, pointer, step).strays.is_empty()
+  expect judge_sweep(week, day, sweep, :exact, step).kinks_drawn() == 0
+}
+
+type EarlyWeek = Int where 1 <= it <= 250
+
+// Whole pixels can happen to line up as two straight arms. Of all 525,000 sweeps in the early
+// weeks, these are the ones that get a tick.
+const lucky_sweeps: List<(Int, Day, Sweep, Pointer, Int)> = [
+  (4, :monday, :sine, :finger, 12),
+  (33, :monday, :sine, :finger, 11),
+  (55, :friday, :parabola, :finger, 9),
+  (122, :monday, :sine, :finger, 12),
+  (218, :monday, :sine, :finger, 4),
+  (218, :monday, :sine, :finger, 12),
+  (219, :thursday, :sine, :mouse, 15),
+  (234, :monday, :sine, :finger, 12),
+]
+
+test "by mouse or finger, only a few lucky sweeps get a tick" (
+  week: EarlyWeek,
+  day: Day,
+  sweep: Sweep,
+  step: Step,
+) {
+  pointer = each(Pointer.mouse, Pointer.finger)
+  expect (judge_sweep(week, day, sweep, pointer, step).kinks_drawn() > 0)
+    == lucky_sweeps.has((week, day, sweep, pointer, step))
+}
+
+test "each of the lucky sweeps does get a tick" {
+  (week, day, sweep, pointer, step) = each(lucky_sweeps)
+  expect judge_sweep(week, day, sweep, pointer, step).kinks_drawn() > 0
+}
+
+// Of the 700 rounds in weeks 1 to 100, counts those in which a bowl gets a tick, if it's drawn by a
+// mouse that wanders `size` metres to each side. The waves' length is picked for each round.
+fn ticked_wobbles(size: F64, shortest: F64, longest: F64) -> Int {
+  var rng = random.new(1), ticked = 0
+  for week in 1..=100 {
+    for day in Day.all {
+      round = deal(week, day)
+      bottom = round.curve().low_point()
+      (length, phase) = (shortest + (longest - shortest) * rng.float(), rng.float())
+      sketch = dragged(round, x => {
+        bowl(round, bottom, x) + size * (360.0 * (x / length + phase)).to_radians().sin()
+      }, :mouse)
+
+      if judge(round, sketch).kinks_drawn() > 0 { ticked += 1 }
+    }
+  }
+
+  ticked
+}
+
+// This is a limit of the rule, and README.md gives these counts. If they change, change it too.
+test "a slow wobble in a bowl can pass for a corner, unless it's slight or its waves are long" {
+  set_time_limit(120s)
+  (size, shortest, longest, ticked) = each(
+    (0.01, 1.5, 5.0, 0),
+    (0.02, 1.5, 5.0, 4),
+    (0.05, 1.5, 5.0, 121),
+    (0.05, 2.0, 2.0, 580),
+    (0.05, 3.0, 5.0, 0),
+  )
+  expect ticked_wobbles(size, shortest, longest) == ticked
 }
 
 // The bottom is from 60 cm inside one post to 60 cm inside the other, and from 0.5 m to 4 m down.
