@@ -1,4 +1,5 @@
 import ./examples { triangle_line }
+import ./week { HandedIn }
 
 const mouse = 1
 const reach = 0.3
@@ -81,7 +82,7 @@ fn finger(is_second: Bool) -> Int {
 
 fn place(x: i8, y: i8) -> Point { at(7.0 + F64(x) / 7.0, 5.0 + F64(y) / 7.0) }
 
-test "whatever two fingers do, the sketch joins the posts and can all be undone" (
+test "whatever two fingers do, the sketch joins the posts, and can be handed in or undone" (
   steps: List<Step>,
 ) {
   var pad = Pad(triangle_line())
@@ -99,6 +100,7 @@ test "whatever two fingers do, the sketch joins the posts and can all be undone"
     curve = pad.sketch.curve()
     expect (curve.start(), curve.end()) == (at(2.0, 8.0), at(12.0, 8.0))
     expect curve.points.all(point => 0.0 <= point.y <= 10.5)
+    expect HandedIn.of(curve) is not none
   }
 
   for _ in 0..=steps.size { pad.undo() }

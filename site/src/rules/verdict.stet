@@ -44,5 +44,10 @@ pub fn Verdict.kink_marks(self) -> Int { marks.kinks(@kinks_drawn(), @kinks.size
 pub fn Verdict.score(self) -> Int {
   claim 0 <= result <= 100
 
+  // Full marks go to just the sketches in which no fault was found.
+  spec is_spot_on =
+    (@depth.drawn - @depth.real).abs() <= 10 and (@low_point.drawn - @low_point.real).abs() <= 15
+  claim (result == 100) == (is_spot_on and @kinks.all(kink => kink.is_drawn) and @strays.is_empty())
+
   @depth_marks() + @low_point_marks() + @kink_marks()
 }
