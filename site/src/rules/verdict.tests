@@ -60,7 +60,7 @@ test "a corner far from any garment is a stray" {
 }
 
 // Draws over the rope with its sag scaled, and with a hand that shakes by up to `shake` metres.
-fn traced(round: Round, scale: F64, shake: F64) -> Curve {
+pub fn traced(round: Round, scale: F64, shake: F64) -> Curve {
   rope = round.curve()
   var sketch = Sketch(round.line), rng = random.new(1), last = rope.start()
   for joint in rope.points {
@@ -78,11 +78,16 @@ test "tracing the rope earns full marks in any round" (week: u32, day: Day) {
   expect judge(round, traced(round, 1.0, 0.0)).score() == 100
 }
 
-test "pinning just the pegs earns full marks in any round" (week: u32, day: Day) {
-  round = deal(week, day)
+pub fn pinned(round: Round) -> Curve {
   var sketch = Sketch(round.line)
   for garment in round.line.garments { sketch.add_pin(round.peg_of(garment)) }
-  expect judge(round, sketch.curve()).score() == 100
+
+  sketch.curve()
+}
+
+test "pinning just the pegs earns full marks in any round" (week: u32, day: Day) {
+  round = deal(week, day)
+  expect judge(round, pinned(round)).score() == 100
 }
 
 test "an unsteady hand costs nothing for kinks in the first hundred weeks" {
@@ -96,7 +101,7 @@ test "an unsteady hand costs nothing for kinks in the first hundred weeks" {
 }
 
 // In these rounds, and no others, a shake of 2.5 cm hides a kink of 26 degrees or more.
-const spoiled_by_a_shake: List<(Int, Day)> = [
+pub const spoiled_by_a_shake: List<(Int, Day)> = [
   (16_190, :friday),
   (24_003, :friday),
   (24_952, :friday),
