@@ -2,7 +2,7 @@
 // The solver only proposes a shape. The rules are on this type, so the page can't hold a round
 // that breaks one.
 import ./curve { Curve }
-import ./ground { Ground, ground_spots, ground_step, picture_height, picture_width }
+import ./ground { Ground, ground_spots, picture_height, picture_width }
 import ./line { Garment, Kind, Line, link_length }
 import ./point { Point }
 
@@ -109,7 +109,11 @@ fn has_room(box: Bounds, ground: Ground) -> Bool {
   0.0 <= box.left and box.right <= picture_width and 0.0 <= box.bottom and box.top <= picture_height
 }
 
-pub fn Round.curve(self) -> Curve { Curve { points: @joints } }
+pub fn Round.curve(self) -> Curve {
+  claim identical(result.points, @joints)
+
+  Curve { points: @joints }
+}
 
 // Where a garment's peg is once the rope has settled.
 pub fn Round.peg_of(self, garment: Garment) -> Point { @joints[garment.peg] }
