@@ -19,6 +19,7 @@ It's written in Stet, whose pages are experimental. It has only been tried in Ch
     stet test           # runs the tests, some of which need Chromium
     stet prove          # proves the claims
     stet release        # writes the site to site/dist
+    slow/every_round.sh # tries all 699,993 rounds, in about seven minutes
 
 ## Choices that the brief left open
 
@@ -44,8 +45,16 @@ times better than any sweep, and faint if it fits just a fifth better.
 **Its limit** is that a wobble can still mislead it, either way:
 
 - A shake of 1 cm can hide a kink of under 15°, and one of 2.5 cm a kink of about 25°. If it hides
-  the only plain corner, the faint ones go with it. Whole pixels are a shake too: tracing the rope
-  loses a kink in up to 1 round in 100 by a finger on a phone, and about 1 in 700 at worst by mouse.
+  the only plain corner, the faint ones go with it. In 8 of all the rounds, a trace with the larger
+  shake lost a sharper kink, of up to 47°.
+- Whole pixels are a shake too: tracing the rope loses a kink in up to 1 round in 100 by a finger on
+  a phone, and about 1 in 700 at worst by mouse. They can also give a tick to a smooth sweep through
+  the true low point: about 1 in 30,000 by finger, and 1 in 700,000 by mouse.
+- **A slow wobble can pass for a plain corner,** and earn all the marks for kinks. A bowl through the
+  true low point, drawn by mouse in waves from 1.5 to 5 m long, got a tick in 121 of 700 rounds when
+  it wandered 5 cm to each side, in 4 at 2 cm, and in none at 1 cm. It's the shorter waves that do
+  it. At 5 cm, waves of 2 m got a tick in 580 of those rounds, and waves of 3 to 5 m in none. A
+  wobble can be charged as a stray too.
 - Beside a plain corner, a wobble can be taken for a faint one. And the jolts of a quick finger on a
   very shallow or very steep bowl can pass for a plain one, as can the straight pieces of a flick.
 - A dragged corner can be read as part of a curve if it's less than a metre from another, or if the
@@ -58,30 +67,55 @@ What's **proved** is that nothing can become a `Round` (site/src/rules/round.ste
 
 - **The settled rope keeps its given length,** to within a millimetre, and is tied to both posts.
 - **The garments stay in their pegged order** from left to right.
-- **The line clears the ground and stays within the picture.** Every joint of the rope, and the box
-  that each garment hangs in, is inside the picture, and is 20 cm above each of the ground's points
-  that is under it or less than 25 cm to the side.
+- **The line clears the ground and stays within the picture.** Every point of the rope, between the
+  joints too, is inside the picture and at least 20 cm above the ground straight below it. So is
+  every point of the box that each garment hangs in.
 
 These are proved too:
 
+- **A dealt round has one clear low point.** Its lowest joint is at least 80 cm below both ends of
+  the rope, and the joints within 15 cm of that height are all within a metre of each other. This
+  too is checked on every deal.
 - A weight is a whole number of kilograms, by its type.
-- A score is from 0 to 100. A smaller error in depth or low point never earns fewer marks.
+- A score is from 0 to 100. It's 100 just when the depth is measured as within 10 cm and the low
+  point within 15 cm, and every kink is found, with no strays. A smaller error in depth or low point
+  never earns fewer marks.
 - Handing in adds a sketch only for the day that's due, and only once. Neither that nor going on
   to the next day changes an earlier sketch.
+- A week starts on Monday. Going on leads to the very next day, or from Sunday to the week's end. It
+  does nothing to the week unless the day that's left is today, and has its sketch.
+- Opening a week, or making a move in it, keeps the other saved weeks as they were. The one
+  exception is that a new week pushes out the oldest, if twenty are saved.
+- The best total only changes on going on from Sunday, and then becomes the week's if that's higher.
 
 These are **only tested**:
 
 - That the shape is the one that a real rope would take. It's compared with a catenary, a
   right-angled triangle, the balance of forces at each joint, and a simulated rope left to swing.
-- The two small helpers that the claims share with the check: the distance between two points, and
-  where each of the ground's points is.
 - That good lines are found at all. At least one in ten passes, and the page gives up after 1,000.
-- Measuring a sketch, finding its kinks, and keeping the three kinds of mistake apart. That includes
-  two rules for every round: **a smooth sweep from post to post, drawn with a steady hand, earns no
-  marks for kinks,** and **tracing the real rope, or pinning its pegs, earns 100.**
+  One is found for every round (†).
+- **That a week's number deals what it always has** (†): the posts, rope, washing, ground and settled
+  shape, to the millimetre. `stet test` holds 200 weeks to that, and compares the page with one.
+- Measuring a sketch, finding its kinks, and keeping the three kinds of mistake apart:
+  - **Tracing the real rope exactly, or pinning its pegs, earns 100** in every round (†).
+  - **A smooth sweep from post to post, drawn with a steady hand, earns no marks for kinks,** within
+    the limit above. With no pixels or wobble, none of 2.1 million sweeps through the true low point
+    got a tick.
+  - A trace with half the sag, or 1.3 times it, costs nothing for kinks in all but one round (†). On
+    Thursday of week 94780, the shallow one loses a kink of 13°.
+  - Between level posts, those traces cost nothing for the low point, except that the shallow one
+    gets 29 in 328 rounds whose bottom is nearly flat (†). Between uneven posts, a shallower line can
+    be lowest somewhere else, and is marked so.
+- That the page gives the rules the right week, day, sketch and total.
 - All that the page shows: that **every weight is shown beforehand**, that the coil and the rope are
   drawn to length, that each garment's drawing fits its box, and the figures in the feedback.
 - Drawing by mouse, touch and keyboard, saving, and playing in two tabs at once.
+
+For those marked †, `stet test` tries a sample, and slow/every_round.sh tries every round.
+
+It's **checked at run time** that a sketch runs from left to right inside the picture, when it's
+handed in or read back, and that a saved week's sketches match its days. If a saved one fails,
+all that was saved is set aside, and the page starts afresh.
 
 The fall is a show. While it lasts the rope may bunch up, or stretch by a few percent, and nothing
 keeps it off the ground. It's then eased onto the checked shape.
@@ -96,8 +130,8 @@ keeps it off the ground. It's then eased onto the checked shape.
 | The rest | The screens, from app.stet down. |
 
 Rounds aren't saved, but dealt again from the week's number. So a change to rules/deal.stet changes
-saved and shared weeks too. Nor are marks saved: a saved sketch is marked afresh, and only the best
-total stands as it was earned.
+saved and shared weeks too, as can one to the checks or the solver. rules/deal.tests watches for that.
+Nor are marks saved: a saved sketch is marked afresh, and only the best total stands as it was earned.
 
 The page uses Stet's look, icons, dialog, toasts, tooltips, shortcuts and extra/undo. It leaves out
 extra/data_table, since the washing is a list of at most five things that has to stay in pegged
