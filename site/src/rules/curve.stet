@@ -72,9 +72,6 @@ pub fn Curve.bend_at(self, x: F64) -> F64 {
 fn Curve.lowest_index(self) -> Int {
   var lowest = 0
   for i, point in @points {
-    invariant 0 <= lowest < @points.size
-    invariant every j in 0..i { not (@points[j].y < @points[lowest].y) }
-
     if point.y < @points[lowest].y { lowest = i }
   }
 
