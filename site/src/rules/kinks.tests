@@ -40,6 +40,13 @@ fn dragged(
   sketch.curve()
 }
 
+test "an exact trace earns 100 when the pointer moves less than a column at a time" {
+  round = deal(25, :tuesday)
+  rope = round.curve()
+  verdict = judge(round, dragged(round, x => rope.height_at(x), step: 9))
+  expect ticks(verdict) == ["trousers drawn", "sheet drawn"] and verdict.score() == 100
+}
+
 type Sweep = parabola | ellipse | sine | catenary
 
 // The height of two half sweeps that start at the posts and meet, level, at `bottom`.

@@ -32,6 +32,12 @@ test "a stroke gives the same sketch in either direction, and stops at the posts
   expect forward.sketch.pins().is_empty()
 }
 
+test "a slow stroke is drawn where the pointer went" {
+  var pad = Pad(triangle_line())
+  pad.trace_out(List.filled_by(101, i => at(3.0 + 0.02 * F64(i), 7.0 - 0.04 * F64(i))))
+  expect pad.sketch.curve().height_at(4.0) == 5.0
+}
+
 test "drawing over a part replaces just that part" {
   var pad = Pad(triangle_line())
   pad.trace_out([at(2.0, 6.0), at(12.0, 6.0)])
