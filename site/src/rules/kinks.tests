@@ -5,6 +5,7 @@ import ./days { Day }
 import ./deal { deal }
 import ./sketch { Sketch }
 import ./verdict { Verdict, judge }
+import ./week { WeekNumber }
 
 fn place(round: Round, across: F64, down: F64) -> Point {
   Point { x: round.line.left.x + across, y: round.curve().brim() - down }
@@ -45,6 +46,15 @@ test "an exact trace earns 100 when the pointer moves less than a column at a ti
   rope = round.curve()
   verdict = judge(round, dragged(round, x => rope.height_at(x), step: 9))
   expect ticks(verdict) == ["trousers drawn", "sheet drawn"] and verdict.score() == 100
+}
+
+// In longer steps than a column, the pointer itself cuts the rope's corners.
+test "an exact trace earns 100 at any speed up to a column a step" (number: WeekNumber, day: Day) {
+  round = deal(number, day)
+  rope = round.curve()
+  for step in 1..=10 {
+    expect judge(round, dragged(round, x => rope.height_at(x), step: step)).score() == 100
+  }
 }
 
 type Sweep = parabola | ellipse | sine | catenary

@@ -1,3 +1,4 @@
+import ./curve { Curve }
 import ./examples { triangle_line }
 import ./week { HandedIn }
 
@@ -36,6 +37,29 @@ test "a slow stroke is drawn where the pointer went" {
   var pad = Pad(triangle_line())
   pad.trace_out(List.filled_by(101, i => at(3.0 + 0.02 * F64(i), 7.0 - 0.04 * F64(i))))
   expect pad.sketch.curve().height_at(4.0) == 5.0
+}
+
+type Stride = Int where 1 <= it <= 30
+
+// Each move goes across by a number of centimetres, and up or down by any amount.
+test "at any speed and in either direction, a stroke leaves its marks on the pointer's path" (
+  moves: List<(Stride, i8)>,
+  is_backward: Bool,
+) {
+  var path: List<Point> = [at(2.53, 5.0), at(3.04, 5.0)]
+  for i, (stride, height) in moves {
+    path.push(at(path[i + 1].x + F64(stride) / 100.0, 5.0 + F64(height) / 50.0))
+  }
+
+  var pad = Pad(triangle_line())
+  pad.trace_out(if is_backward { path.reversed() } else { path })
+  (drawn, followed) = (pad.sketch.curve(), Curve { points: path })
+  for column in 1..100 {
+    // The very end of a stroke goes on the nearest column.
+    x = 2.0 + F64(column) / 10.0
+    if not (followed.start().x + 0.06 < x < followed.end().x - 0.06) { continue }
+    expect drawn.height_at(x).is_near(followed.height_at(x), 0.001)
+  }
 }
 
 test "drawing over a part replaces just that part" {
