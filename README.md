@@ -45,15 +45,15 @@ times better than any sweep, and faint if it fits just a fifth better.
 **Its limit** is that a wobble can still mislead it, either way:
 
 - A shake of 1 cm can hide a kink of under 15°, and one of 2.5 cm a kink of about 25°. If it hides
-  the only plain corner, the faint ones go with it. In 8 of all the rounds, a trace with the larger
-  shake lost a sharper kink, of up to 47°.
-- Whole pixels are a shake too: tracing the rope loses a kink in up to 1 round in 100 by a finger on
-  a phone, and about 1 in 700 at worst by mouse. They can also give a tick to a smooth sweep through
-  the true low point: about 1 in 30,000 by finger, and 1 in 700,000 by mouse.
+  the only plain corner, the faint ones go with it. In 7 of all the rounds, a trace with the larger
+  shake lost a sharper kink, of up to 28°.
+- Whole pixels are a shake too: a quick trace of the rope loses a kink in up to 1 round in 150 by a
+  finger on a phone, and 1 in 7,000 by mouse. They can also give a tick to a smooth sweep through
+  the true low point. Of 700,000 sweeps, 3 got one by finger, and none by mouse.
 - **A slow wobble can pass for a plain corner,** and earn all the marks for kinks. A bowl through the
-  true low point, drawn by mouse in waves from 1.5 to 5 m long, got a tick in 121 of 700 rounds when
-  it wandered 5 cm to each side, in 4 at 2 cm, and in none at 1 cm. It's the shorter waves that do
-  it. At 5 cm, waves of 2 m got a tick in 580 of those rounds, and waves of 3 to 5 m in none. A
+  true low point, drawn by mouse in waves from 1.5 to 5 m long, got a tick in 124 of 700 rounds when
+  it wandered 5 cm to each side, in 3 at 2 cm, and in none at 1 cm. It's the shorter waves that do
+  it. At 5 cm, waves of 2 m got a tick in 579 of those rounds, and waves of 3 to 5 m in none. A
   wobble can be charged as a stray too.
 - Beside a plain corner, a wobble can be taken for a faint one. And the jolts of a quick finger on a
   very shallow or very steep bowl can pass for a plain one, as can the straight pieces of a flick.
@@ -97,18 +97,19 @@ These are **only tested**:
 - **That a week's number deals what it always has** (†): the posts, rope, washing, ground and settled
   shape, to the millimetre. `stet test` holds 200 weeks to that, and compares the page with one.
 - Measuring a sketch, finding its kinks, and keeping the three kinds of mistake apart:
-  - **Tracing the real rope exactly, or pinning its pegs, earns 100** in every round (†).
+  - **Tracing the real rope exactly, or pinning its pegs, earns 100** in every round (†). So does
+    a trace at any speed up to 10 cm between the pointer's events. A quicker one cuts the corners.
   - **A smooth sweep from post to post, drawn with a steady hand, earns no marks for kinks,** within
-    the limit above. With no pixels or wobble, none of 2.1 million sweeps through the true low point
+    the limit above. With no pixels or wobble, none of 700,000 sweeps through the true low point
     got a tick.
-  - A trace with half the sag, or 1.3 times it, costs nothing for kinks in all but one round (†). On
-    Thursday of week 94780, the shallow one loses a kink of 13°.
+  - A trace with half the sag, or 1.3 times it, costs nothing for kinks in any round (†).
   - Between level posts, those traces cost nothing for the low point, except that the shallow one
-    gets 29 in 328 rounds whose bottom is nearly flat (†). Between uneven posts, a shallower line can
+    gets 29 in 421 rounds whose bottom is nearly flat (†). Between uneven posts, a shallower line can
     be lowest somewhere else, and is marked so.
 - That the page gives the rules the right week, day, sketch and total.
 - All that the page shows: that **every weight is shown beforehand**, that the coil and the rope are
   drawn to length, that each garment's drawing fits its box, and the figures in the feedback.
+- That a stroke is drawn where the pointer went, at any speed and in either direction.
 - Drawing by mouse, touch and keyboard, saving, and playing in two tabs at once.
 
 For those marked †, `stet test` tries a sample, and slow/every_round.sh tries every round.

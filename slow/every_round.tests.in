@@ -42,7 +42,7 @@ test "tracing the rope, or pinning its pegs, earns 100 in every round" {
   expect faulted == []
 }
 
-test "an unsteady hand can only hide a faint kink, in all but eight rounds" {
+test "an unsteady hand can only hide a faint kink, in all but seven rounds" {
   set_time_limit(30m)
   spoiled = rounds_where(round => {
     [(0.01, 15.0), (0.025, 26.0)].any(((shake, faint)) => {
@@ -55,7 +55,7 @@ test "an unsteady hand can only hide a faint kink, in all but eight rounds" {
   expect spoiled == spoiled_by_a_shake
 }
 
-test "misjudging the sag costs a kink in one round, and a mark for the low point in 328" {
+test "misjudging the sag costs no kink, and a mark for the low point in 421 rounds" {
   set_time_limit(30m)
   var low_point_marks = List<Int>()
   lost_a_kink = rounds_where(round => {
@@ -67,5 +67,5 @@ test "misjudging the sag costs a kink in one round, and a mark for the low point
     verdicts.any(it => it.kink_marks() < 30)
   })
 
-  expect lost_a_kink == [(94_780, Day.thursday)] and low_point_marks == List.filled(328, 29)
+  expect lost_a_kink == [] and low_point_marks == List.filled(421, 29)
 }

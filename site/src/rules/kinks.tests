@@ -164,19 +164,14 @@ test "a smooth sweep through the true low point has no stray, and only pixels ca
   expect judge_sweep(week, day, sweep, :exact, step).kinks_drawn() == 0
 }
 
-type EarlyWeek = Int where 1 <= it <= 250
+type EarlyWeek = Int where 1 <= it <= 1000
 
-// Whole pixels can happen to line up as two straight arms. Of all 525,000 sweeps in the early
+// Whole pixels can happen to line up as two straight arms. Of all 2.1 million sweeps in the early
 // weeks, these are the ones that get a tick.
 const lucky_sweeps: List<(Int, Day, Sweep, Pointer, Int)> = [
-  (4, :monday, :sine, :finger, 12),
-  (33, :monday, :sine, :finger, 11),
-  (55, :friday, :parabola, :finger, 9),
-  (122, :monday, :sine, :finger, 12),
-  (218, :monday, :sine, :finger, 4),
-  (218, :monday, :sine, :finger, 12),
-  (219, :thursday, :sine, :mouse, 15),
-  (234, :monday, :sine, :finger, 12),
+  (695, :thursday, :sine, :finger, 25),
+  (875, :saturday, :sine, :finger, 11),
+  (914, :saturday, :sine, :finger, 11),
 ]
 
 test "by mouse or finger, only a few lucky sweeps get a tick" (
@@ -220,9 +215,9 @@ test "a slow wobble in a bowl can pass for a corner, unless it's slight or its w
   set_time_limit(120s)
   (size, shortest, longest, ticked) = each(
     (0.01, 1.5, 5.0, 0),
-    (0.02, 1.5, 5.0, 4),
-    (0.05, 1.5, 5.0, 121),
-    (0.05, 2.0, 2.0, 580),
+    (0.02, 1.5, 5.0, 3),
+    (0.05, 1.5, 5.0, 124),
+    (0.05, 2.0, 2.0, 579),
     (0.05, 3.0, 5.0, 0),
   )
   expect ticked_wobbles(size, shortest, longest) == ticked
@@ -273,8 +268,7 @@ test "a pin is a corner even when the next one is close" {
   expect judge(round, sketch.curve()).kink_marks() == 30
 }
 
-// At just under one column a step, the sketch gets ripples on its steep parts.
-test "the ripples that a steady drag leaves aren't corners" {
+test "a steep sweep that's dragged at just under a column a step has no corner" {
   (week, day) = each((462, Day.thursday), (485, Day.friday))
   round = deal(week, day)
   bottom = round.curve().low_point()

@@ -4,13 +4,19 @@ import ./line { Line }
 import ./point { Point }
 import ./sketch { Sketch }
 
-type Motion =
-  | resting(at: Point)
-  | drawing(last: Point)
-  | carrying_pin(pin: Point, grabbed_at: Point)
+// `trail` is the sketch with all of the stroke but its tip, which only leaves a mark if it's lifted
+// there. The stroke isn't shown while it may still be a tap.
+data Stroke { start: Point, tip: Point, trail: Sketch, is_tap: Bool = true }
+
+type Motion = drawing(stroke: Stroke) | carrying_pin(pin: Point, grabbed_at: Point)
 
 // `reach` is the size of a fingertip or a cursor, in the picture's metres.
 data Gesture { pointer: Int, reach: F64, before: Sketch, motion: Motion }
+
+fn Stroke.new(take trail: Sketch, start: Point) -> Stroke {
+  trail.mark(start)
+  Stroke { start, tip: start, trail }
+}
 
 pub type Pad {
   pub readonly sketch: Sketch,
@@ -30,7 +36,7 @@ pub fn Pad.press(edit self, pointer: Int, at: Point, reach: F64) {
 
   motion: Motion = match @sketch.pins().min_by(pin => pin.distance_to(at)) {
     some(pin) if pin.distance_to(at) <= reach => :carrying_pin(pin, at)
-    else => :resting(at)
+    else => :drawing(Stroke(@sketch, at))
   }
 
   @gesture = Gesture { pointer, reach, before: @sketch, motion }
@@ -40,12 +46,16 @@ pub fn Pad.move(edit self, pointer: Int, to: Point) {
   edit gesture = @gesture else return
   if gesture.pointer != pointer { return }
 
-  match copy gesture.motion {
-    // A tap often wobbles a little, and shouldn't turn into a stroke.
-    :resting(at) if at.distance_to(to) < gesture.reach / 2.0 => return
-    :resting(last) | :drawing(last) => {
-      @sketch.draw(last, to)
-      gesture.motion = :drawing(to)
+  match edit gesture.motion {
+    :drawing(stroke) => {
+      stroke.trail.draw(stroke.tip, to)
+      stroke.tip = to
+
+      // A tap often wobbles a little, and shouldn't turn into a stroke.
+      if stroke.is_tap and stroke.start.distance_to(to) < gesture.reach / 2.0 { return }
+      stroke.is_tap = false
+      @sketch = stroke.trail
+      @sketch.mark(to)
     }
     // Starting afresh each time brings back whatever the pin has passed over.
     :carrying_pin(pin, grabbed_at) => {
@@ -58,7 +68,10 @@ pub fn Pad.move(edit self, pointer: Int, to: Point) {
 
 pub fn Pad.release(edit self, pointer: Int) {
   gesture = @end_gesture(pointer) else return
-  if gesture.motion is :resting(at) and @sketch.spans(at.x) { @sketch.add_pin(at) }
+  if gesture.motion is :drawing(stroke) and stroke.is_tap and @sketch.spans(stroke.start.x) {
+    @sketch.add_pin(stroke.start)
+  }
+
   if @sketch != gesture.before { @history.record(gesture.before) }
 }
 

@@ -62,6 +62,14 @@ test "at any speed and in either direction, a stroke leaves its marks on the poi
   }
 }
 
+test "a stroke's ends go on the nearest columns, and one that's pulled straight down follows" {
+  var short = Pad(triangle_line()), upright = Pad(triangle_line())
+  short.trace_out([at(5.03, 4.0), at(5.17, 4.7)])
+  expect short.sketch.curve().points[1..4] == [at(5.0, 4.0), at(5.1, 4.35), at(5.2, 4.7)]
+  upright.trace_out([at(5.03, 8.0), at(5.03, 6.0), at(5.03, 4.0)])
+  expect upright.sketch.pins() == [at(5.0, 4.0)]
+}
+
 test "drawing over a part replaces just that part" {
   var pad = Pad(triangle_line())
   pad.trace_out([at(2.0, 6.0), at(12.0, 6.0)])

@@ -45,13 +45,21 @@ pub fn Sketch.pins(self) -> List<Point> {
   pins
 }
 
-// Draws one straight piece of a stroke, in either direction.
+// Draws one straight piece of a stroke, in either direction. It only marks the columns that it
+// crosses, so a stroke comes out the same however it's cut into pieces.
 pub fn Sketch.draw(edit self, from: Point, to: Point) {
-  (start, end) = (@column_of(from.x), @column_of(to.x))
-  for column in max(min(start, end), 1)..min(max(start, end) + 1, @last_column()) {
-    share = if start == end { 1.0 } else { (@x_of(column) - from.x) / (to.x - from.x) }
-    @set_height(column, from.toward(to, share.clamp(0.0, 1.0)).y)
+  (left, right) = (min(from.x, to.x), max(from.x, to.x))
+  for column in max(@column_of(left), 1)..min(@column_of(right) + 1, @last_column()) {
+    x = @x_of(column)
+    if not (left <= x <= right) { continue }
+    share = if from.x == to.x { 1.0 } else { (x - from.x) / (to.x - from.x) }
+    @set_height(column, from.toward(to, share).y)
   }
+}
+
+// Marks the nearest column, unless that's a post's.
+pub fn Sketch.mark(edit self, point: Point) {
+  if @spans(point.x) { @set_height(@column_of(point.x), point.y) }
 }
 
 // A pin goes on a column that's clear of the posts, and inside the picture.

@@ -103,17 +103,16 @@ test "an unsteady hand costs nothing for kinks in the first hundred weeks" {
 // In these rounds, and no others, a shake of 2.5 cm hides a kink of 26 degrees or more.
 pub const spoiled_by_a_shake: List<(Int, Day)> = [
   (16_190, :friday),
-  (24_003, :friday),
-  (24_952, :friday),
-  (71_146, :friday),
+  (23_313, :friday),
+  (56_366, :friday),
+  (59_852, :friday),
+  (61_984, :friday),
   (73_595, :friday),
-  (76_469, :friday),
-  (84_812, :tuesday),
-  (88_041, :tuesday),
+  (88_049, :friday),
 ]
 
 // In a few rounds, a shake makes a faint corner look like a sweep, and it isn't believed.
-test "an unsteady hand can only hide a faint kink, in all but eight rounds" (
+test "an unsteady hand can only hide a faint kink, in all but seven rounds" (
   number: WeekNumber,
   day: Day,
 ) {
@@ -125,28 +124,22 @@ test "an unsteady hand can only hide a faint kink, in all but eight rounds" (
     == (shake == 0.025 and spoiled_by_a_shake.has((number, day)))
 }
 
-test "in those eight rounds, a shake of 2.5 cm hides every kink" {
+test "in those seven rounds, a shake of 2.5 cm hides every kink" {
   (number, day) = each(spoiled_by_a_shake)
   round = deal(number, day)
   expect judge(round, traced(round, 1.0, 0.025)).kinks_drawn() == 0
 }
 
-test "misjudging the sag costs nothing for kinks, in all but one round" (
-  number: WeekNumber,
-  day: Day,
-  is_shallow: Bool,
-) {
+test "misjudging the sag costs nothing for kinks" (number: WeekNumber, day: Day, is_shallow: Bool) {
   round = deal(number, day)
   verdict = judge(round, traced(round, if is_shallow { 0.5 } else { 1.3 }, 0.0))
-  is_that_one = number == 94_780 and day == :thursday and is_shallow
-  expect verdict.kink_marks() == (if is_that_one { 15 } else { 30 }) and verdict.depth_marks() < 40
+  expect verdict.kink_marks() == 30 and verdict.depth_marks() < 40
 }
 
-// The sketch's columns blunt the corner, which is only just sharp enough to be asked for.
-test "in that round, a trace of half the sag loses a kink of 13 degrees" {
+test "a trace of half the sag keeps a kink that's only just sharp enough to be asked for" {
   round = deal(94_780, :thursday)
   verdict = judge(round, traced(round, 0.5, 0.0))
-  expect verdict.kinks.map(it => (it.degrees.round(), it.is_drawn)) == [(61.0, true), (13.0, false)]
+  expect verdict.kinks.map(it => (it.degrees.round(), it.is_drawn)) == [(61.0, true), (13.0, true)]
 }
 
 // Between uneven posts, a shallower line really is lowest somewhere else.
