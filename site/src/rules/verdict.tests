@@ -78,11 +78,15 @@ test "tracing the rope earns full marks in any round" (week: u32, day: Day) {
   expect judge(round, traced(round, 1.0, 0.0)).score() == 100
 }
 
-pub fn pinned(round: Round) -> Curve {
+fn with_pins(round: Round, pins: [Point]) -> Curve {
   var sketch = Sketch(round.line)
-  for garment in round.line.garments { sketch.add_pin(round.peg_of(garment)) }
+  for pin in pins { sketch.add_pin(pin) }
 
   sketch.curve()
+}
+
+pub fn pinned(round: Round) -> Curve {
+  with_pins(round, round.line.garments.map(it => round.peg_of(it)))
 }
 
 test "pinning just the pegs earns full marks in any round" (week: u32, day: Day) {
@@ -165,4 +169,20 @@ test "a trace of half the sag gets 29 for the low point on Monday of week 10271"
 test "the quilt doesn't take its neighbour's corner when a shallow sketch is lowest there" {
   round = deal(each(142, 894), :sunday)
   expect judge(round, traced(round, 0.5, 0.0)).kinks.map(it => it.is_drawn) == [true, true]
+}
+
+// On Monday of week 1, the one overcoat hangs at (5.84, 4.29).
+test "one garment doesn't account for two corners that are 3 m apart" {
+  round = deal(1, :monday)
+  verdict = judge(round, with_pins(round, [Point { x: 5.85, y: 4.3 }, Point { x: 8.85, y: 4.2 }]))
+  expect verdict.kinks_drawn() == 1 and verdict.strays.map(it => it.x.round_to(2)) == [8.85]
+}
+
+test "a corner that's right keeps its tick when another moves with the low point" {
+  round = deal(8, :thursday)
+  bottom = round.curve().low_point()
+  pegs = round.line.garments.map(it => round.peg_of(it))
+  sketch = with_pins(round, pegs.map(it => if it == bottom { it + Point { x: -1.2 } } else { it }))
+  verdict = judge(round, sketch)
+  expect verdict.kinks.map(it => it.is_drawn) == [true, true] and verdict.strays.is_empty()
 }
