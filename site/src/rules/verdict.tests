@@ -186,3 +186,64 @@ test "a corner that's right keeps its tick when another moves with the low point
   verdict = judge(round, sketch)
   expect verdict.kinks.map(it => it.is_drawn) == [true, true] and verdict.strays.is_empty()
 }
+
+type Centimetres = Int where -250 <= it <= 250
+
+// Each of the first five bits of `carried` says whether a garment moves along with the low point.
+test "a misplaced low point costs no kink that still has a clear corner, moved with it or not" (
+  number: WeekNumber,
+  day: Day,
+  miss: Centimetres,
+  carried: u8,
+) {
+  round = deal(number, day)
+  rope = round.curve()
+  bottom = rope.low_point()
+  var pins = List<Point>()
+  for i, garment in round.line.garments {
+    peg = round.peg_of(garment)
+    post = if peg.x < bottom.x { rope.start() } else { rope.end() }
+    is_carried = peg == bottom or (carried >> i) & 1 == 1
+    share = if is_carried { (peg.x - post.x) / (bottom.x - post.x) } else { 0.0 }
+    pins.push(peg + Point { x: share * F64(miss) / 100.0 })
+  }
+
+  // This leaves out sketches whose corners have crowded together, flattened or turned into humps.
+  path = [rope.start()] + pins + [rope.end()]
+  for i in 1..path.size {
+    if path[i].x - path[i - 1].x < 0.7 { return }
+  }
+
+  sketch = with_pins(round, pins)
+  corners = sketch.points[1..=pins.size]
+  if corners.any(it => sketch.bend_at(it.x) < -20.0) { return }
+
+  verdict = judge(round, sketch)
+  expect verdict.strays.is_empty()
+
+  // A corner between two garments' places could be either's, so this only counts them.
+  clear = verdict.kinks.count(kink => {
+    index = round.line.garments.find(kink.garment) else panic("It isn't on the line.")
+    sketch.bend_at(corners[index].x) >= max(13.0, kink.degrees / 2.0)
+  })
+
+  expect verdict.kinks_drawn() >= clear
+}
+
+// The pins are 1.5 m apart, which is too far for two to be parts of one blunt corner.
+test "each garment accounts for one sharp corner at most" (
+  number: WeekNumber,
+  day: Day,
+  drops: (u8, u8, u8, u8, u8),
+) {
+  round = deal(number, day)
+  var pins = List<Point>()
+  for i, drop in [drops.0, drops.1, drops.2, drops.3, drops.4] {
+    pins.push(round.line.left + Point { x: 1.2 + 1.5 * F64(i), y: -F64(drop) / 60.0 })
+  }
+
+  sketch = with_pins(round, pins)
+  turns = sketch.points[1..=5].map(it => sketch.bend_at(it.x))
+  (dips, humps) = (turns.count(it => it > 25.1), turns.count(it => it < -25.1))
+  expect judge(round, sketch).strays.size >= humps + max(0, dips - round.line.garments.size)
+}
