@@ -29,7 +29,10 @@ It's written in Stet, whose pages are experimental. It has only been tried in Ch
 - Depth is measured down from the lower post. A round is only dealt if it has one clear low point.
 - A garment needs a kink if it bends the rope by 13° or more. A corner still counts if the sketch is
   too shallow, or if the corner has moved along with the low point, so that the same mistake isn't
-  charged again. A sharp corner that no garment makes costs 6.
+  charged again. Each garment is looked for either in its own place or in the moved one, whichever
+  is better for the player, so long as they stay in order.
+- A corner of 25° or more costs 6, unless it dips within 70 cm of where a garment is looked for, or
+  is within a metre of a post.
 
 ## What counts as a corner
 
@@ -102,6 +105,8 @@ These are **only tested**:
   - **A smooth sweep from post to post, drawn with a steady hand, earns no marks for kinks,** within
     the limit above. With no pixels or wobble, none of 700,000 sweeps through the true low point
     got a tick.
+  - A misplaced low point costs no kink that still has a clear corner, and one garment doesn't
+    account for two corners that are 1.5 m apart.
   - A trace with half the sag, or 1.3 times it, costs nothing for kinks in any round (†).
   - Between level posts, those traces cost nothing for the low point, except that the shallow one
     gets 29 in 421 rounds whose bottom is nearly flat (†). Between uneven posts, a shallower line can

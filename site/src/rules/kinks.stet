@@ -30,8 +30,28 @@ pub data Kink { garment: Garment, at: Point, degrees: F64, is_drawn: Bool }
 
 fn is_near(corner: Corner, x: F64) -> Bool { (corner.x - x).abs() <= leeway }
 
-// Returns the kinks that should be drawn, from left to right. There's always the sharpest.
-pub fn find(round: Round, sketch: Curve) -> List<Kink> {
+// `kinks` are those that should be drawn, from left to right. `strays` are the sharp corners that
+// no garment makes.
+pub data Reading { kinks: List<Kink>, strays: List<Point> }
+
+// Where a garment's corner is looked for.
+data Place { garment: Garment, x: F64 }
+
+// Reads the sketch in the way that finds the most kinks, and then the fewest strays.
+pub fn read(round: Round, sketch: Curve) -> Reading {
+  (wanted, sharp) = (wanted_kinks(round), sharp_corners(sketch))
+  drawn = corners.find(with_sag_of(sketch, round.curve()), kink_reaches)
+  readings = placings(round, sketch).map(places => Reading {
+    kinks: pair_up(wanted, drawn, places),
+    strays: strays(sharp, places, sketch),
+  })
+
+  readings.min_by(it => (it.kinks.count(kink => not kink.is_drawn), it.strays.size))
+    else panic("The garments can always stay where they are.")
+}
+
+// The sharpest comes first, and is wanted however slight it is.
+fn wanted_kinks(round: Round) -> List<Kink> {
   rope = round.curve()
   var kinks = round.line.garments.map(garment => {
     at = round.peg_of(garment)
@@ -40,49 +60,51 @@ pub fn find(round: Round, sketch: Curve) -> List<Kink> {
 
   kinks.sort_by(kink => -kink.degrees)
   kinks.truncate(max(1, kinks.count(kink => kink.degrees >= plain_kink)))
-
-  drawn = corners.find(with_sag_of(sketch, rope), kink_reaches)
-  in_place = pair_up(kinks, drawn, x => x)
-  shifted = pair_up(kinks, drawn, x => shift_with_low_point(x, rope, sketch))
-  is_shifted = shifted.count(it => it.is_drawn) > in_place.count(it => it.is_drawn)
-  (if is_shifted { shifted } else { in_place }).sorted_by(kink => kink.garment.peg)
+  kinks
 }
 
-// Each kink in turn takes the corner that is nearest to where it's expected. No corner counts
-// twice.
-fn pair_up(
-  take kinks: List<Kink>,
-  take unused: List<Corner>,
-  expected_x: fn(F64) -> F64,
-) -> List<Kink> {
+// Every way for each garment either to stay where it is or to move with the low point, without
+// passing another. In the first, they all stay.
+fn placings(round: Round, sketch: Curve) -> List<List<Place>> {
+  rope = round.curve()
+  var found: List<List<Place>> = [[]]
+  for garment in round.line.garments {
+    real = round.peg_of(garment).x
+    found = [real, shift_with_low_point(real, rope, sketch)].flat_map(x => {
+      found.filter(it => it.all(earlier => earlier.x <= x)).map(it => it + [Place { garment, x }])
+    })
+  }
+
+  found
+}
+
+// Each kink in turn takes the corner that is nearest to its place. No corner counts twice.
+fn pair_up(take kinks: List<Kink>, take unused: List<Corner>, places: [Place]) -> List<Kink> {
   for edit kink in kinks {
-    x = expected_x(kink.at.x)
+    place = places.first_where(it => it.garment == kink.garment) else panic("It has no place.")
     least = least_share * kink.degrees
-    matches = unused.filter(corner => corner.degrees >= least and is_near(corner, x))
-    nearest = matches.min_by(corner => (corner.x - x).abs()) else continue
+    matches = unused.filter(corner => corner.degrees >= least and is_near(corner, place.x))
+    nearest = matches.min_by(corner => (corner.x - place.x).abs()) else continue
     kink.is_drawn = true
     unused.retain(corner => corner != nearest)
   }
 
-  kinks
+  kinks.sorted_by(kink => kink.garment.peg)
 }
 
-// Returns the sharp corners that no garment could make. A hump is one even at a peg.
-pub fn strays(round: Round, sketch: Curve) -> List<Point> {
-  rope = round.curve()
-  pegs = round.line.garments.map(garment => round.peg_of(garment).x)
-  var found = List<Point>()
-  for corner in corners.find(sketch, stray_reaches) {
-    if corner.degrees.abs() < stray_corner { continue }
-    if min(corner.x - rope.start().x, rope.end().x - corner.x) < post_leeway { continue }
-    is_at_peg =
-      pegs.any(x => is_near(corner, x) or is_near(corner, shift_with_low_point(x, rope, sketch)))
-    if corner.degrees < 0.0 or not is_at_peg {
-      found.push(Point { x: corner.x, y: sketch.height_at(corner.x) })
-    }
-  }
+// The corners that need a garment to account for them.
+fn sharp_corners(sketch: Curve) -> List<Corner> {
+  corners.find(sketch, stray_reaches).filter(corner => {
+    from_post = min(corner.x - sketch.start().x, sketch.end().x - corner.x)
+    corner.degrees.abs() >= stray_corner and from_post >= post_leeway
+  })
+}
 
-  found
+// A hump is a stray even at a garment's place.
+fn strays(sharp: [Corner], places: [Place], sketch: Curve) -> List<Point> {
+  sharp
+    .filter(corner => corner.degrees < 0.0 or not places.any(it => is_near(corner, it.x)))
+    .map(corner => Point { x: corner.x, y: sketch.height_at(corner.x) })
 }
 
 // Where a part of the rope would be, if the rope had the sketch's low point.

@@ -21,11 +21,12 @@ pub data Verdict {
 pub fn judge(round: Round, sketch: Curve) -> Verdict {
   rope = round.curve()
   left = rope.start().x
+  reading = kinks.read(round, sketch)
   Verdict {
     depth: compare(sketch.depth(), rope.depth()),
     low_point: compare(sketch.low_point().x - left, rope.low_point().x - left),
-    kinks: kinks.find(round, sketch),
-    strays: kinks.strays(round, sketch),
+    kinks: reading.kinks,
+    strays: reading.strays,
   }
 }
 
