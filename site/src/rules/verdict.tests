@@ -247,3 +247,9 @@ test "each garment accounts for one sharp corner at most" (
   (dips, humps) = (turns.count(it => it > 25.1), turns.count(it => it < -25.1))
   expect judge(round, sketch).strays.size >= humps + max(0, dips - round.line.garments.size)
 }
+
+// The overcoat hangs 1.3 m from the left post, which is at 2.25 m.
+test "a pin half a metre from a post is a corner" {
+  round = deal(4, :monday)
+  expect judge(round, with_pins(round, [Point { x: 2.75, y: 4.9 }])).kinks_drawn() == 1
+}
