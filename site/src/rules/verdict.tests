@@ -253,3 +253,12 @@ test "a pin half a metre from a post is a corner" {
   round = deal(4, :monday)
   expect judge(round, with_pins(round, [Point { x: 2.75, y: 4.9 }])).kinks_drawn() == 1
 }
+
+test "a V catches Monday's kink wherever the pad lets its tip go" (number: WeekNumber, drop: u8) {
+  round = deal(number, :monday)
+  y = round.line.left.y - 1.0 - F64(drop) / 85.0
+  for column in 20..=120 {
+    verdict = judge(round, with_pins(round, [Point { x: F64(column) / 10.0, y }]))
+    expect verdict.kink_marks() == 30
+  }
+}
