@@ -61,7 +61,8 @@ times better than any sweep, and faint if it fits just a fifth better.
 - Beside a plain corner, a wobble can be taken for a faint one. And the jolts of a quick finger on a
   very shallow or very steep bowl can pass for a plain one, as can the straight pieces of a flick.
 - A dragged corner can be read as part of a curve if it's less than a metre from another, or if the
-  metre of line beside it turns more than it does. A pin never is.
+  metre of line beside it turns more than it does. A pin never is. But two corners within 50 cm
+  count as one, even if they're pins, and within 60 cm of a post only a pin is sure to count.
 
 ## The rules, and how they're kept
 

@@ -43,16 +43,23 @@ pub fn find(curve: Curve, reaches: [F64]) -> List<Corner> {
   if has_plain_corner { found } else { [] }
 }
 
+// Close to a post there's too little line to fit, so only a pin can be a corner there.
 fn bends(curve: Curve) -> List<Corner> {
-  var found = List<Corner>()
-  var x = curve.start().x + bend_reach + 0.1
-  while x < curve.end().x - bend_reach {
-    degrees = curve.bend_at(x)
-    if degrees.abs() >= faintest_corner { found.push(Corner { x, degrees }) }
+  (first, last) = (curve.start().x + bend_reach + 0.1, curve.end().x - bend_reach)
+  var places = List<F64>(), x = first
+  while x < last {
+    places.push(x)
     x += 0.05
   }
 
-  found
+  for point in curve.points[1..curve.points.size - 1] {
+    is_near_post = point.x < first or point.x > last - 0.05
+    if is_near_post and is_pinned(curve, point.x) { places.push(point.x) }
+  }
+
+  places
+    .map(it => Corner { x: it, degrees: curve.bend_at(it) })
+    .filter(it => it.degrees.abs() >= faintest_corner)
 }
 
 fn clarity_at(curve: Curve, x: F64, reaches: [F64]) -> Clarity {

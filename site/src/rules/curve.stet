@@ -63,9 +63,10 @@ pub fn Curve.sag_of(self, point: Point) -> F64 {
 
 // By how many degrees the curve turns upward at `x`. It's negative on a hump.
 pub fn Curve.bend_at(self, x: F64) -> F64 {
+  (back, on) = (min(bend_reach, x - @start().x), min(bend_reach, @end().x - x))
   here = @height_at(x)
-  arriving = (here - @height_at(x - bend_reach)).atan2(bend_reach)
-  leaving = (@height_at(x + bend_reach) - here).atan2(bend_reach)
+  arriving = (here - @height_at(x - back)).atan2(back)
+  leaving = (@height_at(x + on) - here).atan2(on)
   (leaving - arriving).to_degrees()
 }
 
