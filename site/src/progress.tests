@@ -1,6 +1,6 @@
 import json
 import test_tabs { css, open_blank_tab, open_tab, wait }
-import ./playing { draw, is_at, let_go, open_first_week, place_of, points_of }
+import ./playing { draw, is_at, let_go, open_first_week, open_on, place_of, points_of }
 import ./rules/curve { Curve }
 import ./rules/point { Point }
 import ./rules/week { Diary }
@@ -72,6 +72,16 @@ test "two tabs on different weeks each keep their own" {
   for tab in [first, second] { tab.reload() }
   expect first.texts(css(".scored")) == ["Mon 61"] and first.texts(css("[aria-current]")) == ["Tue"]
   expect is_at(points_of(second, ".sketch")[1], 525.0, 450.0) and second.is_enabled("On to Tuesday")
+}
+
+test "looking through twenty new weeks doesn't lose the one that's under way" {
+  set_time_limit(120s)
+  tab = open_on(1, :sunday)
+  tab.click("New week")
+  tab.click("Start")
+  for _ in 0..19 { tab.click("New week") }
+  tab.visit("/?week=1")
+  expect tab.texts(css("[aria-current]")) == ["Sun"] and tab.count(css(".scored")) == 6
 }
 
 test "the game can be played when nothing can be saved" {
