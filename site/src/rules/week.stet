@@ -113,10 +113,9 @@ pub fn Diary.open(edit self, number: WeekNumber) {
   claim identical(@weeks, old @kept_beside(number) + [old @week(number)])
   claim @best_total == old @best_total
 
-  // A player who goes back to any week finds it as they left it, unless it was that oldest one.
+  // Just looking at a week never loses a sketch, in that week or in any other.
   claim every other: WeekNumber {
-    identical(@week(other), old @week(other))
-      or (not old @has_room_for(number) and other == old @weeks[0].number)
+    old @week(other).sketches.is_empty() or identical(@week(other), old @week(other))
   }
 
   opened = @week(number)
