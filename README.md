@@ -11,7 +11,8 @@ A game is a week of seven rounds. Uneven peaks arrive on Thursday, and the quilt
   you can then drag.
 - With a keyboard, tab to the picture. The arrows move a pencil, Space pins and Enter lets go.
 - The week's number is in the address, so a link gives a friend the same seven lines.
-- The browser keeps your last twenty weeks and your best total. A sketch is saved when you let go.
+- The browser keeps the last twenty weeks that you've played, and your best total.
+  A sketch is saved when you let go.
 
 It's written in Stet, whose pages are experimental. It has only been tried in Chromium.
 
@@ -88,8 +89,8 @@ These are proved too:
   to the next day changes an earlier sketch.
 - A week starts on Monday. Going on leads to the very next day, or from Sunday to the week's end. It
   does nothing to the week unless the day that's left is today, and has its sketch.
-- Opening a week, or making a move in it, keeps the other saved weeks as they were. The one
-  exception is that a new week pushes out the oldest, if twenty are saved.
+- Opening a week never loses a sketch. A move in it keeps the other played weeks as they were,
+  except that a week's first sketch pushes out the oldest, if twenty others have been played.
 - The best total only changes on going on from Sunday, and then becomes the week's if that's higher.
 
 These are **only tested**:

@@ -99,18 +99,14 @@ pub fn Diary.week(self, number: WeekNumber) -> Week {
   @weeks.first_where(week => week.number == number) else Week(number)
 }
 
-spec fn Diary.has_room_for(self, number: WeekNumber) -> Bool {
-  @weeks.size < 20 or @weeks.any(week => week.number == number)
+// The other weeks that have a sketch in them, from the oldest on.
+spec fn Diary.played_beside(self, number: WeekNumber) -> [Week] {
+  @weeks.filter(week => week.number != number and not week.sketches.is_empty())
 }
 
-// The other weeks that are still saved once this one has been opened.
-spec fn Diary.kept_beside(self, number: WeekNumber) -> [Week] {
-  if @has_room_for(number) { @weeks.filter(week => week.number != number) } else { @weeks[1..] }
-}
-
-// Makes a week the latest. The oldest is forgotten if there's no room for a new one.
+// Makes a week the latest. One with no sketches has nothing to keep once it isn't the latest.
 pub fn Diary.open(edit self, number: WeekNumber) {
-  claim identical(@weeks, old @kept_beside(number) + [old @week(number)])
+  claim identical(@weeks, old @played_beside(number) + [old @week(number)])
   claim @best_total == old @best_total
 
   // Just looking at a week never loses a sketch, in that week or in any other.
@@ -119,22 +115,24 @@ pub fn Diary.open(edit self, number: WeekNumber) {
   }
 
   opened = @week(number)
-  if @weeks.any(week => week.number == number) {
-    @weeks.retain(week => week.number != number)
-  } else if @weeks.size >= weeks_kept {
-    @weeks.remove(0)
-  }
-
+  @weeks.retain(week => week.number != number and not week.sketches.is_empty())
   @weeks.push(opened)
 }
 
 // A move opens its week first, since another tab may have opened a different one.
 pub fn Diary.hand_in(edit self, number: WeekNumber, day: Day, sketch: HandedIn) {
   claim has_handed_in(old @week(number), @week(number), day, sketch)
-  claim identical(@weeks, old @kept_beside(number) + [@week(number)])
   claim @best_total == old @best_total
 
+  // A week's first sketch pushes out the oldest week, if twenty others have been played.
+  spec others = old @played_beside(number)
+  spec is_first = day == :monday and old @week(number).sketches.is_empty()
+  spec kept = if is_first and others.size >= 20 { others[1..] } else { others }
+  claim identical(@weeks, kept + [@week(number)])
+
   @open(number)
+  starts_week = day == :monday and @weeks[@weeks.size - 1].sketches.is_empty()
+  if starts_week and @weeks.size > weeks_kept { @weeks.remove(0) }
   @weeks[@weeks.size - 1].hand_in(day, sketch)
 }
 
@@ -142,7 +140,7 @@ pub fn Diary.hand_in(edit self, number: WeekNumber, day: Day, sketch: HandedIn) 
 pub fn Diary.go_on_from(edit self, number: WeekNumber, day: Day, total: Int) {
   spec is_record = day == :sunday and total > old @best_total
   claim has_gone_on(old @week(number), @week(number), day)
-  claim identical(@weeks, old @kept_beside(number) + [@week(number)])
+  claim identical(@weeks, old @played_beside(number) + [@week(number)])
   claim @best_total == if is_record { total } else { old @best_total }
 
   @open(number)

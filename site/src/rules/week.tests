@@ -18,18 +18,23 @@ test "a day takes one sketch, and can't be skipped or left twice" {
   expect week.sketches == [dip(4.0), dip(6.0)] and week.today() == Day.tuesday
 }
 
-test "the diary keeps the twenty weeks that were opened last" {
-  var diary = Diary {}
-  diary.hand_in(1, :monday, dip(4.0))
-  for number in 2..=20 { diary.open(number) }
-  diary.open(1)
-  diary.open(21)
+fn played(weeks: Int) -> List<Week> {
+  List.filled_by(weeks, i => Week { number: i + 1, sketches: [dip(4.0)] })
+}
+
+test "the diary keeps the twenty played weeks that were opened last" {
+  var diary = Diary { weeks: played(19) }
+  diary.hand_in(20, :monday, dip(5.0))
+  for number in [1, 30, 31] { diary.open(number) }
+  expect diary.weeks.map(it => Int(it.number)) == List.filled_by(19, i => i + 2) + [1, 31]
+
+  diary.hand_in(21, :monday, dip(5.0))
   expect diary.weeks.map(it => Int(it.number)) == List.filled_by(18, i => i + 3) + [1, 21]
   expect diary.week(1).sketches == [dip(4.0)]
 }
 
 test "going back to a saved week forgets none, even in a diary that was overfilled by hand" {
-  var diary = Diary { weeks: List.filled_by(21, i => Week(i + 1)) }
+  var diary = Diary { weeks: played(21) }
   diary.open(1)
   expect diary.weeks.map(it => Int(it.number)) == List.filled_by(20, i => i + 2) + [1]
 }
