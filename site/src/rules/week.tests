@@ -39,6 +39,12 @@ test "going back to a saved week forgets none, even in a diary that was overfill
   expect diary.weeks.map(it => Int(it.number)) == List.filled_by(20, i => i + 2) + [1]
 }
 
+test "a Sunday that isn't over doesn't set the best total" {
+  var diary = Diary { best_total: 100 }
+  diary.go_on_from(1, :sunday, 700)
+  expect diary.week(1).today() == Day.monday and diary.best_total == 100
+}
+
 test "a saved week that makes no sense isn't read" {
   read = each(
     `{"number":1,"sketches":[],"days_done":3}`,
