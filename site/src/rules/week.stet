@@ -138,10 +138,15 @@ pub fn Diary.hand_in(edit self, number: WeekNumber, day: Day, sketch: HandedIn) 
 
 // `total` is what the week has earned so far.
 pub fn Diary.go_on_from(edit self, number: WeekNumber, day: Day, total: Int) {
-  spec is_record = day == :sunday and total > old @best_total
   claim has_gone_on(old @week(number), @week(number), day)
   claim identical(@weeks, old @played_beside(number) + [@week(number)])
-  claim @best_total == if is_record { total } else { old @best_total }
+
+  // Only the move that ends a week can set a record.
+  claim if old @week(number).today() is not none and @week(number).today() is none {
+    @best_total == max(old @best_total, total)
+  } else {
+    @best_total == old @best_total
+  }
 
   @open(number)
   @weeks[@weeks.size - 1].go_on_from(day)
