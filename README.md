@@ -91,7 +91,7 @@ These are proved too:
   does nothing to the week unless the day that's left is today, and has its sketch.
 - Opening a week never loses a sketch. A move in it keeps the other played weeks as they were,
   except that a week's first sketch pushes out the oldest, if twenty others have been played.
-- The best total only changes on going on from Sunday, and then becomes the week's if that's higher.
+- The best total only changes on the move that ends a week, and then becomes the week's if that's higher.
 
 These are **only tested**:
 

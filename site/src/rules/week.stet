@@ -149,6 +149,8 @@ pub fn Diary.go_on_from(edit self, number: WeekNumber, day: Day, total: Int) {
   }
 
   @open(number)
-  @weeks[@weeks.size - 1].go_on_from(day)
-  if day == :sunday { @best_total = max(@best_total, total) }
+  edit week = @weeks[@weeks.size - 1]
+  if week.today() is none { return }
+  week.go_on_from(day)
+  if week.today() is none { @best_total = max(@best_total, total) }
 }
