@@ -1,6 +1,6 @@
 import json
 import test_tabs { css, open_blank_tab, open_tab, wait }
-import ./playing { draw, is_at, let_go, open_first_week, open_on, place_of, points_of }
+import ./playing { draw, is_at, let_go, open_first_week, open_on, place_of, points_of, scene }
 import ./rules/curve { Curve }
 import ./rules/point { Point }
 import ./rules/week { Diary }
@@ -82,6 +82,21 @@ test "looking through twenty new weeks doesn't lose the one that's under way" {
   for _ in 0..19 { tab.click("New week") }
   tab.visit("/?week=1")
   expect tab.texts(css("[aria-current]")) == ["Sun"] and tab.count(css(".scored")) == 6
+}
+
+test "an unfinished sketch is still there after a reload, or a look at another week" {
+  tab = open_first_week()
+  for key in ["shift+down", "space"] { tab.press_in(scene(), key) }
+  sketch = points_of(tab, ".sketch")
+  if each("reload", "new week") == "reload" {
+    tab.reload()
+  } else {
+    tab.click("New week")
+    expect tab.count(css(".sketch")) == 0
+    tab.back()
+  }
+
+  expect tab.count(css(".pin")) == 1 and points_of(tab, ".sketch") == sketch
 }
 
 test "the game can be played when nothing can be saved" {
