@@ -1,5 +1,5 @@
 import json
-import test_tabs { css, open_blank_tab, open_tab, wait }
+import test_tabs { BrowserTab, css, open_blank_tab, open_tab, wait }
 import ./playing { draw, is_at, let_go, open_first_week, open_on, place_of, points_of, scene }
 import ./rules/curve { Curve }
 import ./rules/point { Point }
@@ -97,6 +97,41 @@ test "an unfinished sketch is still there after a reload, or a look at another w
   }
 
   expect tab.count(css(".pin")) == 1 and points_of(tab, ".sketch") == sketch
+}
+
+type Move = pin_left | pin_right | undo | clear | reload | reopen | other_week
+
+fn drawn(tab: BrowserTab) -> List<(F64, F64)> {
+  if tab.count(css(".sketch")) == 0 { [] } else { points_of(tab, ".sketch") }
+}
+
+test "whatever is drawn in two weeks, each shows its own sketch on coming back" (
+  moves: (Move, Move, Move, Move, Move, Move, Move, Move),
+) {
+  set_time_limit(120s)
+  var tab = open_first_week(), week = 1, left_as = [drawn(tab), drawn(tab)]
+  for move in [moves.0, moves.1, moves.2, moves.3, moves.4, moves.5, moves.6, moves.7] {
+    match move {
+      :pin_left | :pin_right => {
+        across = if move == :pin_left { "shift+left" } else { "shift+right" }
+        for key in [across, "down", "space"] { tab.press_in(scene(), key) }
+      }
+      :undo => tab.press_in(scene(), "ctrl+z")
+      :clear => if tab.is_enabled("Clear") { tab.click("Clear") }
+      :reload => tab.reload()
+      :reopen => {
+        tab.close()
+        tab = open_tab("/")
+      }
+      :other_week => {
+        week = 3 - week
+        tab.visit("/?week={week}")
+      }
+    }
+
+    if move is :reload | :reopen | :other_week { expect drawn(tab) == left_as[week - 1] }
+    left_as[week - 1] = drawn(tab)
+  }
 }
 
 test "the game can be played when nothing can be saved" {
