@@ -12,7 +12,8 @@ A game is a week of seven rounds. Uneven peaks arrive on Thursday, and the quilt
 - With a keyboard, tab to the picture. The arrows move a pencil, Space pins and Enter lets go.
 - The week's number is in the address, so a link gives a friend the same seven lines.
 - The browser keeps the last twenty weeks that you've played, and your best total.
-  A sketch is saved when you let go.
+  An unfinished sketch is kept too, in up to twenty weeks, though its Undo steps aren't. If two tabs
+  draw on the same day, the one that changed last is kept.
 
 It's written in Stet, whose pages are experimental. It has only been tried in Chromium.
 
@@ -117,13 +118,13 @@ These are **only tested**:
 - All that the page shows: that **every weight is shown beforehand**, that the coil and the rope are
   drawn to length, that each garment's drawing fits its box, and the figures in the feedback.
 - That a stroke is drawn where the pointer went, at any speed and in either direction.
-- Drawing by mouse, touch and keyboard, saving, and playing in two tabs at once.
+- Drawing by mouse, touch and keyboard, saving, keeping an unfinished sketch, and playing in two tabs at once.
 
 For those marked †, `stet test` tries a sample, and slow/every_round.sh tries every round.
 
 It's **checked at run time** that a sketch runs from left to right inside the picture, when it's
 handed in or read back, and that a saved week's sketches match its days. If a saved one fails,
-all that was saved is set aside, and the page starts afresh.
+all the saved weeks and the best total are set aside, and the page starts afresh.
 
 The fall is a show. While it lasts the rope may bunch up, or stretch by a few percent, and nothing
 keeps it off the ground. It's then eased onto the checked shape.

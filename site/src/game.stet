@@ -32,26 +32,36 @@ pub live verdict: Verdict? = if @phase == :settled { judge(@round, @sketch) } el
 pub live can_let_go = @phase == :sketching and not @pad.sketch.is_blank()
 
 // The round changes with the day, and also by Back or by a move in another tab.
-task clear_the_pad {
+task lay_out_the_pad {
   restart on progress.number, @day
 
   drop_rope.stop()
   @fall = none
-  @pad = Pad(@round.line)
+  @pad = Pad(@round.line, draft: progress.draft_for(@day))
   @pencil = none
+}
+
+// Every change to the pad comes through here, so that it's saved once its gesture is over. Nothing
+// is saved if nothing changed, since another tab may have a newer draft.
+fn change_pad(change: fn(edit Pad)) {
+  before = @pad.draft()
+  change(edit @pad)
+  draft = @pad.draft()
+  if draft == before or @phase != :sketching { return }
+  if draft.is_blank() { progress.forget_draft() } else { progress.keep_draft(@day, draft.curve()) }
 }
 
 pub fn press(pointer: Int, at: Point, reach: F64) {
   if @phase != :sketching { return }
   @pencil = none
-  @pad.press(pointer, at, reach)
+  change_pad(it => it.press(pointer, at, reach))
 }
 
-pub fn move(pointer: Int, to: Point) { @pad.move(pointer, to) }
-pub fn release(pointer: Int) { @pad.release(pointer) }
-pub fn cancel(pointer: Int) { @pad.cancel(pointer) }
-pub fn undo() { @pad.undo() }
-pub fn clear() { @pad.clear() }
+pub fn move(pointer: Int, to: Point) { change_pad(it => it.move(pointer, to)) }
+pub fn release(pointer: Int) { change_pad(it => it.release(pointer)) }
+pub fn cancel(pointer: Int) { change_pad(it => it.cancel(pointer)) }
+pub fn undo() { change_pad(it => it.undo()) }
+pub fn clear() { change_pad(it => it.clear()) }
 
 // The pencil starts halfway between the posts, and only goes where a pin can.
 pub fn move_pencil(by: Point) {
@@ -61,7 +71,7 @@ pub fn move_pencil(by: Point) {
 }
 
 pub fn pin_at_pencil() {
-  if @pencil is some(at) { @pad.add_pin(at) } else { move_pencil(Point {}) }
+  if @pencil is some(at) { change_pad(it => it.add_pin(at)) } else { move_pencil(Point {}) }
 }
 
 pub fn let_go() {

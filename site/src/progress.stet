@@ -3,6 +3,7 @@ import router
 import storage
 import ./rules/days { Day }
 import ./rules/deal { deal }
+import ./rules/drafts { Drafts }
 import ./rules/round { Round }
 import ./rules/tally
 import ./rules/verdict { Verdict, judge }
@@ -11,6 +12,7 @@ import ./rules/week { Diary, HandedIn, WeekNumber, last_week }
 pub data Outcome { key day: Day, round: Round, sketch: HandedIn, verdict: Verdict }
 
 live diary = storage.slot("diary", Diary {})
+live drafts = storage.slot("drafts", Drafts())
 
 // With no week in its address, the page carries on with the latest one.
 var usual_number: WeekNumber = @diary.value.weeks.last()?.number else random_number()
@@ -43,9 +45,22 @@ task note_week {
 
 pub fn start_new_week() { router.push("?week={random_number()}") }
 
+pub fn draft_for(day: Day) -> HandedIn? { @drafts.value.find(@number, day) }
+
+pub fn keep_draft(day: Day, sketch: HandedIn) {
+  current = @number
+  @drafts.change(it => it.keep(current, day, sketch))
+}
+
+pub fn forget_draft() {
+  current = @number
+  @drafts.change(it => it.forget(current))
+}
+
 pub fn hand_in(day: Day, sketch: HandedIn) {
   current = @number
   @diary.change(it => it.hand_in(current, day, sketch))
+  forget_draft()
 }
 
 pub fn go_on_from(day: Day) {

@@ -1,4 +1,5 @@
 import json
+import random
 import test_tabs { BrowserTab, css, open_blank_tab, open_tab, wait }
 import ./playing { draw, is_at, let_go, open_first_week, open_on, place_of, points_of, scene }
 import ./rules/curve { Curve }
@@ -105,12 +106,12 @@ fn drawn(tab: BrowserTab) -> List<(F64, F64)> {
   if tab.count(css(".sketch")) == 0 { [] } else { points_of(tab, ".sketch") }
 }
 
-test "whatever is drawn in two weeks, each shows its own sketch on coming back" (
-  moves: (Move, Move, Move, Move, Move, Move, Move, Move),
-) {
+test "whatever is drawn in two weeks, each shows its own sketch on coming back" {
   set_time_limit(120s)
+  var rng = random.new(each(1..=8))
   var tab = open_first_week(), week = 1, left_as = [drawn(tab), drawn(tab)]
-  for move in [moves.0, moves.1, moves.2, moves.3, moves.4, moves.5, moves.6, moves.7] {
+  for _ in 0..15 {
+    move = Move.all[rng.below(Move.all.size)]
     match move {
       :pin_left | :pin_right => {
         across = if move == :pin_left { "shift+left" } else { "shift+right" }
@@ -132,6 +133,19 @@ test "whatever is drawn in two weeks, each shows its own sketch on coming back" 
     if move is :reload | :reopen | :other_week { expect drawn(tab) == left_as[week - 1] }
     left_as[week - 1] = drawn(tab)
   }
+}
+
+test "a stroke is saved when it's lifted, and a tab that's only clicked doesn't erase it" {
+  (first, second) = (open_first_week(), open_first_week())
+  draw(first, [(300.0, 400.0), (585.0, 621.0), (900.0, 500.0)])
+  sketch = points_of(first, ".sketch")
+  draw(second, [(50.0, 500.0)])
+  first.reload()
+  expect drawn(first) == sketch
+
+  let_go(first)
+  first.click("On to Tuesday")
+  expect drawn(first).is_empty() and first.stored(:local, "drafts") == `{"all":[]}`
 }
 
 test "the game can be played when nothing can be saved" {

@@ -1,5 +1,6 @@
 // Turns presses and drags into a sketch, and remembers each one so that it can be undone.
 import extra/undo
+import ./curve { Curve }
 import ./line { Line }
 import ./point { Point }
 import ./sketch { Sketch }
@@ -25,7 +26,18 @@ pub type Pad {
   gesture: Gesture? = none,
 }
 
-pub fn Pad.new(line: Line) -> Pad { Pad { sketch: Sketch(line), blank: Sketch(line) } }
+// It starts with the draft on it, if there is one.
+pub fn Pad.new(line: Line, draft: Curve? = none) -> Pad {
+  var sketch = Sketch(line)
+  if draft is some(curve) {
+    for point in curve.points { sketch.mark(point) }
+  }
+
+  Pad { sketch, blank: Sketch(line) }
+}
+
+// The sketch without any gesture that's still under way.
+pub fn Pad.draft(self) -> Sketch { @gesture?.before else @sketch }
 
 pub fn Pad.can_undo(self) -> Bool { @history.can_undo() }
 

@@ -1,4 +1,3 @@
-import ./curve { Curve }
 import ./examples { triangle_line }
 import ./week { HandedIn }
 
@@ -120,7 +119,7 @@ fn finger(is_second: Bool) -> Int {
 
 fn place(x: i8, y: i8) -> Point { at(7.0 + F64(x) / 7.0, 5.0 + F64(y) / 7.0) }
 
-test "whatever two fingers do, the sketch joins the posts, and can be handed in or undone" (
+test "whatever two fingers do, the sketch joins the posts, and can be handed in, restored or undone" (
   steps: List<Step>,
 ) {
   var pad = Pad(triangle_line())
@@ -139,6 +138,7 @@ test "whatever two fingers do, the sketch joins the posts, and can be handed in 
     expect (curve.start(), curve.end()) == (at(2.0, 8.0), at(12.0, 8.0))
     expect curve.points.all(point => 0.0 <= point.y <= 10.5)
     expect HandedIn.of(curve) is not none
+    expect Pad(triangle_line(), draft: curve).sketch == pad.sketch
   }
 
   for _ in 0..=steps.size { pad.undo() }
