@@ -60,17 +60,20 @@ fn is_fair(round: Round) -> Bool {
   rope.depth() >= 0.8 and rope.has_one_bottom(0.15, 1.0)
 }
 
+// Stet promises that `below` gives the same numbers in every release, and doesn't for `between`.
+fn between(edit rng: Rng, low: Int, high: Int) -> Int { low + rng.below(high - low + 1) }
+
 fn random_line(edit rng: Rng, day: Day) -> Line {
   (left, right) = random_posts(edit rng, day.is_uneven)
   taut_marks = (left.distance_to(right) / (links_per_mark * link_length)).ceil().to_int_clamped()
-  marks = min(taut_marks + rng.between(1, 5), most_marks)
+  marks = min(taut_marks + between(edit rng, 1, 5), most_marks)
   garments = random_garments(edit rng, days.basket(day), marks)
   Line { left, right, links: marks * links_per_mark, garments }
 }
 
 fn random_posts(edit rng: Rng, is_uneven: Bool) -> (Point, Point) {
-  span = F64(rng.between(17, 19)) / 2.0
-  var heights = if is_uneven { [7.4, 7.4 - F64(rng.between(2, 4)) / 2.0] } else { [7.0, 7.0] }
+  span = F64(between(edit rng, 17, 19)) / 2.0
+  var heights = if is_uneven { [7.4, 7.4 - F64(between(edit rng, 2, 4)) / 2.0] } else { [7.0, 7.0] }
   rng.shuffle(edit heights)
   margin = (picture_width - span) / 2.0
   (Point { x: margin, y: heights[0] }, Point { x: margin + span, y: heights[1] })
@@ -81,13 +84,13 @@ fn random_garments(edit rng: Rng, take kinds: List<Kind>, marks: Int) -> List<Ga
   rng.shuffle(edit kinds)
   spare_marks = marks - (kinds.size + 1) * marks_apart
   var shifts = List<Int>()
-  for _ in kinds { shifts.push(rng.between(0, spare_marks)) }
+  for _ in kinds { shifts.push(between(edit rng, 0, spare_marks)) }
   shifts.sort()
 
   var garments = List<Garment>()
   for i, kind in kinds {
     peg = ((i + 1) * marks_apart + shifts[i]) * links_per_mark
-    garments.push(Garment { kind, kilograms: rng.between(kind.lightest, kind.heaviest), peg })
+    garments.push(Garment { kind, kilograms: between(edit rng, kind.lightest, kind.heaviest), peg })
   }
 
   garments
