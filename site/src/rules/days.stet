@@ -23,7 +23,7 @@ pub table basket(day: Day) -> List<Kind> {
 
 pub table hint(day: Day) -> Str {
   :monday    => "A little spare rope sags further than you'd think."
-  :tuesday   => "The heavier the garment, the sharper the corner at its peg."
+  :tuesday   => "A heavier garment usually makes a sharper corner at its peg."
   :wednesday => "The heaviest thing isn't always the lowest."
   :thursday  => "The low point drifts toward the lower peak."
   :friday    => "Between two pegs, a well loaded rope runs almost straight."
