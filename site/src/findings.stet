@@ -85,7 +85,7 @@ fn kink_detail(verdict: Verdict, round: Round) -> Text {
   }
 
   if verdict.kinks.size < round.line.garments.size {
-    sentences.push("The rest bend the rope too little to count.")
+    sentences.push("The rest of the washing bends the rope too little to count.")
   }
 
   sentences.join(" ")

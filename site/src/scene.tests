@@ -22,7 +22,7 @@ test "uneven peaks and the quilt are stated, and drawn as stated" {
     == ["The rope sank 2.16 m below the lower post. You drew 1.00 m."]
   expect tab.has_text(css(".low-point .detail"), "3.93 m across from the left post, at the quilt.")
   expect tab.texts(css(".kinks .detail"))
-    == ["You caught the quilt (53°). The rest bend the rope too little to count."]
+    == ["You caught the quilt (53°). The rest of the washing bends the rope too little to count."]
 }
 
 // The page writes centimetres from the top left corner, to one decimal place.
