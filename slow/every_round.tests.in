@@ -1,6 +1,7 @@
 // every_round.sh runs these, beside a copy of the rules.
 import ./days { Day }
 import ./deal { deal }
+import ./kinks { is_traced_at_any_speed }
 import ./records { fingerprint }
 import ./round { Round }
 import ./verdict { judge, pinned, spoiled_by_a_shake, traced }
@@ -40,6 +41,11 @@ test "tracing the rope, or pinning its pegs, earns 100 in every round" {
   })
 
   expect faulted == []
+}
+
+test "an exact trace earns 100 in every round, at any speed up to a column a step" {
+  set_time_limit(60m)
+  expect rounds_where(round => not is_traced_at_any_speed(round)) == []
 }
 
 test "an unsteady hand can only hide a faint kink, in all but seven rounds" {

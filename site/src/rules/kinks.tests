@@ -49,12 +49,18 @@ test "an exact trace earns 100 when the pointer moves less than a column at a ti
 }
 
 // In longer steps than a column, the pointer itself cuts the rope's corners.
-test "an exact trace earns 100 at any speed up to a column a step" (number: WeekNumber, day: Day) {
-  round = deal(number, day)
+pub fn is_traced_at_any_speed(round: Round) -> Bool {
   rope = round.curve()
   for step in 1..=10 {
-    expect judge(round, dragged(round, x => rope.height_at(x), step: step)).score() == 100
+    sketch = dragged(round, x => rope.height_at(x), step: step)
+    if judge(round, sketch).score() < 100 { return false }
   }
+
+  true
+}
+
+test "an exact trace earns 100 at any speed up to a column a step" (number: WeekNumber, day: Day) {
+  expect is_traced_at_any_speed(deal(number, day))
 }
 
 type Sweep = parabola | ellipse | sine | catenary
