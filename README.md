@@ -12,7 +12,7 @@ A game is a week of seven rounds. Uneven peaks arrive on Thursday, and the quilt
 - With a keyboard, tab to the picture. The arrows move a pencil, Space pins and Enter lets go.
 - The week's number is in the address, so a link gives a friend the same seven lines.
 - The browser keeps the last twenty weeks that you've played, and your best total.
-  An unfinished sketch is kept too, in up to twenty weeks, though its Undo steps aren't. If two tabs
+- It keeps an unfinished sketch too, in up to twenty weeks, though not its Undo steps. If two tabs
   draw on the same day, the one that changed last is kept.
 
 It's written in Stet, whose pages are experimental. It has only been tried in Chromium.
@@ -21,7 +21,21 @@ It's written in Stet, whose pages are experimental. It has only been tried in Ch
     stet test           # runs the tests, some of which need Chromium
     stet prove          # proves the claims
     stet release        # writes the site to site/dist
-    slow/every_round.sh # tries all 699,993 rounds, in about seven minutes
+    slow/every_round.sh # tries all 699,993 rounds, in about half an hour
+
+## Questions for the owner
+
+1. **Should a slow wobble earn marks for kinks?** It can today, as the limit below says. Asking more
+   of a corner would stop some of that, and would cost an unsteady hand more real kinks.
+2. **Should the washing stay clear of the ground while it falls?** Only the settled line has to. In
+   476 of the first 1,400 rounds, a garment's box swings over a cliff or the ground on its way down,
+   and in 2 the rope does. The fall could have collisions, or start further from the peaks.
+3. **Should a sketch with no dip earn marks for its low point?** A level line is taken to be lowest
+   in its middle, which gets 29 of 30 on Tuesday of week 1. It could get nothing.
+4. **Should a corner that's far too sharp be a stray?** Any garment excuses one, however little it
+   bends the rope. The corner could have to be in proportion to the weight.
+5. **Should one unreadable week set aside all of them?** It does today, and the best total too,
+   without telling the player. The page could keep the weeks that it can read.
 
 ## Choices that the brief left open
 
@@ -103,8 +117,8 @@ These are **only tested**:
 - **That a week's number deals what it always has** (†): the posts, rope, washing, ground and settled
   shape, to the millimetre. `stet test` holds 200 weeks to that, and compares the page with one.
 - Measuring a sketch, finding its kinks, and keeping the three kinds of mistake apart:
-  - **Tracing the real rope exactly, or pinning its pegs, earns 100** in every round (†). So does
-    a trace at any speed up to 10 cm between the pointer's events. A quicker one cuts the corners.
+  - **Tracing the real rope exactly, or pinning its pegs, earns 100** in every round (†). The
+    trace may be at any speed up to 10 cm between the pointer's events. A quicker one cuts corners.
   - **A smooth sweep from post to post, drawn with a steady hand, earns no marks for kinks,** within
     the limit above. With no pixels or wobble, none of 700,000 sweeps through the true low point
     got a tick.
