@@ -106,7 +106,8 @@ These are proved too:
   does nothing to the week unless the day that's left is today, and has its sketch.
 - Opening a week never loses a sketch. A move in it keeps the other played weeks as they were,
   except that a week's first sketch pushes out the oldest, if twenty others have been played.
-- The best total only changes on the move that ends a week, and then becomes the week's if that's higher.
+- The best total only changes on the move that ends a week, and then becomes the week's if that's
+  higher.
 
 These are **only tested**:
 
@@ -132,7 +133,8 @@ These are **only tested**:
 - All that the page shows: that **every weight is shown beforehand**, that the coil and the rope are
   drawn to length, that each garment's drawing fits its box, and the figures in the feedback.
 - That a stroke is drawn where the pointer went, at any speed and in either direction.
-- Drawing by mouse, touch and keyboard, saving, keeping an unfinished sketch, and playing in two tabs at once.
+- Drawing by mouse, touch and keyboard, saving, keeping an unfinished sketch, and playing in two
+  tabs at once.
 
 For those marked †, `stet test` tries a sample, and slow/every_round.sh tries every round.
 
