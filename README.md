@@ -21,7 +21,7 @@ It's written in Stet, whose pages are experimental. It has only been tried in Ch
     stet test           # runs the tests, some of which need Chromium
     stet prove          # proves the claims
     stet release        # writes the site to site/dist
-    slow/every_round.sh # tries all 699,993 rounds, in about half an hour
+    slow/every_round.sh # tries all 699,993 rounds, in a quarter of an hour or more
 
 ## Questions for the owner
 
@@ -66,7 +66,7 @@ times better than any sweep, and faint if it fits just a fifth better.
 - A shake of 1 cm can hide a kink of under 15°, and one of 2.5 cm a kink of about 25°. If it hides
   the only plain corner, the faint ones go with it. In 7 of all the rounds, a trace with the larger
   shake lost a sharper kink, of up to 28°.
-- Whole pixels are a shake too: a quick trace of the rope loses a kink in up to 1 round in 150 by a
+- Whole pixels are a shake too: a quick trace of the rope loses a kink in up to 1 round in 145 by a
   finger on a phone, and 1 in 7,000 by mouse. They can also give a tick to a smooth sweep through
   the true low point. Of 700,000 sweeps, 3 got one by finger, and none by mouse.
 - **A slow wobble can pass for a plain corner,** and earn all the marks for kinks. A bowl through the

@@ -1,6 +1,6 @@
 #!/bin/sh
 # Tries all 699,993 rounds that a player can be dealt, where `stet test` tries a sample. It takes
-# about half an hour on four cores. Run it after a change to the deal or to the marking.
+# a quarter of an hour or more on four cores. Run it after a change to the deal or to the marking.
 #
 # `stet test` runs every .tests file in the project, so these only get that name in a copy.
 set -e
