@@ -1,5 +1,7 @@
 import test_tabs { css, wait }
-import ./playing { draw, is_at, let_go, open_first_week, open_on, place_of, points_of, scene }
+import ./playing {
+  draw, is_at, let_go, open_first_week, open_on, open_verdict, place_of, points_of, scene,
+}
 
 with test_tabs
 
@@ -102,4 +104,38 @@ test "the verdict waits until the rope has settled" {
   expect tab.count(css(".score, .correction")) == 0
   wait(2s)
   expect tab.texts(css(".score")) == ["100 / 100"]
+}
+
+test "a line that dips 10 cm or less has no low point, on its card or in the picture" {
+  tab = open_verdict(1, :tuesday, each([], [(4.7, 0.10)]))
+  expect tab.texts(css(".score")) == ["0 / 100"]
+  expect tab.texts(css(".low-point .earned")) == ["0 / 30"]
+  expect tab.texts(css(".low-point .headline")) == ["No low point drawn"]
+  expect tab.texts(css(".low-point .detail"))
+    == ["The rope's is 4.68 m across from the left post, at the trousers."]
+  expect tab.count(css(".correction.low-point")) == 0
+
+  // The depth's guide passes both posts, and so points to no place between them.
+  expect points_of(tab, ".depth .guide:first-child")[0].0 == points_of(tab, ".sketch").last()?.0
+}
+
+test "a dip of 11 cm is a low point" {
+  tab = open_verdict(1, :tuesday, [(4.7, 0.11)])
+  expect tab.texts(css(".earned")) == ["0 / 40", "30 / 30", "0 / 30"]
+  expect tab.texts(css(".low-point .headline")) == ["Spot on"]
+  expect tab.texts(css(".correction.low-point")) == ["Spot on"]
+  expect points_of(tab, ".depth .guide:first-child")[0] == points_of(tab, ".sketch")[1]
+}
+
+test "a straight line between uneven posts keeps its marks for depth, but has no low point" {
+  tab = open_verdict(70, :thursday, [])
+  expect tab.texts(css(".earned")) == ["15 / 40", "0 / 30", "0 / 30"]
+  expect tab.texts(css(".score")) == ["15 / 100"]
+}
+
+test "a hump has no low point" {
+  tab = open_verdict(1, :monday, [(4.8, -1.0)])
+  expect tab.texts(css(".score")) == ["0 / 100"]
+  expect tab.texts(css(".low-point .headline")) == ["No low point drawn"]
+  expect not tab.screen().contains("too far")
 }

@@ -4,6 +4,7 @@ import json
 import test_tabs { BrowserTab, css, open_blank_tab, open_tab, wait }
 import ./rules/days { Day }
 import ./rules/deal { deal }
+import ./rules/point { Point }
 import ./rules/sketch { Sketch }
 import ./rules/week { Diary, WeekNumber }
 
@@ -14,16 +15,39 @@ pub fn open_first_week() -> BrowserTab { open_tab("/?week=1") }
 
 // Opens a week in which a straight line was handed in on each of the days before this one.
 pub fn open_on(number: WeekNumber, today: Day, best_total: Int = 0) -> BrowserTab {
+  open_played(number, List.filled(Int(today), []), Int(today), best_total: best_total)
+}
+
+// Opens a week in which a sketch was handed in for each list of pins, from Monday on. They're in
+// metres across from the left post and down from the lower one, and needn't fall on whole pixels.
+pub fn open_played(
+  number: WeekNumber,
+  days: [List<(F64, F64)>],
+  days_done: Int,
+  best_total: Int = 0,
+) -> BrowserTab {
   var diary = Diary { best_total }
-  for day in Day.all[..Int(today)] {
-    diary.hand_in(number, day, Sketch(deal(number, day).line).curve())
-    diary.go_on_from(number, day, 0)
+  for i, pins in days {
+    day = Day.all[i]
+    line = deal(number, day).line
+    var sketch = Sketch(line)
+    for (across, down) in pins {
+      sketch.add_pin(Point { x: line.left.x + across, y: min(line.left.y, line.right.y) - down })
+    }
+
+    diary.hand_in(number, day, sketch.curve())
+    if i < days_done { diary.go_on_from(number, day, 0) }
   }
 
   tab = open_blank_tab()
   tab.store(:local, "diary", json.encode(diary))
   tab.visit("/?week={number}")
   tab
+}
+
+// Opens the verdict on a sketch that has these pins.
+pub fn open_verdict(number: WeekNumber, day: Day, pins: List<(F64, F64)>) -> BrowserTab {
+  open_played(number, List.filled(Int(day), []) + [pins], Int(day))
 }
 
 pub fn scene() -> Text { css("#scene") }

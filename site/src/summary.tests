@@ -1,5 +1,5 @@
 import test_tabs { BrowserTab, css }
-import ./playing { draw, is_at, let_go, open_first_week, open_on, points_of }
+import ./playing { draw, is_at, let_go, open_first_week, open_on, open_played, points_of }
 import ./rules/days { Day }
 import ./rules/deal { deal }
 
@@ -71,6 +71,29 @@ test "a better week replaces the best total, and a worse one doesn't" {
   expect tab.texts(css(".low-point .headline")) == ["1.65 m out on average"]
   expect points_of(tab, ".sky-monday .sketch") == [(225.0, 350.0), (1175.0, 350.0)]
   expect is_at(points_of(tab, ".sky-monday .rope")[18], 584.0, 621.0)
+}
+
+test "days with no low point are counted, and left out of the average" {
+  tab = open_played(1, List.filled(6, []) + [[(3.9, 2.16)]], 7)
+  expect tab.texts(css(".total")) == ["100 / 700"]
+  expect tab.texts(css(".low-point p"))
+    == ["30 / 210", "0.03 m out on average", "No low point on 6 days."]
+}
+
+test "days with no low point are neither too far left nor too far right" {
+  // Monday's misses by 1.41 m and Tuesday's by 0.98 m. A hump's ends are far from Wednesday's.
+  tab = open_played(1, [[(5.0, 2.0)], [(3.7, 2.0)], [(4.0, -1.0)], [], [], [], [(3.9, 2.16)]], 7)
+  expect tab.texts(css(".low-point p")) == [
+    "55 / 210",
+    "0.81 m out on average",
+    "Too far left on 1 day, and too far right on 1. No low point on 4 days.",
+  ]
+}
+
+test "a week with no low point at all has no average" {
+  tab = open_played(1, List.filled(7, []), 7)
+  expect tab.texts(css(".low-point p"))
+    == ["0 / 210", "No low point drawn", "No low point on 7 days."]
 }
 
 expect describe(Habit { average_miss: 5, under: 0, over: 0 }, "shallow", "deep")
