@@ -39,8 +39,14 @@ fn centimetres(metres: F64) -> Int { (metres * 100.0).round().to_int_clamped(-10
 pub fn Verdict.kinks_drawn(self) -> Size { @kinks.count(kink => kink.is_drawn) }
 
 pub fn Verdict.depth_marks(self) -> Int { marks.depth(@depth.error()) }
-pub fn Verdict.low_point_marks(self) -> Int { marks.low_point(@low_point.error()) }
 pub fn Verdict.kink_marks(self) -> Int { marks.kinks(@kinks_drawn(), @kinks.size, @strays.size) }
+
+pub fn Verdict.low_point_marks(self) -> Int {
+  // A sketch that doesn't dip earns nothing here, wherever the rope is lowest.
+  claim if @depth.drawn <= 10 { result == 0 }
+
+  marks.low_point(@low_point.error())
+}
 
 pub fn Verdict.score(self) -> Int {
   claim 0 <= result <= 100

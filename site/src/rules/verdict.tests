@@ -262,3 +262,32 @@ test "a V catches Monday's kink wherever the pad lets its tip go" (number: WeekN
     expect verdict.kink_marks() == 30
   }
 }
+
+type Millimetres = Int where -1000 <= it <= 104
+
+// Depth is rounded to whole centimetres, so 104 mm is the most that still reads as 10.
+test "no sketch earns marks for a low point unless it dips more than 10 cm" (
+  number: WeekNumber,
+  day: Day,
+  drops: List<(u8, Millimetres)>,
+) {
+  round = deal(number, day)
+  brim = min(round.line.left.y, round.line.right.y)
+  pins =
+    drops.map(((across, down)) => Point { x: F64(across) / 20.0, y: brim - F64(down) / 1000.0 })
+  expect judge(round, with_pins(round, pins)).low_point_marks() == 0
+}
+
+test "a dip of 11 cm or more is marked by its place alone" (
+  number: WeekNumber,
+  day: Day,
+  miss: Centimetres,
+) {
+  round = deal(number, day)
+  bottom = round.curve().low_point()
+  brim = min(round.line.left.y, round.line.right.y)
+  down = each(0.106, 0.11, 0.5, 3.0)
+  sketch = with_pins(round, [Point { x: bottom.x + F64(miss) / 100.0, y: brim - down }])
+  across = [sketch.points[1], bottom].map(it => centimetres(it.x - round.line.left.x))
+  expect judge(round, sketch).low_point_marks() == marks.low_point(across[0] - across[1])
+}
