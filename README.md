@@ -30,11 +30,9 @@ It's written in Stet, whose pages are experimental. It has only been tried in Ch
 2. **Should the washing stay clear of the ground while it falls?** Only the settled line has to. In
    476 of the first 1,400 rounds, a garment's box swings over a cliff or the ground on its way down,
    and in 2 the rope does. The fall could have collisions, or start further from the peaks.
-3. **Should a sketch with no dip earn marks for its low point?** A level line is taken to be lowest
-   in its middle, which gets 29 of 30 on Tuesday of week 1. It could get nothing.
-4. **Should a corner that's far too sharp be a stray?** Any garment excuses one, however little it
+3. **Should a corner that's far too sharp be a stray?** Any garment excuses one, however little it
    bends the rope. The corner could have to be in proportion to the weight.
-5. **Should one unreadable week set aside all of them?** It does today, and the best total too,
+4. **Should one unreadable week set aside all of them?** It does today, and the best total too,
    without telling the player. The page could keep the weeks that it can read.
 
 ## Choices that the brief left open
@@ -43,6 +41,9 @@ It's written in Stet, whose pages are experimental. It has only been tried in Ch
   sags. Each garment hangs from one peg.
 - The rope is a chain of 25 cm links that don't stretch, and weighs 0.2 kg a metre.
 - Depth is measured down from the lower post. A round is only dealt if it has one clear low point.
+- **A sketch whose depth is 10 cm or less,** in the whole centimetres that the page gives, **has no
+  low point,** and gets 0 of 30 for it. Its depth and kinks are marked like any other's. The week's
+  average miss and its counts of left and right leave such days out, and say how many there were.
 - A garment needs a kink if it bends the rope by 13° or more. A corner still counts if the sketch is
   too shallow, or if the corner has moved along with the low point, so that the same mistake isn't
   charged again. Each garment is looked for either in its own place or in the moved one, whichever
@@ -100,6 +101,8 @@ These are proved too:
 - A score is from 0 to 100. It's 100 just when the depth is measured as within 10 cm and the low
   point within 15 cm, and every kink is found, with no strays. A smaller error in depth or low point
   never earns fewer marks.
+- A sketch has no low point just when its depth is measured as 10 cm or less, and then it earns
+  nothing for one. Any other's marks for the low point go by its error alone.
 - Handing in adds a sketch only for the day that's due, and only once. Neither that nor going on
   to the next day changes an earlier sketch.
 - A week starts on Monday. Going on leads to the very next day, or from Sunday to the week's end. It
@@ -128,7 +131,7 @@ These are **only tested**:
   - A trace with half the sag, or 1.3 times it, costs nothing for kinks in any round (†).
   - Between level posts, those traces cost nothing for the low point, except that the shallow one
     gets 29 in 421 rounds whose bottom is nearly flat (†). Between uneven posts, a shallower line can
-    be lowest somewhere else, and is marked so.
+    be lowest somewhere else, or have no low point, and is marked so.
 - That the page gives the rules the right week, day, sketch and total.
 - All that the page shows: that **every weight is shown beforehand**, that the coil and the rope are
   drawn to length, that each garment's drawing fits its box, and the figures in the feedback.

@@ -51,6 +51,7 @@ test "the help opens and closes without disturbing the sketch" {
   draw(tab, [(725.0, 550.0)])
   tab.press("?")
   expect tab.has_text(role(:dialog), "Within 10 cm is spot on.")
+  expect tab.has_text(role(:dialog), "dips 10 cm or less below the lower post has no low point")
   expect tab.has_text(role(:dialog), "A smooth curve earns nothing for kinks.")
   tab.press("ctrl+z")
   tab.click("Back to the washing")

@@ -31,7 +31,7 @@ pub view Findings(verdict: Verdict, round: Round) {
     title="Low point"
     earned={verdict.low_point_marks()}
     most={marks.for_low_point}
-    headline={figures.low_point_error(verdict.low_point.error())}
+    headline={verdict.low_point.error().map(figures.low_point_error) else figures.no_low_point}
     detail={low_point_detail(verdict, round)}
   />
   <Card
@@ -64,8 +64,9 @@ fn low_point_detail(verdict: Verdict, round: Round) -> Text {
   bottom = round.curve().low_point()
   lowest = round.line.garments.first_where(garment => round.peg_of(garment).y == bottom.y)
   landmark = if lowest is some(garment) { ", at the {garment.kind.label}" } else { "" }
-  "It's {figures.measured(verdict.low_point.real)} across from the left post{landmark}."
-    + " You put it at {figures.measured(verdict.low_point.drawn)}."
+  place = "{figures.measured(verdict.low_point.real)} across from the left post{landmark}"
+  drawn = verdict.low_point.drawn else return "The rope's is {place}."
+  "It's {place}. You put it at {figures.measured(drawn)}."
 }
 
 fn kink_detail(verdict: Verdict, round: Round) -> Text {

@@ -20,7 +20,11 @@ pub view Help(on.close) {
         <dt class="depth">"Depth, {marks.for_depth}"</dt>
         <dd>"How far the line sinks. Within {marks.exact_depth} cm is spot on."</dd>
         <dt class="low-point">"Low point, {marks.for_low_point}"</dt>
-        <dd>"Where it's lowest. Within {marks.exact_low_point} cm is spot on."</dd>
+        <dd>
+          "Where it's lowest. Within {marks.exact_low_point} cm is spot on."
+          " A sketch that dips {marks.level_depth} cm or less below the lower post has no low point,"
+          " and earns nothing for it."
+        </dd>
         <dt class="kinks">"Kinks, {marks.for_kinks}"</dt>
         <dd>
           "A corner for each garment that plainly bends the rope."

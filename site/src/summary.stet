@@ -49,7 +49,7 @@ pub view Summary() {
 
 view Habits(verdicts: List<Verdict>) {
   live depth = tally.habit(verdicts.map(it => it.depth.error()), marks.exact_depth)
-  live low_point = tally.habit(verdicts.map(it => it.low_point.error()), marks.exact_low_point)
+  live low_point = describe_low_points(verdicts)
   live strays = verdicts.sum(it => it.strays.size)
 
   <Card
@@ -57,7 +57,7 @@ view Habits(verdicts: List<Verdict>) {
     title="Depth"
     earned={verdicts.sum(it => it.depth_marks())}
     most={verdicts.size * marks.for_depth}
-    headline="{figures.measured(@depth.average_miss)} out on average"
+    headline={average(@depth)}
     detail={describe(@depth, "shallow", "deep")}
   />
   <Card
@@ -65,8 +65,8 @@ view Habits(verdicts: List<Verdict>) {
     title="Low point"
     earned={verdicts.sum(it => it.low_point_marks())}
     most={verdicts.size * marks.for_low_point}
-    headline="{figures.measured(@low_point.average_miss)} out on average"
-    detail={describe(@low_point, "far left", "far right")}
+    headline={@low_point.headline}
+    detail={@low_point.detail}
   />
   <Card
     class="kinks"
@@ -83,6 +83,27 @@ view Habits(verdicts: List<Verdict>) {
     }
   />
 }
+
+data Wording { headline: Text, detail: Text }
+
+fn describe_low_points(verdicts: [Verdict]) -> Wording {
+  errors = verdicts.filter_map(it => it.low_point.error())
+  days_without = verdicts.size - errors.size
+  without = "No low point on {days_without.with_noun("day", "days")}."
+  if errors.is_empty() {
+    return Wording { headline: figures.no_low_point, detail: without }
+  }
+
+  habit = tally.habit(errors, marks.exact_low_point)
+  (headline, sides) = (average(habit), describe(habit, "far left", "far right"))
+  if days_without == 0 { return Wording { headline, detail: sides } }
+
+  // The other days may all be spot on, but that isn't every day.
+  is_spot_on = habit.under == 0 and habit.over == 0
+  Wording { headline, detail: if is_spot_on { without } else { "{sides} {without}" } }
+}
+
+fn average(habit: Habit) -> Text { "{figures.measured(habit.average_miss)} out on average" }
 
 fn describe(habit: Habit, under: Str, over: Str) -> Text {
   match (habit.under, habit.over) {

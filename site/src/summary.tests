@@ -67,8 +67,8 @@ test "a better week replaces the best total, and a worse one doesn't" {
   expect tab.texts(css(".depth .headline")) == ["2.10 m out on average"]
   expect tab.texts(css(".kinks .headline")) == ["1 of 12 drawn"]
 
-  // Their low points missed by 1.16, 0.18, 1.07, 3.24, 3.00 and 2.85 m, and Sunday's by 0.07 m.
-  expect tab.texts(css(".low-point .headline")) == ["1.65 m out on average"]
+  // They have no low points, and Sunday's missed by 0.07 m.
+  expect tab.texts(css(".low-point .headline")) == ["0.07 m out on average"]
   expect points_of(tab, ".sky-monday .sketch") == [(225.0, 350.0), (1175.0, 350.0)]
   expect is_at(points_of(tab, ".sky-monday .rope")[18], 584.0, 621.0)
 }

@@ -15,8 +15,10 @@ pub view Gauges(verdict: Verdict, round: Round, sketch: Curve) {
   live bottom = round.curve().low_point()
 
   <RopeUsed sketched={sketch.length()} real={round.settled_length()}/>
-  <DepthGauge error={verdict.depth.error()} real={@bottom} sketch={sketch}/>
-  <LowPointGauge error={verdict.low_point.error()} real={@bottom} drawn={sketch.low_point()}/>
+  <DepthGauge verdict={verdict} real={@bottom} sketch={sketch}/>
+  if verdict.low_point.error() is some(error) {
+    <LowPointGauge error={error} real={@bottom} drawn={sketch.low_point()}/>
+  }
 }
 
 // Lays the sketch out straight along the ruler, which shows why its depth was wrong.
@@ -30,16 +32,23 @@ view RopeUsed(sketched: F64, real: F64) {
 }
 
 // It stands on the higher peak's rock, where there's no house in the way.
-view DepthGauge(error: Int, real: Point, sketch: Curve) {
-  live drawn = sketch.low_point()
+view DepthGauge(verdict: Verdict, real: Point, sketch: Curve) {
   live is_left = sketch.start().y >= sketch.end().y
+
+  // With no low point to start from, the sketch's guide runs all the way from the far post.
+  live drawn = if verdict.low_point.drawn is none {
+    Point { ..sketch.low_point(), x: if @is_left { sketch.end().x } else { sketch.start().x } }
+  } else {
+    sketch.low_point()
+  }
+
   live x = if @is_left { gauge_margin } else { picture_width - gauge_margin }
   live (from, to) = (Point { x: @x, y: @drawn.y }, Point { x: @x, y: real.y })
 
   <g class="correction depth">
     <Gauge drawn={@drawn} from={@from} to={@to} real={real}/>
     <Label
-      text={figures.depth_error(error)}
+      text={figures.depth_error(verdict.depth.error())}
       at={Point { x: @x, y: max(min(@drawn.y, real.y) - 0.5, 1.4) }}
       lean={if @is_left { 1.0 } else { -1.0 }}
     />

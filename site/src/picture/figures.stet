@@ -1,6 +1,8 @@
 // How lengths and errors are written.
 import ../rules/marks
 
+pub const no_low_point = "No low point drawn"
+
 // For a length that's given, such as "10.5 m" or "9 m".
 pub fn metres(length: F64) -> Text {
   fixed = length.to_fixed(1)

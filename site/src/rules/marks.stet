@@ -9,6 +9,9 @@ pub const per_stray = 6
 pub const exact_depth = 10
 pub const exact_low_point = 15
 
+// A sketch that's no deeper than this, in centimetres, has no low point.
+pub const level_depth = 10
+
 pub fn depth(error: Int) -> Int {
   claim 0 <= result <= for_depth
   claim (result == for_depth) == (-exact_depth <= error <= exact_depth)

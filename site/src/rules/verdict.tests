@@ -22,7 +22,7 @@ test "a sketch that is only too shallow loses only the marks for depth" {
 
 test "a sketch whose corner is only in the wrong place loses only the marks for the low point" {
   verdict = judge_corners(triangle_line(), [(6.6, 3.2)])
-  expect verdict.low_point == Comparison { drawn: 460, real: 360 }
+  expect verdict.low_point == LowPoint { drawn: 460, real: 360 }
   expect verdict.parts() == (40, 16, 30)
 }
 
