@@ -1,4 +1,5 @@
 // Opening the page when some of what was saved can't be read.
+import json
 import test_tabs { BrowserTab, css, open_blank_tab }
 import ./playing { open_first_week, scene }
 
@@ -56,4 +57,65 @@ test "a first visit gets no warning, and nor does a return to what the page save
   for key in ["down", "space"] { tab.press_in(scene(), key) }
   tab.reload()
   expect tab.count(css(".pin")) == 1 and warnings(tab) == 0
+}
+
+type Flaw = bad_number | bad_day | off_the_picture | one_point | huge | repeated_name | null | deep
+
+// There's one for each week or unfinished sketch, which is sound if this is none.
+type Flaws = List<Flaw?> where it.size <= 5
+
+// In the template, N stands for the week's number, D for a day and C for a curve.
+fn entry(template: Str, number: Int, flaw: Flaw?) -> Text {
+  damaged: Text = match flaw {
+    none => template
+    some(:bad_number) => template.replace("N", "0")
+    some(:bad_day) => template.replace("D", `"Tuesday"`)
+    some(:off_the_picture) => template.replace("C", curve.replace("4.29", "-1"))
+    some(:one_point) => template.replace("C", `{"points":[{"x":2,"y":7}]}`)
+    some(:huge) => template.replace("C", curve.replace("4.29", "1e999"))
+    some(:repeated_name) => template.replace("N", `N,"number":77`)
+    some(:null) => "null"
+    some(:deep) => "[".repeat(200) + "]".repeat(200)
+  }
+
+  damaged.replace("N", "{number}").replace("D", "1").replace("C", curve)
+}
+
+// The weeks' numbers count down, so that sorting them would show.
+fn entries(template: Str, flaws: [Flaw?]) -> List<Text> {
+  List.filled_by(flaws.size, i => entry(template, 20 - i, flaws[i]))
+}
+
+fn sound(entries: [Text], flaws: [Flaw?]) -> List<Text> {
+  List.filled_by(flaws.size, i => i).filter(i => flaws[i] is none).map(i => entries[i])
+}
+
+fn diary_of(weeks: [Text], best_total: Str) -> Text {
+  `{"weeks":[` + weeks.join(",") + `],"best_total":` + best_total + "}"
+}
+
+fn drafts_of(drafts: [Text]) -> Text { `{"all":[` + drafts.join(",") + "]}" }
+
+fn has_stored(tab: BrowserTab, key: Str, expected: Str) -> Bool {
+  json.equals(tab.stored(:local, key) else "", expected)
+}
+
+test "whatever is damaged, just that is left out, and there's one warning if anything was" (
+  week_flaws: Flaws,
+  draft_flaws: Flaws,
+  is_total_bad: Bool,
+) {
+  set_time_limit(120s)
+  weeks = entries(`{"number":N,"sketches":[C],"days_done":D}`, week_flaws)
+  drafts = entries(`{"number":N,"day":D,"curve":C}`, draft_flaws)
+  diary = diary_of(weeks, if is_total_bad { `"lots"` } else { "612" })
+  tab = open_saved(diary: diary, drafts: drafts_of(drafts))
+  is_damaged = is_total_bad or (week_flaws + draft_flaws).any(it => it is not none)
+  expect warnings(tab) == if is_damaged { 1 } else { 0 }
+
+  tab.reload()
+  expect warnings(tab) == 0
+  kept = sound(weeks, week_flaws) + [`{"number":1,"sketches":[],"days_done":0}`]
+  expect has_stored(tab, "diary", diary_of(kept, if is_total_bad { "0" } else { "612" }))
+  expect has_stored(tab, "drafts", drafts_of(sound(drafts, draft_flaws)))
 }
