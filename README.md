@@ -14,6 +14,8 @@ A game is a week of seven rounds. Uneven peaks arrive on Thursday, and the quilt
 - The browser keeps the last twenty weeks that you've played, and your best total.
 - It keeps an unfinished sketch too, in up to twenty weeks, though not its Undo steps. If two tabs
   draw on the same day, the one that changed last is kept.
+- If a saved week, an unfinished sketch or the best total can't be read, just that is left out, and
+  the page says so once.
 
 It's written in Stet, whose pages are experimental. It has only been tried in Chromium.
 
@@ -32,8 +34,6 @@ It's written in Stet, whose pages are experimental. It has only been tried in Ch
    and in 2 the rope does. The fall could have collisions, or start further from the peaks.
 3. **Should a corner that's far too sharp be a stray?** Any garment excuses one, however little it
    bends the rope. The corner could have to be in proportion to the weight.
-4. **Should one unreadable week set aside all of them?** It does today, and the best total too,
-   without telling the player. The page could keep the weeks that it can read.
 
 ## Choices that the brief left open
 
@@ -138,12 +138,14 @@ These are **only tested**:
 - That a stroke is drawn where the pointer went, at any speed and in either direction.
 - Drawing by mouse, touch and keyboard, saving, keeping an unfinished sketch, and playing in two
   tabs at once.
+- That opening the page keeps every week, unfinished sketch and best total that can be read.
 
 For those marked †, `stet test` tries a sample, and slow/every_round.sh tries every round.
 
 It's **checked at run time** that a sketch runs from left to right inside the picture, when it's
-handed in or read back, and that a saved week's sketches match its days. If a saved one fails,
-all the saved weeks and the best total are set aside, and the page starts afresh.
+handed in or read back, and that a saved week's sketches match its days. A week that fails either is
+left out whole, and the others are kept in their order. Text that isn't JSON has no parts that can be
+read. The last damaged text stays in the browser's storage, as diary.unread or drafts.unread.
 
 The fall is a show. While it lasts the rope may bunch up, or stretch by a few percent, and nothing
 keeps it off the ground. It's then eased onto the checked shape.

@@ -56,3 +56,6 @@ h2, h3 { font-family: var(--font-heading) }
 
 .title { display: flex; flex: 1 1 auto; align-items: center; min-height: 3rem }
 h1 { margin-inline-end: auto; font-size: clamp(min(1.35rem, 6vw), 2.6vw, 2rem) }
+
+/* A warning stays until it's dismissed, so it stands clear of the buttons on the right. */
+.toasts:has([data-kind=warning]) { --toasts-inset: auto auto 1rem 1rem }

@@ -1,6 +1,6 @@
 // Opening the page when some of what was saved can't be read.
 import json
-import test_tabs { BrowserTab, css, open_blank_tab }
+import test_tabs { BrowserTab, css, open_blank_tab, wait }
 import ./playing { open_first_week, scene }
 
 with test_tabs
@@ -34,6 +34,7 @@ test "one bad week costs only itself, and the page says so once" {
   tab.visit("/?week=2")
   expect tab.texts(css("[aria-current]")) == ["Mon"] and tab.count(css(".scored")) == 0
   expect (tab.stored(:local, "diary") else "").contains(`"best_total":612`)
+  expect tab.stored(:local, "diary.unread") == one_bad_week
 }
 
 test "what isn't a diary at all is started afresh, and the page says so once" {
@@ -57,6 +58,16 @@ test "a first visit gets no warning, and nor does a return to what the page save
   for key in ["down", "space"] { tab.press_in(scene(), key) }
   tab.reload()
   expect tab.count(css(".pin")) == 1 and warnings(tab) == 0
+}
+
+test "the warning waits to be read, and doesn't cover the main button" {
+  tab = open_saved(diary: "not a diary")
+  (width, height) = each((320, 640), (1280, 720), (1280, 800))
+  tab.resize(width, height)
+  wait(1m)
+  (toast, button) = (tab.bounding_box(css(".toast")), tab.bounding_box("Let go of the rope"))
+  expect toast.x + toast.width <= button.x or toast.y >= button.y + button.height
+  expect toast.x >= 0.0 and toast.x + toast.width <= F64(width)
 }
 
 type Flaw = bad_number | bad_day | off_the_picture | one_point | huge | repeated_name | null | deep
@@ -118,4 +129,39 @@ test "whatever is damaged, just that is left out, and there's one warning if any
   kept = sound(weeks, week_flaws) + [`{"number":1,"sketches":[],"days_done":0}`]
   expect has_stored(tab, "diary", diary_of(kept, if is_total_bad { "0" } else { "612" }))
   expect has_stored(tab, "drafts", drafts_of(sound(drafts, draft_flaws)))
+}
+
+test "a list that isn't one costs nothing else that was saved" {
+  bad = each(`7`, `"weeks"`, `{}`)
+  tab = open_saved(diary: `{"weeks":` + bad + `,"best_total":612}`, drafts: `{"all":` + bad + "}")
+  expect warnings(tab) == 1
+  tab.reload()
+  expect warnings(tab) == 0 and (tab.stored(:local, "diary") else "").contains(`"best_total":612`)
+}
+
+test "unfinished sketches that aren't JSON cost nothing in the diary" {
+  week = `{"number":1,"sketches":[` + curve + `],"days_done":1}`
+  tab = open_saved(diary: diary_of([week], "612"), drafts: each("", "not drafts", `{"all":[`))
+  expect warnings(tab) == 1
+  tab.reload()
+  expect warnings(tab) == 0 and has_stored(tab, "diary", diary_of([week], "612"))
+}
+
+test "damage that's done while the page is open isn't written over without a word" {
+  tab = open_first_week()
+  (key, is_heard) = (each("diary", "drafts"), each(true, false))
+  tab.store(:local, key, if key == "diary" { one_bad_week } else { "?" }, is_heard: is_heard)
+  for pressed in ["down", "space", "enter"] { tab.press_in(scene(), pressed) }
+  expect warnings(tab) == 1
+  expect (tab.stored(:local, "diary") else "").contains(`"best_total":612`) == (key == "diary")
+}
+
+test "when nothing can be saved, the good week is still played, with one warning" {
+  tab = open_blank_tab()
+  tab.store(:local, "diary", one_bad_week)
+  tab.set_storage_full(true)
+  tab.visit("/?week=1")
+  for key in ["down", "space", "enter"] { tab.press_in(scene(), key) }
+  expect tab.texts(css(".scored")) == ["Mon 100"] and tab.is_visible("On to Wednesday")
+  expect warnings(tab) == 1
 }

@@ -1,6 +1,8 @@
 // Which week is being played, and what has been saved of it.
+import json { Json }
 import router
 import storage
+import widgets/toasts
 import ./rules/days { Day }
 import ./rules/deal { deal }
 import ./rules/drafts { Drafts }
@@ -11,8 +13,13 @@ import ./rules/week { Diary, HandedIn, WeekNumber, last_week }
 
 pub data Outcome { key day: Day, round: Round, sketch: HandedIn, verdict: Verdict }
 
-live diary = storage.slot("diary", Diary {})
-live drafts = storage.slot("drafts", Drafts())
+const diary_key = "diary"
+const drafts_key = "drafts"
+
+live diary = storage.slot(diary_key, Diary {}, from_text: Diary.read)
+live drafts = storage.slot(drafts_key, Drafts(), from_text: Drafts.read)
+
+var has_warned = false
 
 // With no week in its address, the page carries on with the latest one.
 var usual_number: WeekNumber = @diary.value.weeks.last()?.number else random_number()
@@ -34,12 +41,41 @@ fn random_number() -> WeekNumber { 1 + Random.below(last_week) }
 
 fn number_in_address() -> WeekNumber? { WeekNumber.of(try (try router.query("week")).to_int()) }
 
+// Replaces a damaged text with what can be read of it, so that the player is only told once. A slot
+// won't do that, since its value is the same either way. The text is copied first, as a slot would.
+fn mend<T: Json>(key: Str, read_rest: fn(Str) -> T?) {
+  text = Storage.get(:local, key) else return
+  if json.try_decode<T>(text) is not none { return }
+  _ = Storage.set(:local, "{key}.unread", text)
+  _ = Storage.set(:local, key, read_rest(text).map(rest => json.encode(rest)))
+
+  // Both texts may be damaged, and one stays so if storage is full.
+  if @has_warned { return }
+  @has_warned = true
+  warning = "Some of what was saved couldn't be read, and was left out."
+  toasts.show(warning, kind: :warning, duration: 0s)
+}
+
+// Every save comes through one of these two, so that none writes over damage without a word.
+fn change_diary(change: pure fn(edit Diary)) {
+  mend(diary_key, Diary.read)
+  @diary.change(change)
+}
+
+fn change_drafts(change: pure fn(edit Drafts)) {
+  mend(drafts_key, Drafts.read)
+  @drafts.change(change)
+}
+
+// The diary needs no such task, since opening a week saves it.
+task mend_drafts { mend(drafts_key, Drafts.read) }
+
 // With the week in the address, it can be shared, and Back returns to the week before.
 task note_week {
   restart on @number
 
   opened = @number
-  @diary.change(it => it.open(opened))
+  change_diary(it => it.open(opened))
   if number_in_address() is none { router.replace("?week={opened}") }
 }
 
@@ -49,21 +85,21 @@ pub fn draft_for(day: Day) -> HandedIn? { @drafts.value.find(@number, day) }
 
 pub fn keep_draft(day: Day, sketch: HandedIn) {
   current = @number
-  @drafts.change(it => it.keep(current, day, sketch))
+  change_drafts(it => it.keep(current, day, sketch))
 }
 
 pub fn forget_draft() {
   current = @number
-  @drafts.change(it => it.forget(current))
+  change_drafts(it => it.forget(current))
 }
 
 pub fn hand_in(day: Day, sketch: HandedIn) {
   current = @number
-  @diary.change(it => it.hand_in(current, day, sketch))
+  change_diary(it => it.hand_in(current, day, sketch))
   forget_draft()
 }
 
 pub fn go_on_from(day: Day) {
   (current, earned) = (@number, @total)
-  @diary.change(it => it.go_on_from(current, day, earned))
+  change_diary(it => it.go_on_from(current, day, earned))
 }

@@ -2,6 +2,7 @@
 // apart from the diary.
 import json { Json }
 import ./days { Day }
+import ./salvage
 import ./week { HandedIn, WeekNumber }
 
 const drafts_kept = 20
@@ -15,6 +16,13 @@ pub type Drafts { all: List<Draft> = [] }
 pub Drafts is Json
 
 pub fn Drafts.new() -> Drafts { Drafts {} }
+
+// Leaves out just the drafts that can't be read.
+pub fn Drafts.read(text: Str) -> Drafts? {
+  if json.try_decode<Drafts>(text) is some(whole) { return whole }
+  saved = try salvage.parse(text)
+  Drafts { all: salvage.items<Draft>(saved.at("all")) }
+}
 
 pub fn Drafts.find(self, number: WeekNumber, day: Day) -> HandedIn? {
   @all.first_where(it => it.number == number and it.day == Int(day))?.curve

@@ -4,6 +4,7 @@ import json { Json }
 import ./curve { Curve }
 import ./days { Day }
 import ./ground { picture_height, picture_width }
+import ./salvage
 
 pub const last_week = 99_999
 const days_in_week = 7
@@ -86,6 +87,16 @@ spec fn day_after(day: Day) -> Day? {
 // The week that was opened last comes last.
 pub data Diary { weeks: List<Week> = [], best_total: Int = 0 }
 pub Diary is Json
+
+// Leaves out just the weeks that can't be read, and the best total if that can't be.
+pub fn Diary.read(text: Str) -> Diary? {
+  if json.try_decode<Diary>(text) is some(whole) { return whole }
+  saved = try salvage.parse(text)
+  Diary {
+    weeks: salvage.items<Week>(saved.at("weeks")),
+    best_total: saved.at("best_total").as_int() else 0,
+  }
+}
 
 // A week that isn't saved starts afresh.
 pub fn Diary.week(self, number: WeekNumber) -> Week {

@@ -56,3 +56,12 @@ test "a saved week that makes no sense isn't read" {
   expect json.try_decode<Week>(`{"number":1,"sketches":[{"points":[{"x":5,"y":1},{"x":6,"y":2}]}]}`)
     is not none
 }
+
+test "a diary is read back whole, or else in the parts that are sound" {
+  diary = Diary { weeks: played(2), best_total: 612 }
+  text = json.encode(diary)
+  expect Diary.read(text) == diary
+  expect Diary.read(text.replace("612", "6.5")) == Diary { weeks: played(2) }
+  expect Diary.read(text.replace(`"number":2`, `"number":0`)) == Diary { ..diary, weeks: played(1) }
+  expect Diary.read("[]") == Diary {} and Diary.read("not a diary") is none
+}
