@@ -1,0 +1,95 @@
+// Starting a new week, when chance falls on one that isn't new.
+import clock { FakeRandom }
+import json
+import test_tabs { BrowserTab, css, open_blank_tab }
+import ./rules/days { Day }
+import ./rules/deal { deal }
+import ./rules/drafts { Drafts }
+import ./rules/point { Point }
+import ./rules/sketch { Sketch }
+import ./rules/week { Diary, HandedIn, WeekNumber }
+
+with test_tabs
+
+type Start = header_button | summary_button | first_visit
+
+fn one_pin(number: WeekNumber) -> HandedIn {
+  var sketch = Sketch(deal(number, :monday).line)
+  sketch.add_pin(Point { x: 6.0, y: 4.0 })
+  sketch.curve()
+}
+
+// Starts a new week from the current one. Every browser draws the same numbers.
+fn start_in(
+  browser: Str,
+  start: Start,
+  current: WeekNumber = 1,
+  take diary: Diary = Diary {},
+  drafts: Drafts = Drafts(),
+) -> BrowserTab {
+  if start == :summary_button {
+    for day in Day.all {
+      diary.hand_in(current, day, Sketch(deal(current, day).line).curve())
+      diary.go_on_from(current, day, 0)
+    }
+  }
+
+  with Random = FakeRandom() {
+    tab = open_blank_tab(browser: browser)
+    tab.store(:local, "diary", json.encode(diary))
+    tab.store(:local, "drafts", json.encode(drafts))
+    tab.visit(if start == :first_visit { "/" } else { "/?week={current}" })
+    match start {
+      :header_button => tab.click("New week")
+      :summary_button => tab.click("Start a new week")
+      :first_visit => {}
+    }
+
+    tab
+  }
+}
+
+fn week_of(tab: BrowserTab) -> WeekNumber {
+  number = tab.address().strip_prefix("/?week=")?.to_int() else panic("No week is open.")
+  WeekNumber.of(number) else panic("There's no week {number}.")
+}
+
+// The week that chance gives when nothing is in its way.
+fn drawn_by(start: Start, diary: Diary = Diary {}) -> WeekNumber {
+  drawn = week_of(start_in("trial", start, diary: diary))
+  expect week_of(start_in("second trial", start, diary: diary)) == drawn
+  drawn
+}
+
+fn is_blank_monday(tab: BrowserTab) -> Bool {
+  tab.texts(css("[aria-current]")) == ["Mon"] and tab.count(css(".scored, .sketch")) == 0
+}
+
+test "a new week isn't one that has a sketch, but a link still opens that" {
+  start = each(Start.header_button, Start.summary_button)
+  var diary = Diary {}
+  diary.hand_in(2, :monday, one_pin(2))
+  drawn = drawn_by(start, diary: diary)
+  diary.hand_in(drawn, :monday, one_pin(drawn))
+  tab = start_in("player", start, diary: diary)
+  expect week_of(tab) != drawn and is_blank_monday(tab)
+
+  tab.visit("/?week={drawn}")
+  expect tab.count(css(".scored")) == 1 and tab.count(css(".sketch")) == 1
+}
+
+test "a new week isn't one that has an unfinished sketch" {
+  start = each(Start.all)
+  drawn = drawn_by(start)
+  var drafts = Drafts()
+  drafts.keep(drawn, :monday, one_pin(drawn))
+  tab = start_in("player", start, drafts: drafts)
+  expect week_of(tab) != drawn and is_blank_monday(tab)
+}
+
+test "a new week isn't the one that's open" {
+  start = each(Start.header_button, Start.summary_button)
+  drawn = drawn_by(start)
+  tab = start_in("player", start, current: drawn)
+  expect week_of(tab) != drawn and is_blank_monday(tab)
+}
