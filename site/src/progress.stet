@@ -6,6 +6,7 @@ import widgets/toasts
 import ./rules/days { Day }
 import ./rules/deal { deal }
 import ./rules/drafts { Drafts }
+import ./rules/new_week
 import ./rules/round { Round }
 import ./rules/tally
 import ./rules/verdict { Verdict, judge }
@@ -22,7 +23,7 @@ live drafts = storage.slot(drafts_key, Drafts(), from_text: Drafts.read)
 var has_warned = false
 
 // With no week in its address, the page carries on with the latest one.
-var usual_number: WeekNumber = @diary.value.weeks.last()?.number else random_number()
+var usual_number: WeekNumber = @diary.value.weeks.last()?.number else new_number(none)
 
 pub live number = number_in_address() else @usual_number
 pub live this_week = @diary.value.week(@number)
@@ -37,7 +38,10 @@ pub live outcomes = List.filled_by(@this_week.sketches.size, index => {
 pub live total = tally.total(@outcomes.map(outcome => outcome.verdict))
 pub live best_total = @diary.value.best_total
 
-fn random_number() -> WeekNumber { 1 + Random.below(last_week) }
+fn new_number(current: WeekNumber?) -> WeekNumber {
+  new_week.choose(1 + Random.below(last_week), current, @diary.value, @drafts.value)
+    else panic("Every week has been played.")
+}
 
 fn number_in_address() -> WeekNumber? { WeekNumber.of(try (try router.query("week")).to_int()) }
 
@@ -79,7 +83,7 @@ task note_week {
   if number_in_address() is none { router.replace("?week={opened}") }
 }
 
-pub fn start_new_week() { router.push("?week={random_number()}") }
+pub fn start_new_week() { router.push("?week={new_number(@number)}") }
 
 pub fn draft_for(day: Day) -> HandedIn? { @drafts.value.find(@number, day) }
 
