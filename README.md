@@ -10,7 +10,8 @@ A game is a week of seven rounds. Uneven peaks arrive on Thursday, and the quilt
 - **Drag** to draw freehand, and draw over any part to redo it. Or **tap** to pin a corner, which
   you can then drag.
 - With a keyboard, tab to the picture. The arrows move a pencil, Space pins and Enter lets go.
-- The week's number is in the address, so a link gives a friend the same seven lines.
+- The week's number is in the address, so a link gives a friend the same seven lines. A link
+  opens any week, but a new week is never the current one, or one with a sketch saved in it.
 - The browser keeps the last twenty weeks that you've played, and your best total.
 - It keeps an unfinished sketch too, in up to twenty weeks, though not its Undo steps. If two tabs
   draw on the same day, the one that changed last is kept.
@@ -107,6 +108,8 @@ These are proved too:
   to the next day changes an earlier sketch.
 - A week starts on Monday. Going on leads to the very next day, or from Sunday to the week's end. It
   does nothing to the week unless the day that's left is today, and has its sketch.
+- The week that's chosen as new isn't the current one, and is on Monday with no sketch saved,
+  finished or unfinished. One is found as long as there's such a week left.
 - Opening a week never loses a sketch. A move in it keeps the other played weeks as they were,
   except that a week's first sketch pushes out the oldest, if twenty others have been played.
 - The best total only changes on the move that ends a week, and then becomes the week's if that's
@@ -132,7 +135,8 @@ These are **only tested**:
   - Between level posts, those traces cost nothing for the low point, except that the shallow one
     gets 29 in 421 rounds whose bottom is nearly flat (†). Between uneven posts, a shallower line can
     be lowest somewhere else, or have no low point, and is marked so.
-- That the page gives the rules the right week, day, sketch and total.
+- That the page gives the rules the right week, day, sketch and total, and opens the new week that
+  they choose.
 - All that the page shows: that **every weight is shown beforehand**, that the coil and the rope are
   drawn to length, that each garment's drawing fits its box, and the figures in the feedback.
 - That a stroke is drawn where the pointer went, at any speed and in either direction.

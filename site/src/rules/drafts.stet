@@ -28,6 +28,8 @@ pub fn Drafts.find(self, number: WeekNumber, day: Day) -> HandedIn? {
   @all.first_where(it => it.number == number and it.day == Int(day))?.curve
 }
 
+pub fn Drafts.has(self, number: WeekNumber) -> Bool { @all.any(it => it.number == number) }
+
 pub fn Drafts.forget(edit self, number: WeekNumber) { @all.retain(it => it.number != number) }
 
 pub fn Drafts.keep(edit self, number: WeekNumber, day: Day, curve: HandedIn) {
