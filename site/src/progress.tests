@@ -3,6 +3,7 @@ import random
 import test_tabs { BrowserTab, css, open_blank_tab, open_tab, wait }
 import ./playing { draw, is_at, let_go, open_first_week, open_on, place_of, points_of, scene }
 import ./rules/curve { Curve }
+import ./rules/days { Day }
 import ./rules/point { Point }
 import ./rules/week { Diary }
 
@@ -97,6 +98,28 @@ test "an unfinished sketch is still there after a reload, or a look at another w
     tab.back()
   }
 
+  expect tab.count(css(".pin")) == 1 and points_of(tab, ".sketch") == sketch
+}
+
+test "an unfinished sketch is kept on any day" {
+  tab = open_on(1, each(Day.all))
+  for key in ["shift+down", "space"] { tab.press_in(scene(), key) }
+  sketch = points_of(tab, ".sketch")
+  tab.reload()
+  expect tab.count(css(".pin")) == 1 and points_of(tab, ".sketch") == sketch
+}
+
+test "handing in leaves another week's unfinished sketch alone" {
+  tab = open_tab("/?week=2")
+  for key in ["shift+down", "space"] { tab.press_in(scene(), key) }
+  sketch = points_of(tab, ".sketch")
+
+  tab.visit("/?week=1")
+  for key in ["down", "space"] { tab.press_in(scene(), key) }
+  let_go(tab)
+  expect tab.count(css(".scored")) == 1
+
+  tab.visit("/?week=2")
   expect tab.count(css(".pin")) == 1 and points_of(tab, ".sketch") == sketch
 }
 
