@@ -42,6 +42,8 @@ It's written in Stet, whose pages are experimental. It has only been tried in Ch
   sags. Each garment hangs from one peg.
 - The rope is a chain of 25 cm links that don't stretch, and weighs 0.2 kg a metre.
 - Depth is measured down from the lower post. A round is only dealt if it has one clear low point.
+- A line's low point is where it's lowest. Its bottom counts from the middle only if it's flat to
+  within a centimetre.
 - **A sketch whose depth is 10 cm or less,** in the whole centimetres that the page gives, **has no
   low point,** and gets 0 of 30 for it. Its depth and kinks are marked like any other's. The week's
   average miss and its counts of left and right leave such days out, and say how many there were.

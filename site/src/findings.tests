@@ -139,3 +139,10 @@ test "a hump has no low point" {
   expect tab.texts(css(".low-point .headline")) == ["No low point drawn"]
   expect not tab.screen().contains("too far")
 }
+
+test "a bottom counts from its middle only if it's flat to within a centimetre" {
+  (down, place, earned) = each((2.687, "3.60 m", "30 / 30"), (2.692, "5.10 m", "7 / 30"))
+  tab = open_verdict(1, :monday, [(3.6, 2.7), (6.6, down)])
+  expect tab.texts(css(".low-point .detail"))[0].ends_with("You put it at {place}.")
+  expect tab.texts(css(".low-point .earned")) == [earned]
+}
