@@ -26,16 +26,6 @@ It's written in Stet, whose pages are experimental. It has only been tried in Ch
     stet release        # writes the site to site/dist
     slow/every_round.sh # tries all 699,993 rounds, in a quarter of an hour or more
 
-## Questions for the owner
-
-1. **Should a slow wobble earn marks for kinks?** It can today, as the limit below says. Asking more
-   of a corner would stop some of that, and would cost an unsteady hand more real kinks.
-2. **Should the washing stay clear of the ground while it falls?** Only the settled line has to. In
-   476 of the first 1,400 rounds, a garment's box swings over a cliff or the ground on its way down,
-   and in 2 the rope does. The fall could have collisions, or start further from the peaks.
-3. **Should a corner that's far too sharp be a stray?** Any garment excuses one, however little it
-   bends the rope. The corner could have to be in proportion to the weight.
-
 ## Choices that the brief left open
 
 - A peg grips the rope. So its place is measured along the rope, and it moves sideways as the line
@@ -52,7 +42,12 @@ It's written in Stet, whose pages are experimental. It has only been tried in Ch
   charged again. Each garment is looked for either in its own place or in the moved one, whichever
   is better for the player, so long as they stay in order.
 - A corner of 25° or more costs 6, unless it dips within 70 cm of where a garment is looked for, or
-  is within a metre of a post.
+  is within a metre of a post. A garment excuses a corner however sharp it is.
+- A slow wobble may earn a kink, within the limit below. Asking more of a corner would cost an
+  unsteady hand real kinks.
+- Only the settled line has to clear the ground, so the washing may swing past it as it falls. In 476
+  of the first 1,400 rounds, a garment's box swings over a cliff or the ground on its way down, and
+  in 2 the rope does.
 
 ## What counts as a corner
 
