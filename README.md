@@ -33,7 +33,7 @@ It's written in Stet, whose pages are experimental. It has only been tried in Ch
 - The rope is a chain of 25 cm links that don't stretch, and weighs 0.2 kg a metre.
 - Depth is measured down from the lower post. A round is only dealt if it has one clear low point.
 - A line's low point is where it's lowest. Its bottom counts from the middle only if it's flat to
-  within a centimetre.
+  within a centimetre. At exactly a centimetre, rounding decides.
 - **A sketch whose depth is 10 cm or less,** in the whole centimetres that the page gives, **has no
   low point,** and gets 0 of 30 for it. Its depth and kinks are marked like any other's. The week's
   average miss and its counts of left and right leave such days out, and say how many there were.
@@ -45,9 +45,9 @@ It's written in Stet, whose pages are experimental. It has only been tried in Ch
   is within a metre of a post. A garment excuses a corner however sharp it is.
 - A slow wobble may earn a kink, within the limit below. Asking more of a corner would cost an
   unsteady hand real kinks.
-- Only the settled line has to clear the ground, so the washing may swing past it as it falls. In 476
-  of the first 1,400 rounds, a garment's box swings over a cliff or the ground on its way down, and
-  in 2 the rope does.
+- Only the settled line has to clear the ground, so the washing may swing past it as it falls. In
+  476 of the first 1,400 rounds, a garment's box swings over a cliff or the ground on its way down,
+  and in 2 the rope does.
 
 ## What counts as a corner
 
@@ -106,7 +106,7 @@ These are proved too:
 - A week starts on Monday. Going on leads to the very next day, or from Sunday to the week's end. It
   does nothing to the week unless the day that's left is today, and has its sketch.
 - The week that's chosen as new isn't the current one, and is on Monday with no sketch saved,
-  finished or unfinished. One is found as long as there's such a week left.
+  finished or unfinished.
 - Opening a week never loses a sketch. A move in it keeps the other played weeks as they were,
   except that a week's first sketch pushes out the oldest, if twenty others have been played.
 - The best total only changes on the move that ends a week, and then becomes the week's if that's
@@ -133,7 +133,7 @@ These are **only tested**:
     gets 29 in 421 rounds whose bottom is nearly flat (†). Between uneven posts, a shallower line can
     be lowest somewhere else, or have no low point, and is marked so.
 - That the page gives the rules the right week, day, sketch and total, and opens the new week that
-  they choose.
+  they choose. That a free week is never passed over is only tested too.
 - All that the page shows: that **every weight is shown beforehand**, that the coil and the rope are
   drawn to length, that each garment's drawing fits its box, and the figures in the feedback.
 - That a stroke is drawn where the pointer went, at any speed and in either direction.
@@ -145,8 +145,8 @@ For those marked †, `stet test` tries a sample, and slow/every_round.sh tries 
 
 It's **checked at run time** that a sketch runs from left to right inside the picture, when it's
 handed in or read back, and that a saved week's sketches match its days. A week that fails either is
-left out whole, and the others are kept in their order. Text that isn't JSON has no parts that can be
-read. The last damaged text stays in the browser's storage, as diary.unread or drafts.unread.
+left out whole, and the others are kept in their order. Text that isn't JSON has no parts that can
+be read. The last damaged text stays in the browser's storage, as diary.unread or drafts.unread.
 
 The fall is a show. While it lasts the rope may bunch up, or stretch by a few percent, and nothing
 keeps it off the ground. It's then eased onto the checked shape.
