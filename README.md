@@ -26,6 +26,32 @@ It's written in Stet, whose pages are experimental. It has only been tried in Ch
     stet release        # writes the site to site/dist
     slow/every_round.sh # tries all 699,993 rounds, in a quarter of an hour or more
 
+## Practice
+
+Once a day's sketch is handed in, **Practise this line** opens that day's line over a gorge, and so
+do its tag in the calendar and its postcard. **Back to the week,** or a reload, returns to where you
+were. Practice isn't saved, and never changes a sketch of the week, a mark or the best total.
+
+- The rope changes by half metres. It's longer than the straight line between the posts, and 12 m
+  at most. Pegs keep their distance from its left end.
+- There are one to five garments, of 1 to 40 whole kilograms. A new one starts at the lightest
+  weight that its kind is dealt.
+- A peg moves by half metres, and can be dragged along the ruler. It stays at least 1.5 m from the
+  rope's ends and from other pegs, and never passes one.
+- A change stops at these limits, and moves nothing else to make room.
+- A line that wouldn't clear the ground can be set up, but not let go. The page names the leftmost
+  garment at fault, or else the rope.
+- A sketch is marked as in the week. A blank one gets the line's depth and low point, and no marks.
+- If the line hasn't one clear low point, none is given. Each kink is then looked for only at its
+  own place, and depth and kinks are marked out of 70.
+- If the line differs from the day's, the day's rope shows faintly after the drop, and the two are
+  compared, by the whole centimetres that the page gives for each.
+- After a drop, **Try again** or any change coils the rope and blanks the sketch. Before one, a
+  change keeps the sketch. **Start over** blanks it either way, and brings back the day's line.
+
+In practice and in the week, garments that share a kind are named by their pegs, as in "the wet
+overcoat at 1.5 m".
+
 ## Choices that the brief left open
 
 - A peg grips the rope. So its place is measured along the rope, and it moves sideways as the line
