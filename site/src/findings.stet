@@ -1,6 +1,7 @@
 // The verdict in words, with a card for each of the three ways to be wrong.
 import ./picture/figures
 import ./rules/kinks { Kink }
+import ./rules/line { Line }
 import ./rules/marks
 import ./rules/round { Round }
 import ./rules/verdict { Verdict }
@@ -63,7 +64,7 @@ fn depth_detail(verdict: Verdict, round: Round) -> Text {
 fn low_point_detail(verdict: Verdict, round: Round) -> Text {
   bottom = round.curve().low_point()
   lowest = round.line.garments.first_where(garment => round.peg_of(garment).y == bottom.y)
-  landmark = if lowest is some(garment) { ", at the {garment.kind.label}" } else { "" }
+  landmark = lowest.map(garment => ", at {figures.name_of(garment, round.line)}") else ""
   place = "{figures.measured(verdict.low_point.real)} across from the left post{landmark}"
   drawn = verdict.low_point.drawn else return "The rope's is {place}."
   "It's {place}. You put it at {figures.measured(drawn)}."
@@ -72,9 +73,7 @@ fn low_point_detail(verdict: Verdict, round: Round) -> Text {
 fn kink_detail(verdict: Verdict, round: Round) -> Text {
   missing = verdict.kinks.filter(kink => not kink.is_drawn)
   var sentences = List<Text>()
-  if not missing.is_empty() {
-    sentences.push("Missing: {missing.map(describe).join(", ")}.")
-  }
+  if not missing.is_empty() { sentences.push("Missing: {describe(missing, round.line)}.") }
 
   if not verdict.strays.is_empty() {
     strays = verdict.strays.size.with_noun("corner", "corners")
@@ -82,7 +81,7 @@ fn kink_detail(verdict: Verdict, round: Round) -> Text {
   }
 
   if sentences.is_empty() {
-    sentences.push("You caught {verdict.kinks.map(describe).join(", ")}.")
+    sentences.push("You caught {describe(verdict.kinks, round.line)}.")
   }
 
   if verdict.kinks.size < round.line.garments.size {
@@ -92,6 +91,6 @@ fn kink_detail(verdict: Verdict, round: Round) -> Text {
   sentences.join(" ")
 }
 
-fn describe(kink: Kink) -> Text {
-  "the {kink.garment.kind.label} ({kink.degrees.to_fixed(0)}°)"
+fn describe(kinks: [Kink], line: Line) -> Text {
+  kinks.map(it => "{figures.name_of(it.garment, line)} ({it.degrees.to_fixed(0)}°)").join(", ")
 }

@@ -146,3 +146,10 @@ test "a bottom counts from its middle only if it's flat to within a centimetre" 
   expect tab.texts(css(".low-point .detail"))[0].ends_with("You put it at {place}.")
   expect tab.texts(css(".low-point .earned")) == [earned]
 }
+
+test "Friday's two overcoats are named by their pegs" {
+  tab = open_verdict(1, :friday, [(3.0, 1.62)])
+  expect tab.texts(css(".score")) == ["85 / 100"]
+  expect tab.has_text(css(".low-point .detail"), "left post, at the wet overcoat at 3.5 m. You put")
+  expect tab.has_text(css(".kinks .detail"), "Missing: the wet overcoat at 1.5 m (26°).")
+}

@@ -1,4 +1,5 @@
-// How lengths and errors are written.
+// How lengths, errors and garments are written.
+import ../rules/line { Garment, Line }
 import ../rules/marks
 
 pub const no_low_point = "No low point drawn"
@@ -11,6 +12,13 @@ pub fn metres(length: F64) -> Text {
 
 // For a length that's measured, such as "2.05 m".
 pub fn measured(centimetres: Int) -> Text { "{(F64(centimetres) / 100.0).to_fixed(2)} m" }
+
+// Such as "the quilt". Garments of one kind are told apart by their pegs.
+pub fn name_of(garment: Garment, line: Line) -> Text {
+  name = "the {garment.kind.label}"
+  has_twin = line.garments.count(other => other.kind == garment.kind) > 1
+  if has_twin { "{name} at {metres(garment.metres())}" } else { name }
+}
 
 pub fn depth_error(centimetres: Int) -> Text {
   if centimetres.abs() <= marks.exact_depth { return "Spot on" }
