@@ -9,13 +9,13 @@ import ./ruler
 import ./statics
 
 // Pegs and lengths are in half metres, which are easy to read from the ruler.
-const links_per_mark = 2
+pub const links_per_mark = 2
 
 // Garments are this many marks from the posts and from each other, so that they don't overlap.
-const marks_apart = 3
+pub const marks_apart = 3
 
 // The rope has to fit along the ruler.
-const most_marks = 2 * ruler.metres
+pub const most_marks = 2 * ruler.metres
 
 // At least one line in ten is good on any day, so this is never reached in practice.
 const most_attempts = 1000

@@ -1,0 +1,129 @@
+// A line that the player may change, within limits. Lengths and places are in the ruler's marks,
+// which are half metres.
+import ./deal { links_per_mark, marks_apart, most_marks }
+import ./line { Garment, Kind, Line, link_length }
+
+pub const most_garments = 5
+pub const weight_limits = Limits { least: 1, most: 40 }
+
+pub data Limits { least: Int, most: Int }
+
+pub type Setup { pub readonly line: Line }
+  claim is_within_limits(@line)
+
+// A link is 25 cm, so two make a half metre and six make 1.5 m.
+spec fn is_within_limits(line: Line) -> Bool {
+  line.links % 2 == 0
+    and line.left.distance_to(line.right) < line.length() <= 12.0
+    and 1 <= line.garments.size <= 5
+    and every garment in line.garments {
+      1 <= garment.kilograms <= 40 and garment.peg % 2 == 0 and 6 <= garment.peg <= line.links - 6
+    }
+    and every later in 0..line.garments.size {
+      every earlier in 0..later { line.garments[earlier].peg + 6 <= line.garments[later].peg }
+    }
+}
+
+pub fn Setup.of(line: Line) -> Setup? {
+  claim (result is not none) == is_within_limits(line)
+  claim if result is some(setup) { identical(setup.line, line) }
+
+  (marks, garments) = (line.links / links_per_mark, line.garments)
+  if line.links % links_per_mark != 0 or marks > most_marks { return none }
+  if not (is_slack(line, marks) and 1 <= garments.size <= most_garments) { return none }
+  for i, garment in garments {
+    if garment.kilograms > weight_limits.most or garment.peg % links_per_mark != 0 { return none }
+    if not has_room(garments[..i], marks, mark_of(garment)) { return none }
+    if i > 0 and garments[i - 1].peg > garment.peg { return none }
+  }
+
+  Setup { line }
+}
+
+pub fn mark_of(garment: Garment) -> Int { garment.peg / links_per_mark }
+pub fn Setup.marks(self) -> Int { @line.links / links_per_mark }
+
+fn is_slack(line: Line, marks: Int) -> Bool {
+  F64(marks * links_per_mark) * link_length > line.left.distance_to(line.right)
+}
+
+// Whether a peg at this mark would be far enough from the rope's ends and from the garments.
+fn has_room(garments: [Garment], rope_marks: Int, mark: Int) -> Bool {
+  marks_apart <= mark <= rope_marks - marks_apart
+    and garments.all(other => (mark_of(other) - mark).abs() >= marks_apart)
+}
+
+pub fn Setup.rope_limits(self) -> Limits {
+  last_peg = mark_of(@line.garments[@line.garments.size - 1])
+  var least = @marks()
+  while least > last_peg + marks_apart and is_slack(@line, least - 1) { least -= 1 }
+
+  Limits { least, most: most_marks }
+}
+
+pub fn Setup.peg_limits(self, index: Size) -> Limits {
+  require index < @line.garments.size
+
+  before = if index == 0 { 0 } else { mark_of(@line.garments[index - 1]) }
+  after = @line.garments.get(index + 1).map(mark_of) else @marks()
+  Limits { least: before + marks_apart, most: after - marks_apart }
+}
+
+pub fn Setup.can_take_off(self) -> Bool { @line.garments.size > 1 }
+
+pub fn Setup.can_add_at(self, mark: Int) -> Bool {
+  @line.garments.size < most_garments and has_room(@line.garments, @marks(), mark)
+}
+
+// `index` counts the garments from the left.
+pub type Change =
+  | rope(marks: Int)
+  | weight(index: Size, kilograms: Int)
+  | peg(index: Size, mark: Int)
+  | take_off(index: Size)
+  | add(kind: Kind, mark: Int)
+
+// Goes as far as the limits allow, and moves nothing else to make room.
+pub fn Setup.apply(edit self, change: Change) {
+  claim @line.left == old @line.left and @line.right == old @line.right
+
+  count = @line.garments.size
+  match change {
+    :rope(marks) => @set_rope(marks)
+    :weight(index, kilograms) => if index < count { @set_weight(index, kilograms) }
+    :peg(index, mark) => if index < count { @move_peg(index, mark) }
+    :take_off(index) => if index < count { @take_off(index) }
+    :add(kind, mark) => @add(kind, mark)
+  }
+}
+
+fn Limits.nearest_to(self, wanted: Int) -> Int { wanted.clamp(@least, @most) }
+
+fn Setup.set_rope(edit self, marks: Int) {
+  @line.links = @rope_limits().nearest_to(marks) * links_per_mark
+}
+
+fn Setup.set_weight(edit self, index: Size, kilograms: Int) {
+  require index < @line.garments.size
+
+  @line.garments[index].kilograms = weight_limits.nearest_to(kilograms)
+}
+
+fn Setup.move_peg(edit self, index: Size, mark: Int) {
+  require index < @line.garments.size
+
+  @line.garments[index].peg = @peg_limits(index).nearest_to(mark) * links_per_mark
+}
+
+fn Setup.take_off(edit self, index: Size) {
+  require index < @line.garments.size
+
+  if @can_take_off() { @line.garments.remove(index) }
+}
+
+fn Setup.add(edit self, kind: Kind, mark: Int) {
+  if not @can_add_at(mark) { return }
+  index = @line.garments.find_where(other => mark_of(other) > mark) else @line.garments.size
+  garment = Garment { kind, kilograms: kind.lightest, peg: mark * links_per_mark }
+  @line.garments.insert(index, garment)
+}

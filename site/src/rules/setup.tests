@@ -1,0 +1,124 @@
+import ./days { Day }
+import ./deal { deal }
+import ./line { Kilograms }
+import ./week { WeekNumber }
+
+pub fn changed(number: WeekNumber, day: Day, changes: [Change]) -> Setup {
+  var setup = Setup.of(deal(number, day).line) else panic("The day's line was refused.")
+  for change in changes { setup.apply(change) }
+
+  setup
+}
+
+fn pegs(setup: Setup) -> List<F64> { setup.line.garments.map(it => it.metres()) }
+
+test "any day's line is within the limits" (number: WeekNumber, day: Day) {
+  line = deal(number, day).line
+  expect Setup.of(line)?.line == line
+}
+
+test "Tuesday's trousers move from 3 m to 7 m, and nothing makes way for them" {
+  expect pegs(changed(1, :tuesday, [:peg(1, 0)])) == [1.5, 3.0, 8.5]
+  expect pegs(changed(1, :tuesday, [:peg(1, 20)])) == [1.5, 7.0, 8.5]
+}
+
+test "the rope is stopped by the last peg, by the posts and by the ruler" {
+  shortest = changed(1, :tuesday, [:rope(0)])
+  expect shortest.line.length() == 10.0 and pegs(shortest) == [1.5, 5.5, 8.5]
+  expect changed(1, :tuesday, [:rope(25)]).line.length() == 12.0
+
+  // Monday's posts are 9.5 m apart, and Friday's are 9.71 m apart on the slope.
+  expect changed(1, :monday, [:rope(19)]).line.length() == 10.0
+  expect changed(1, :friday, [:take_off(4), :rope(0)]).line.length() == 10.0
+}
+
+test "a garment weighs from 1 to 40 kg" {
+  (wanted, given) = each((0, 1), (1, 1), (40, 40), (41, 40))
+  expect changed(1, :monday, [:weight(0, wanted)]).line.garments[0].kilograms == given
+}
+
+test "the last garment stays on, and there's no sixth even with room for it" {
+  expect changed(1, :monday, [:take_off(0)]) == changed(1, :monday, [])
+  roomy: List<Change> = [:rope(24), :peg(4, 21)]
+  expect changed(1, :friday, roomy + [:add(:socks, 18)]) == changed(1, :friday, roomy)
+  expect pegs(changed(1, :friday, roomy + [:take_off(0), :add(:socks, 18)])).has(9.0)
+}
+
+test "a new garment takes its place in the order, at its lightest" {
+  garments = changed(1, :tuesday, [:add(:quilt, 7)]).line.garments
+  expect garments.map(it => it.kind) == [:socks, :quilt, :trousers, :sheet]
+  expect garments[1] == Garment { kind: :quilt, kilograms: 24, peg: 14 }
+}
+
+// These are small, so that most of them fall near the limits and on a garment.
+type Near = Int where -2 <= it <= 45
+type Index = Size where it <= 5
+
+pub type Move =
+  | rope(Near)
+  | weight(Index, Near)
+  | peg(Index, Near)
+  | take_off(Index)
+  | add(Kind, Near)
+
+pub fn Move.change(self) -> Change {
+  match self {
+    :rope(near) => :rope(15 + near / 4)
+    :weight(index, kilograms) => :weight(index, kilograms)
+    :peg(index, near) => :peg(index, near / 2)
+    :take_off(index) => :take_off(index)
+    :add(kind, near) => :add(kind, near / 2)
+  }
+}
+
+// The ticket's limits, in metres.
+fn is_allowed(line: Line) -> Bool {
+  places = [0.0] + line.garments.map(it => it.metres()) + [line.length()]
+  for i in 1..places.size {
+    if places[i] - places[i - 1] < 1.5 { return false }
+  }
+
+  (line.right.x - line.left.x).hypot(line.right.y - line.left.y) < line.length() <= 12.0
+    and 1 <= line.garments.size <= 5
+    and line.garments.all(it => it.kilograms <= 40)
+}
+
+// The line after the least part of a change, whether or not that's allowed.
+fn one_step_on(take line: Line, change: Change) -> Line? {
+  match change {
+    :rope(marks) => line.links += (2 * marks - line.links).clamp(-2, 2)
+    :weight(index, kilograms) => {
+      edit garment = line.garments.get(index) else return none
+      garment.kilograms =
+        try Kilograms.of(garment.kilograms + (kilograms - garment.kilograms).clamp(-1, 1))
+    }
+    :peg(index, mark) => {
+      edit garment = line.garments.get(index) else return none
+      garment.peg += (2 * mark - garment.peg).clamp(-2, 2)
+    }
+    :take_off(index) => if index < line.garments.size { line.garments.remove(index) }
+    :add(kind, mark) => {
+      line.garments.push(Garment { kind, kilograms: kind.lightest, peg: try Size.of(2 * mark) })
+      line.garments.sort_by(it => it.peg)
+    }
+  }
+
+  line
+}
+
+test "a change goes a step at a time, until it's done or the next step would break a limit" (
+  number: WeekNumber,
+  day: Day,
+  moves: List<Move>,
+) {
+  var setup = changed(number, day, []), model = deal(number, day).line
+  for move in moves {
+    setup.apply(move.change())
+    for _ in 0..if move is :take_off(_) | :add(_, _) { 1 } else { 50 } {
+      next = one_step_on(model, move.change()) else break
+      if is_allowed(next) { model = next }
+    }
+
+    expect setup.line == model
+  }
+}
