@@ -42,6 +42,19 @@ pub fn Ground.between(left_post: Point, right_post: Point, valley: Valley) -> Gr
   Ground { heights }
 }
 
+const gorge_floor = 0.5
+
+// Each post stands at the very edge of its shelf, which leaves the most room for a line.
+pub fn Ground.gorge(left_post: Point, right_post: Point) -> Ground {
+  heights = List.filled_by(ground_spots, index => {
+    x = F64(index) * ground_step
+    if x <= left_post.x { return left_post.y - post_height }
+    if x >= right_post.x { right_post.y - post_height } else { gorge_floor }
+  })
+
+  Ground { heights }
+}
+
 // `out` is the distance from the post toward the valley.
 fn peak_height(post: Point, out: F64, floor: F64) -> F64 {
   shelf = post.y - post_height
@@ -65,4 +78,9 @@ test "each post stands on its shelf, and the valley lies between" {
   expect ground.spot(46) == Point { x: 11.5, y: 4.0 }
   expect ground.spot(28).y.is_near(1.2, 1e-9)
   expect ground.spot(ground_spots - 1).x == picture_width
+}
+
+test "a gorge drops from each post's foot to its floor in one step" {
+  ground = Ground.gorge(Point { x: 2.5, y: 7.0 }, Point { x: 11.5, y: 5.5 })
+  expect ground.heights == List.filled(11, 5.5) + List.filled(35, 0.5) + List.filled(11, 4.0)
 }

@@ -78,6 +78,11 @@ pub fn Round.of(line: Line, ground: Ground, joints: List<Point>) -> Round? {
   Round { line, ground, joints }
 }
 
+// Says why a shape was refused, if that was for a garment. It's the first that has no room.
+pub fn garment_at_fault(line: Line, ground: Ground, joints: [Point]) -> Garment? {
+  line.garments.first_where(it => not has_room(garment_box(joints[it.peg], it.kind), ground))
+}
+
 fn is_whole_rope(line: Line, joints: [Point]) -> Bool {
   if joints.size != line.links + 1 { return false }
   for i in 0..line.links {

@@ -1,7 +1,10 @@
 // A line that the player may change, within limits. Lengths and places are in the ruler's marks,
 // which are half metres.
 import ./deal { links_per_mark, marks_apart, most_marks }
+import ./ground { Ground }
 import ./line { Garment, Kind, Line, link_length }
+import ./round { Round, garment_at_fault }
+import ./statics
 
 pub const most_garments = 5
 pub const weight_limits = Limits { least: 1, most: 40 }
@@ -126,4 +129,21 @@ fn Setup.add(edit self, kind: Kind, mark: Int) {
   index = @line.garments.find_where(other => mark_of(other) > mark) else @line.garments.size
   garment = Garment { kind, kilograms: kind.lightest, peg: mark * links_per_mark }
   @line.garments.insert(index, garment)
+}
+
+pub fn Setup.ground(self) -> Ground { Ground.gorge(@line.left, @line.right) }
+
+// What would come of letting go. If no garment is too low, it's the rope that is.
+pub type Prospect = clear(round: Round) | too_low(garment: Garment?)
+
+pub fn Setup.prospect(self) -> Prospect {
+  claim if result is :clear(round) {
+    identical(round.line, @line) and identical(round.ground, @ground())
+  }
+
+  (ground, joints) = (@ground(), statics.settle(@line))
+  match Round.of(@line, ground, joints) {
+    some(round) => :clear(round)
+    none => :too_low(garment_at_fault(@line, ground, joints))
+  }
 }

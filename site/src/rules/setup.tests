@@ -122,3 +122,67 @@ test "a change goes a step at a time, until it's done or the next step would bre
     expect setup.line == model
   }
 }
+
+test "any day's line clears the gorge, and hangs as it did in the week" (
+  number: WeekNumber,
+  day: Day,
+) {
+  :clear(round) = changed(number, day, []).prospect() else panic("It's too low.")
+  expect round.joints == deal(number, day).joints
+}
+
+// Judges the solver's shape by the gorge's three heights, and says whether the page agrees.
+pub fn is_judged_rightly(setup: Setup) -> Bool {
+  line = setup.line
+  joints = statics.settle(line)
+  low_garments = line.garments.filter(it => {
+    (peg, half) = (joints[it.peg], it.kind.width / 2.0)
+    is_low(line, peg.x - half, peg.x + half, peg.y - it.kind.height)
+  })
+
+  var is_rope_low = false
+  for i in 0..line.links {
+    (from, to) = (joints[i], joints[i + 1])
+    if is_low(line, from.x, to.x, min(from.y, to.y)) { is_rope_low = true }
+  }
+
+  match setup.prospect() {
+    :clear(_) => low_garments.is_empty() and not is_rope_low
+    :too_low(some(garment)) => low_garments.first() == garment
+    :too_low(none) => low_garments.is_empty() and is_rope_low
+  }
+}
+
+fn is_low(line: Line, left: F64, right: F64, bottom: F64) -> Bool {
+  bottom - 0.2 < 0.5
+    or (left <= line.left.x + 0.25 and bottom - 0.2 < line.left.y - 1.5)
+    or (right >= line.right.x - 0.25 and bottom - 0.2 < line.right.y - 1.5)
+}
+
+test "a line is only refused for the ground, and the leftmost garment at fault is blamed" (
+  number: WeekNumber,
+  day: Day,
+  moves: List<Move>,
+) {
+  expect is_judged_rightly(changed(number, day, moves.map(it => it.change())))
+}
+
+test "the lightest and heaviest loads are judged rightly, on every length of rope" {
+  (day, marks, kilograms) = (each(Day.all), each(18..=24), each(1, 40))
+  weights = List.filled_by(5, index => Change.weight(index, kilograms))
+  expect is_judged_rightly(changed(1, day, weights + [:rope(marks)]))
+}
+
+// The posts are 8.5 m apart. The trousers just clear the cliff, but the rope above them doesn't.
+pub const steep_rope: List<Change> = [
+  :rope(24),
+  :peg(0, 21),
+  :add(:trousers, 6),
+  :take_off(1),
+  :weight(0, 5),
+]
+
+test "the rope is blamed when all the washing is clear" {
+  setup = changed(2, :monday, steep_rope)
+  expect setup.prospect() == :too_low(none) and is_judged_rightly(setup)
+}
