@@ -1,7 +1,7 @@
 // One day's round: the picture, the notes beside it and the buttons.
 import icons { Icon }
 import ./briefing { Briefing }
-import ./findings { Findings }
+import ./findings { Findings, Score }
 import ./game
 import ./picture/figures
 import ./rules/days { Day }
@@ -16,6 +16,7 @@ pub view Board() {
     </div>
     <div class="notes">
       if game.verdict is some(verdict) {
+        <Score verdict={verdict}/>
         <Findings verdict={verdict} round={game.round}/>
       } else {
         <Briefing line={game.round.line} day={game.day}/>

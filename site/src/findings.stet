@@ -6,7 +6,7 @@ import ./rules/marks
 import ./rules/round { Round }
 import ./rules/verdict { Verdict }
 
-table remark(score: Int) -> Str {
+table remark(percent: Int) -> Str {
   100     => "Not a thread out of place."
   90..=99 => "Both households come out to admire it."
   75..=89 => "That would dry nicely."
@@ -14,11 +14,14 @@ table remark(score: Int) -> Str {
   else    => "The neighbours say nothing, politely."
 }
 
-pub view Findings(verdict: Verdict, round: Round) {
+pub view Score(verdict: Verdict) {
   <div class="result">
-    <p class="score"><strong>"{verdict.score()}"</strong>" / 100"</p>
-    <p class="remark">{remark(verdict.score())}</p>
+    <p class="score"><strong>"{verdict.score()}"</strong>" / {verdict.out_of()}"</p>
+    <p class="remark">{remark(100 * verdict.score() / verdict.out_of())}</p>
   </div>
+}
+
+pub view Findings(verdict: Verdict, round: Round) {
   <Card
     class="depth"
     title="Depth"
@@ -27,14 +30,16 @@ pub view Findings(verdict: Verdict, round: Round) {
     headline={figures.depth_error(verdict.depth.error())}
     detail={depth_detail(verdict, round)}
   />
-  <Card
-    class="low-point"
-    title="Low point"
-    earned={verdict.low_point_marks()}
-    most={marks.for_low_point}
-    headline={verdict.low_point.error().map(figures.low_point_error) else figures.no_low_point}
-    detail={low_point_detail(verdict, round)}
-  />
+  if verdict.low_point.real is some(real) {
+    <Card
+      class="low-point"
+      title="Low point"
+      earned={verdict.low_point_marks()}
+      most={marks.for_low_point}
+      headline={verdict.low_point.error().map(figures.low_point_error) else figures.no_low_point}
+      detail={low_point_detail(verdict, low_point_place(real, round))}
+    />
+  }
   <Card
     class="kinks"
     title="Kinks"
@@ -56,16 +61,22 @@ pub view Card(title: Str, earned: Int, most: Int, headline: Str, detail: Str, ..
 }
 
 fn depth_detail(verdict: Verdict, round: Round) -> Text {
-  posts = if round.line.left.y == round.line.right.y { "posts" } else { "lower post" }
-  "The rope sank {figures.measured(verdict.depth.real)} below the {posts}."
-    + " You drew {figures.measured(verdict.depth.drawn)}."
+  "{how_deep(verdict.depth.real, round.line)} You drew {figures.measured(verdict.depth.drawn)}."
 }
 
-fn low_point_detail(verdict: Verdict, round: Round) -> Text {
+pub fn how_deep(depth: Int, line: Line) -> Text {
+  posts = if line.left.y == line.right.y { "posts" } else { "lower post" }
+  "The rope sank {figures.measured(depth)} below the {posts}."
+}
+
+pub fn low_point_place(across: Int, round: Round) -> Text {
   bottom = round.curve().low_point()
   lowest = round.line.garments.first_where(garment => round.peg_of(garment).y == bottom.y)
   landmark = lowest.map(garment => ", at {figures.name_of(garment, round.line)}") else ""
-  place = "{figures.measured(verdict.low_point.real)} across from the left post{landmark}"
+  "{figures.measured(across)} across from the left post{landmark}"
+}
+
+fn low_point_detail(verdict: Verdict, place: Str) -> Text {
   drawn = verdict.low_point.drawn else return "The rope's is {place}."
   "It's {place}. You put it at {figures.measured(drawn)}."
 }

@@ -35,9 +35,11 @@ view RopeUsed(sketched: F64, real: F64) {
 view DepthGauge(verdict: Verdict, real: Point, sketch: Curve) {
   live is_left = sketch.start().y >= sketch.end().y
 
-  // With no low point to start from, the sketch's guide runs all the way from the far post.
-  live drawn = if verdict.low_point.drawn is none {
-    Point { ..sketch.low_point(), x: if @is_left { sketch.end().x } else { sketch.start().x } }
+  // With no low point to start from, a guide runs all the way from the far post.
+  live far_x = if @is_left { sketch.end().x } else { sketch.start().x }
+  live bottom = if verdict.low_point.real is none { Point { ..real, x: @far_x } } else { real }
+  live drawn = if verdict.low_point.error() is none {
+    Point { ..sketch.low_point(), x: @far_x }
   } else {
     sketch.low_point()
   }
@@ -46,7 +48,7 @@ view DepthGauge(verdict: Verdict, real: Point, sketch: Curve) {
   live (from, to) = (Point { x: @x, y: @drawn.y }, Point { x: @x, y: real.y })
 
   <g class="correction depth">
-    <Gauge drawn={@drawn} from={@from} to={@to} real={real}/>
+    <Gauge drawn={@drawn} from={@from} to={@to} real={@bottom}/>
     <Label
       text={figures.depth_error(verdict.depth.error())}
       at={Point { x: @x, y: max(min(@drawn.y, real.y) - 0.5, 1.4) }}

@@ -22,7 +22,7 @@ const most_attempts = 1000
 
 // The bottom is at least 80 cm below the lower end of the rope, and the joints that come within
 // 15 cm of its height are all within a metre of each other.
-spec fn has_one_clear_low_point(round: Round) -> Bool {
+pub spec fn has_one_clear_low_point(round: Round) -> Bool {
   bottom = round.curve().low_point().y
   min(round.joints[0].y, round.joints[round.line.links].y) - bottom >= 0.8
     and every one in round.joints {
@@ -53,7 +53,7 @@ fn attempt(edit rng: Rng, day: Day) -> Round? {
 }
 
 // It's only fair to ask for the low point if there is a real dip, with one clear bottom.
-fn is_fair(round: Round) -> Bool {
+pub fn is_fair(round: Round) -> Bool {
   claim result == has_one_clear_low_point(round)
 
   rope = round.curve()

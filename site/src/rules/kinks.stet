@@ -2,6 +2,7 @@
 // low point is in the wrong place, has lost marks for that already, so this allows for both.
 import ./corners { Corner }
 import ./curve { Curve }
+import ./deal { is_fair }
 import ./line { Garment }
 import ./point { Point }
 import ./round { Round }
@@ -64,8 +65,12 @@ fn wanted_kinks(round: Round) -> List<Kink> {
 }
 
 // Every way for each garment either to stay where it is or to move with the low point, without
-// passing another. In the first, they all stay.
+// passing another. In the first, they all stay, and with no clear low point that's the only way.
 fn placings(round: Round, sketch: Curve) -> List<List<Place>> {
+  if not is_fair(round) {
+    return [round.line.garments.map(garment => Place { garment, x: round.peg_of(garment).x })]
+  }
+
   rope = round.curve()
   var found: List<List<Place>> = [[]]
   for garment in round.line.garments {

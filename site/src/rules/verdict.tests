@@ -3,6 +3,7 @@ import ./days { Day }
 import ./deal { deal }
 import ./examples { flat_ground, level_line, offer, triangle_line }
 import ./line { Garment, Line }
+import ./setup { Change, changed }
 import ./sketch { Sketch }
 import ./week { WeekNumber }
 
@@ -290,4 +291,40 @@ test "a dip of 11 cm or more is marked by its place alone" (
   sketch = with_pins(round, [Point { x: bottom.x + F64(miss) / 100.0, y: brim - down }])
   across = [sketch.points[1], bottom].map(it => centimetres(it.x - round.line.left.x))
   expect judge(round, sketch).low_point_marks() == marks.low_point(across[0] - across[1])
+}
+
+fn hung(day: Day, changes: [Change]) -> Round {
+  :clear(round) = changed(1, day, changes).prospect() else panic("It's too low.")
+  round
+}
+
+// The pins are across from the left post, and down from the lower one.
+fn judge_pins(round: Round, pins: [(F64, F64)]) -> Verdict {
+  corner = Point { x: round.line.left.x, y: round.curve().brim() }
+  judge(
+    round,
+    with_pins(round, pins.map(((across, down)) => corner + Point { x: across, y: -down })),
+  )
+}
+
+const twin_overcoats: List<Change> = [:add(:overcoat, 13), :weight(1, 9)]
+
+test "a line with a level bottom has no low point, and is marked out of 70" {
+  round = hung(:monday, twin_overcoats)
+  expect measure(round) == Hang { depth: 249, low_point: none }
+  both = judge_pins(round, [(3.75, 2.49), (5.75, 2.49)])
+  expect both.parts() == (40, 0, 30) and (both.score(), both.out_of()) == (70, 70)
+  expect judge_pins(round, [(3.75, 2.49)]).kinks.map(it => it.is_drawn) == [true, false]
+}
+
+test "with no clear low point, a kink isn't looked for at the sketch's low point" {
+  verdict = judge_pins(hung(:monday, twin_overcoats), [(each(2.0, 4.75, 7.5), 2.49)])
+  expect verdict.kinks_drawn() == 0 and verdict.strays.size == 1
+}
+
+test "a line that never dips below the lower post has no depth and no low point" {
+  alone = List.filled(4, Change.take_off(1))
+  round = hung(:friday, alone + [:peg(0, 16), :rope(20)])
+  expect measure(round) == Hang { depth: 0, low_point: none }
+  expect judge_pins(round, [(7.96, -0.72)]).score() == 70
 }
