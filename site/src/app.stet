@@ -24,7 +24,7 @@ live commands = [
 fn run_shortcut(event: KeyEvent) {
   shortcut = @listener.press(event, @commands) else return
   match shortcut {
-    :undo => game.undo()
+    :undo => game.use_pad(:undo)
     :help => @shows_help = true
   }
 }

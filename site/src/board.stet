@@ -10,7 +10,18 @@ import ./scene { Scene }
 pub view Board() {
   <main class="board sky-{game.day.name}">
     <hgroup><p>{game.day.label}</p><h2>{game.day.title}</h2></hgroup>
-    <div class="frame"><Scene/></div>
+    <div class="frame">
+      <Scene
+        line={game.round.line}
+        ground={game.round.ground}
+        pad={game.pad}
+        drop={game.drop}
+        fall={game.fall}
+        verdict={game.verdict}
+        on.input={game.use_pad(value)}
+        on.let_go={game.let_go()}
+      />
+    </div>
     <div class="buttons">
       if game.phase == :sketching { <SketchButtons/> } else { <ReviewButtons/> }
     </div>
@@ -33,7 +44,7 @@ fn announcement() -> Text {
   }
 
   if game.phase == :falling { return "The rope is falling." }
-  offset = (game.pencil else return "") - game.round.line.left
+  offset = (game.pad.pencil else return "") - game.round.line.left
   side = if offset.y > 0.0 { "above" } else { "below" }
   pins = game.pad.sketch.pins().size.with_noun("corner", "corners")
   "{figures.metres(offset.x)} across, and {figures.metres(offset.y.abs())} {side} the left post."
@@ -46,7 +57,7 @@ view SketchButtons() {
     aria-label="Undo"
     data-tip="Undo"
     disabled={not game.pad.can_undo()}
-    on.click={game.undo()}
+    on.click={game.use_pad(:undo)}
   >
     <Icon name={icons.undo_2}/>
   </button>
@@ -55,7 +66,7 @@ view SketchButtons() {
     aria-label="Clear"
     data-tip="Clear"
     disabled={game.pad.sketch.is_blank()}
-    on.click={game.clear()}
+    on.click={game.use_pad(:clear)}
   >
     <Icon name={icons.eraser}/>
   </button>

@@ -1,15 +1,17 @@
 // The picture, which is also what the player draws on.
-import ./game
 import ./picture/corrections
 import ./picture/measures
 import ./picture/pencil
 import ./picture/scenery
 import ./picture/svg
 import ./picture/washing
-import ./rules/ground { picture_height, picture_width }
-import ./rules/line { Garment }
+import ./rules/fall { Fall }
+import ./rules/ground { Ground, picture_height, picture_width }
+import ./rules/line { Garment, Line }
+import ./rules/pad { Input, Pad }
 import ./rules/point { Point }
 import ./rules/ruler
+import ./rules/verdict { Drop, Verdict }
 
 // How near to a pin a press has to be to pick it up, in pixels on the screen.
 const cursor_reach = 14.0
@@ -22,90 +24,93 @@ fn place_under(event: PointerEvent) -> Point {
   Point { x: event.x * scale, y: picture_height - event.y * scale }
 }
 
-fn press(event: PointerEvent) {
-  if event.button != 0 { return }
-  reach = if event.touch { finger_reach } else { cursor_reach }
-  game.press(event.id, place_under(event), reach * metres_per_pixel(event))
-}
+// The rope is in its coil until there's a `drop`.
+pub view Scene(
+  line: Line,
+  ground: Ground,
+  pad: Pad,
+  drop: Drop?,
+  fall: Fall?,
+  verdict: Verdict?,
+  on.input: Input,
+  on.let_go,
+) {
+  live rope = fall?.rope() else drop?.round.joints else ruler.coil(line.length(), 0.0)
 
-fn use_key(event: KeyEvent) {
-  if game.phase != :sketching or event.ctrl or event.meta or event.alt { return }
-  step = if event.shift { 1.0 } else { 0.1 }
-  match event.key {
-    "ArrowLeft" => game.move_pencil(Point { x: -step })
-    "ArrowRight" => game.move_pencil(Point { x: step })
-    "ArrowUp" => game.move_pencil(Point { y: step })
-    "ArrowDown" => game.move_pencil(Point { y: -step })
-    " " => game.pin_at_pencil()
-    "Enter" => game.let_go()
-    else => return
+  fn peg_of(garment: Garment) -> Point {
+    fall?.peg_of(garment) else drop?.round.peg_of(garment) else ruler.mark(garment.metres())
   }
 
-  event.prevent_default()
-}
-
-live rope = match game.fall {
-  some(fall) => fall.rope()
-  none if game.phase == :sketching => ruler.coil(game.round.line.length(), 0.0)
-  none => game.round.joints
-}
-
-fn peg_of(garment: Garment) -> Point {
-  match game.fall {
-    some(fall) => fall.peg_of(garment)
-    none if game.phase == :sketching => ruler.mark(garment.metres())
-    none => game.round.peg_of(garment)
+  fn press(event: PointerEvent) {
+    if event.button != 0 or drop is not none { return }
+    reach = if event.touch { finger_reach } else { cursor_reach }
+    on.input(:press(event.id, place_under(event), reach * metres_per_pixel(event)))
   }
-}
 
-pub view Scene() {
-  live line = game.round.line
+  fn use_key(event: KeyEvent) {
+    if drop is not none or event.ctrl or event.meta or event.alt { return }
+    step = if event.shift { 1.0 } else { 0.1 }
+    match event.key {
+      "ArrowLeft" => on.input(:move_pencil(Point { x: -step }))
+      "ArrowRight" => on.input(:move_pencil(Point { x: step }))
+      "ArrowUp" => on.input(:move_pencil(Point { y: step }))
+      "ArrowDown" => on.input(:move_pencil(Point { y: -step }))
+      " " => on.input(:pin_at_pencil)
+      "Enter" => on.let_go()
+      else => return
+    }
+
+    event.prevent_default()
+  }
 
   <svg
     id="scene"
     class="picture scene"
-    class.sketching={game.phase == :sketching}
+    class.sketching={drop is none}
     viewBox="0 0 {svg.width} {svg.height}"
     role="application"
     aria-label="The valley. Arrow keys move the pencil, Space pins a corner and Enter lets go."
     tabindex="0"
     on.keydown={use_key(event)}
     on.pointerdown={press(event)}
-    on.pointermove={game.move(event.id, place_under(event))}
-    on.pointerup={game.release(event.id)}
-    on.pointercancel={game.cancel(event.id)}
+    on.pointermove={on.input(:move(event.id, place_under(event)))}
+    on.pointerup={on.input(:release(event.id))}
+    on.pointercancel={on.input(:cancel(event.id))}
   >
     <scenery.Backdrop/>
-    if game.phase == :sketching { <measures.Grid line={@line}/> }
-    <scenery.Land ground={game.round.ground}/>
-    <scenery.Households line={@line}/>
-    <measures.Ruler line={@line}/>
-    if game.phase == :sketching { <Draft/> } else { <pencil.Stroke curve={game.sketch}/> }
-    if game.verdict is some(verdict) {
-      <corrections.Gauges verdict={verdict} round={game.round} sketch={game.sketch}/>
+    if drop is none { <measures.Grid line={line}/> }
+    <scenery.Land ground={ground}/>
+    <scenery.Households line={line}/>
+    <measures.Ruler line={line}/>
+    if drop is none { <Draft line={line} pad={pad}/> }
+    if drop is some(dropped) and dropped.sketch is some(sketch) {
+      <pencil.Stroke curve={sketch}/>
+      if verdict is some(marked) {
+        <corrections.Gauges verdict={marked} round={dropped.round} sketch={sketch}/>
+      }
     }
     <washing.Rope points={@rope}/>
-    for garment in @line.garments key garment.peg {
+    for i, garment in line.garments key i {
       <washing.Hanging
         garment={garment}
         at={peg_of(garment)}
-        swing={game.fall?.swing_of(garment) else 0.0}
+        swing={fall?.swing_of(garment) else 0.0}
       />
     }
-    if game.verdict is some(verdict) {
-      <pencil.Ghost curve={game.sketch}/>
-      <corrections.Kinks verdict={verdict}/>
+    if verdict is some(marked) and drop?.sketch is some(sketch) {
+      <pencil.Ghost curve={sketch}/>
+      <corrections.Kinks verdict={marked}/>
     }
   </svg>
 }
 
-view Draft() {
-  <measures.RopeLength line={game.round.line}/>
-  if game.pad.sketch.is_blank() {
-    <pencil.Invitation line={game.round.line}/>
+view Draft(line: Line, pad: Pad) {
+  <measures.RopeLength line={line}/>
+  if pad.sketch.is_blank() {
+    <pencil.Invitation line={line}/>
   } else {
-    <pencil.Stroke curve={game.sketch}/>
-    <pencil.Pins pins={game.pad.sketch.pins()}/>
+    <pencil.Stroke curve={pad.sketch.curve()}/>
+    <pencil.Pins pins={pad.sketch.pins()}/>
   }
-  if game.pencil is some(at) { <pencil.Cursor at={at}/> }
+  if pad.pencil is some(at) { <pencil.Cursor at={at}/> }
 }

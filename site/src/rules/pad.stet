@@ -21,6 +21,8 @@ fn Stroke.new(take trail: Sketch, start: Point) -> Stroke {
 
 pub type Pad {
   pub readonly sketch: Sketch,
+  // The keyboard's cursor, which appears at the first arrow key.
+  pub readonly pencil: Point? = none,
   blank: Sketch,
   history: undo.History<Sketch> = undo.History<Sketch>.new(),
   gesture: Gesture? = none,
@@ -41,8 +43,40 @@ pub fn Pad.draft(self) -> Sketch { @gesture?.before else @sketch }
 
 pub fn Pad.can_undo(self) -> Bool { @history.can_undo() }
 
+// All that the player can do to a pad.
+pub type Input =
+  | press(pointer: Int, at: Point, reach: F64)
+  | move(pointer: Int, to: Point)
+  | release(pointer: Int)
+  | cancel(pointer: Int)
+  | move_pencil(by: Point)
+  | pin_at_pencil
+  | undo
+  | clear
+
+pub fn Pad.apply(edit self, input: Input) {
+  match input {
+    :press(pointer, at, reach) => @press(pointer, at, reach)
+    :move(pointer, to) => @move(pointer, to)
+    :release(pointer) => @release(pointer)
+    :cancel(pointer) => @cancel(pointer)
+    :move_pencil(by) => @move_pencil(by)
+    :pin_at_pencil => if @pencil is some(at) { @add_pin(at) } else { @move_pencil(Point {}) }
+    :undo => @undo()
+    :clear => @clear()
+  }
+}
+
+// The pencil starts halfway between the posts, and only goes where a pin can.
+fn Pad.move_pencil(edit self, by: Point) {
+  posts = @blank.curve()
+  to = (@pencil else posts.start().toward(posts.end(), 0.5)) + by
+  @pencil = @sketch.nearest_pin_place(to)
+}
+
 // A second finger is ignored. If the same pointer presses again, its release must have been lost.
 pub fn Pad.press(edit self, pointer: Int, at: Point, reach: F64) {
+  @pencil = none
   @release(pointer)
   if @gesture is not none { return }
 

@@ -6,6 +6,9 @@ import ./marks
 import ./point { Point }
 import ./round { Round }
 
+// A rope that has been let go, and the sketch that it fell over, if one was drawn.
+pub data Drop { round: Round, sketch: Curve? }
+
 // One measurement, in whole centimetres, so that the figures on the page add up exactly.
 pub data Comparison { drawn: Int, real: Int }
 
