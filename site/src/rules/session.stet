@@ -1,0 +1,79 @@
+// One visit to practice: a day's line as the player has changed it, their sketch and the drop.
+import ./days { Day }
+import ./deal { deal }
+import ./pad { Input, Pad }
+import ./round { Round }
+import ./setup { Change, Setup }
+import ./verdict { Drop }
+import ./week { Week }
+
+pub type Session {
+  pub readonly day: Day,
+  pub readonly dealt: Round,
+  pub readonly setup: Setup,
+  pub readonly pad: Pad,
+  pub readonly drop: Drop? = none,
+}
+  // What was let go is the very line that's shown, over the gorge. A Round keeps the other rules.
+  claim if @drop is some(drop) {
+    identical(drop.round.line, @setup.line) and identical(drop.round.ground, @setup.ground())
+  }
+
+pub fn Session.open(week: Week, day: Day) -> Session? {
+  // It opens on just the days whose sketches have been handed in, so it gives no answer away.
+  claim (result is not none) == (Int(day) < week.sketches.size)
+  claim if result is some(session) {
+    session.day == day
+      and identical(session.dealt, deal(week.number, day))
+      and identical(session.setup.line, session.dealt.line)
+      and session.drop is none
+  }
+
+  if week.sketches.get(Int(day)) is none { return none }
+  dealt = deal(week.number, day)
+  Session { day, dealt, setup: as_dealt(dealt), pad: Pad(dealt.line) }
+}
+
+fn as_dealt(round: Round) -> Setup {
+  Setup.of(round.line) else panic("A line that's dealt is within the limits.")
+}
+
+pub fn Session.is_changed(self) -> Bool { @setup.line != @dealt.line }
+
+pub fn Session.use_pad(edit self, input: Input) {
+  if @drop is none { @pad.apply(input) }
+}
+
+// A change that's stopped before it starts leaves the rope hanging.
+pub fn Session.change(edit self, change: Change) {
+  claim if old @drop is none { identical(@pad, old @pad) }
+
+  var changed = @setup
+  changed.apply(change)
+  if changed == @setup { return }
+  if @drop is not none { @try_again() }
+  @setup = changed
+}
+
+// Returns whether the rope was let go.
+pub fn Session.let_go(edit self) -> Bool {
+  claim result == (old @drop is none and @setup.prospect() is :clear(_))
+  claim if result { @drop is not none } else { identical(self, old self) }
+
+  if @drop is not none { return false }
+  :clear(round) = @setup.prospect() else return false
+  @drop = Drop { round, sketch: if @pad.sketch.is_blank() { none } else { @pad.sketch.curve() } }
+  true
+}
+
+pub fn Session.try_again(edit self) {
+  @drop = none
+  @pad = Pad(@dealt.line)
+}
+
+pub fn Session.start_over(edit self) {
+  claim @drop is none and identical(@setup.line, @dealt.line)
+
+  @try_again()
+  @setup = as_dealt(@dealt)
+}
