@@ -6,3 +6,6 @@
 .sky-friday    { --sky-top: #a8d8d8; --sky-bottom: #fdf4cf; --haze: #78a5a8; --sun: 830px 400px }
 .sky-saturday  { --sky-top: #c0c6ee; --sky-bottom: #ffe9d6; --haze: #9591c4; --sun: 950px 460px }
 .sky-sunday    { --sky-top: #dcbfdf; --sky-bottom: #ffe2b8; --haze: #b287ab; --sun: 1070px 570px }
+
+/* Practice has a light that no day has, and no sun. */
+.sky-practice  { --sky-top: #a9d9b8; --sky-bottom: #f3f8e4; --haze: #6f9f86; --sun: -200px -200px }

@@ -5,6 +5,7 @@
 
 :root {
   --font-heading: "Iowan Old Style", "Palatino Linotype", Palatino, Georgia, serif;
+  --practice: #2f6b4f;
   --radius: 10px;
   --side-width: clamp(17rem, 26vw, 21rem);
   --side-gap: 1.5rem;

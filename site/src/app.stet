@@ -8,6 +8,8 @@ import ./board { Board }
 import ./calendar { Calendar }
 import ./game
 import ./help { Help }
+import ./practice
+import ./practice_board { PracticeBoard }
 import ./progress
 import ./summary { Summary }
 
@@ -24,7 +26,7 @@ live commands = [
 fn run_shortcut(event: KeyEvent) {
   shortcut = @listener.press(event, @commands) else return
   match shortcut {
-    :undo => game.use_pad(:undo)
+    :undo => if practice.current is none { game.use_pad(:undo) } else { practice.use_pad(:undo) }
     :help => @shows_help = true
   }
 }
@@ -65,7 +67,13 @@ view Page() {
       </div>
       <Calendar/>
     </header>
-    if progress.this_week.today() is none { <Summary/> } else { <Board/> }
+    if practice.current is some(session) {
+      <PracticeBoard key={session.day} session={session}/>
+    } else if progress.this_week.today() is none {
+      <Summary/>
+    } else {
+      <Board/>
+    }
     if @shows_help { <Help on.close={@shows_help = false}/> }
     <dialog.ConfirmDialog/>
     <toasts.ToastList/>

@@ -22,9 +22,6 @@ hgroup h2 { font-size: 1.6rem }
 
 .frame { grid-area: frame; container-type: inline-size }
 .notes { grid-area: notes; display: flex; flex-direction: column; gap: 0.8rem }
-.buttons { grid-area: buttons; display: flex; gap: 0.5rem }
-.buttons button { min-width: 2.9rem; height: 2.9rem; font-size: 1rem }
-.buttons .primary { flex: 1 }
 
 /* In a short window the notes run off the bottom, so the buttons go above them. */
 @media (height < 720px) {

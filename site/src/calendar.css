@@ -56,3 +56,6 @@ li::before {
 
 li[aria-current] { outline: 2px solid var(--primary); font-weight: 700 }
 strong { font: 700 1.05rem/1.1 var(--font-heading) }
+
+.cover { position: absolute; inset: -1px; width: auto; border-radius: inherit; background: none }
+.cover:hover, .practised { box-shadow: 0 0 0 3px var(--practice) }

@@ -1,11 +1,25 @@
 // The week at a glance: seven cloths on a line, each of which shows its score once it's earned.
 import ./game
+import ./practice
 import ./progress
 import ./rules/days { Day }
 
 fn score_for(day: Day) -> Int? {
   if day == game.day and game.phase == :falling { return none }
   progress.outcomes.get(Int(day))?.verdict.score()
+}
+
+// Makes a button of the whole of a day's tag, or its postcard.
+pub view PracticeCover(day: Day) {
+  live label = "Practise {day.label}'s line"
+
+  <button
+    class="plain cover"
+    class.practised={practice.current?.day == day}
+    aria-label={@label}
+    data-tip={@label}
+    on.click={practice.open(day)}
+  ></button>
 }
 
 pub view Calendar() {
@@ -19,6 +33,7 @@ pub view Calendar() {
       >
         <span>"{day.label.first_bytes(3)} "</span>
         if score is some(marks) { <strong>"{marks}"</strong> }
+        if Int(day) < progress.outcomes.size { <PracticeCover day={day}/> }
       </li>
     }
   </ol>

@@ -16,7 +16,7 @@ pub fn play(round: Round, show: fn(Fall?)) {
 
       // A hidden tab gets no frames, so a long gap counts as a short one.
       fall.advance(min(now - last_frame, 100.0) / 1000.0)
-      show(fall)
+      show(copy fall)
       last_frame = now
     }
   }

@@ -1,4 +1,5 @@
 // The round that's in play, and all that the player can do in it.
+import ./controls { Phase }
 import ./falling
 import ./progress
 import ./rules/days { Day }
@@ -6,8 +7,6 @@ import ./rules/deal { deal }
 import ./rules/fall { Fall }
 import ./rules/pad { Input, Pad }
 import ./rules/verdict { Drop, Verdict, judge }
-
-pub type Phase = sketching | falling | settled
 
 pub live day = progress.this_week.today() else Day.sunday
 pub live round = deal(progress.number, @day)
@@ -48,6 +47,9 @@ pub fn use_pad(input: Input) {
   if draft == before or @phase != :sketching { return }
   if draft.is_blank() { progress.forget_draft() } else { progress.keep_draft(@day, draft.curve()) }
 }
+
+// Once the picture has gone, it won't hear that a stroke has ended.
+pub fn abandon_gesture() { @pad.abandon_gesture() }
 
 pub fn let_go() {
   if not @can_let_go { return }

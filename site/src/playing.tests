@@ -88,3 +88,17 @@ fn pair_of(text: Str, separator: u8) -> (F64, F64) {
 pub fn is_at(place: (F64, F64), x: F64, y: F64) -> Bool {
   place.0.is_near(x, 2.0) and place.1.is_near(y, 2.0)
 }
+
+// Opens practice on a day of week 1, which has been played up to the day after.
+pub fn open_practice(day: Day) -> BrowserTab {
+  tab = open_on(1, Day.all[Int(day) + 1])
+  tab.click("Practise {day.label}'s line")
+  tab
+}
+
+// Clicks this many metres across from the left post, and down from the lower one.
+pub fn pin(tab: BrowserTab, across: F64, down: F64) {
+  (left, right) = (place_of(tab, "#scene .west"), tab.attribute(css("#scene .east"), "transform"))
+  right_y = pair_of((right else "").replace("translate(", "").cut(')').0, ' ').1
+  draw(tab, [(left.0 + 100.0 * across, max(left.1, right_y) + 100.0 * down)])
+}

@@ -6,6 +6,7 @@ h2 { font-size: 1.6rem; outline: none }
 .total strong { color: var(--foreground); font: 700 3.6rem/1.1 var(--font-heading) }
 
 figure {
+  position: relative;
   margin: 0;
   padding: 0.45rem;
   border-radius: 4px;
@@ -28,6 +29,7 @@ figcaption {
 }
 
 .onward { display: grid; align-content: center; gap: 0.6rem }
+.onward p { text-align: center }
 .onward button { height: 2.9rem; font-size: 1rem }
 
 @media (width < 900px) {

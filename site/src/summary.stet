@@ -2,6 +2,7 @@
 import browser
 import icons { Icon }
 import widgets/toasts
+import ./calendar { PracticeCover }
 import ./findings { Card }
 import ./picture/figures
 import ./picture/pencil
@@ -41,6 +42,7 @@ pub view Summary() {
     <Habits verdicts={progress.outcomes.map(outcome => outcome.verdict)}/>
     for outcome in progress.outcomes { <Postcard outcome={outcome}/> }
     <div class="onward">
+      <p class="muted">"Pick a postcard to practise its line."</p>
       <button class="primary" on.click={progress.start_new_week()}>"Start a new week"</button>
       <button on.click={copy_result()}><Icon name={icons.share_2}/>"Copy result and link"</button>
     </div>
@@ -133,5 +135,6 @@ view Postcard(outcome: Outcome) {
       <pencil.Stroke curve={outcome.sketch}/>
     </svg>
     <figcaption>"{outcome.day.label} "<strong>"{outcome.verdict.score()}"</strong></figcaption>
+    <PracticeCover day={outcome.day}/>
   </figure>
 }

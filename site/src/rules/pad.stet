@@ -142,7 +142,7 @@ pub fn Pad.undo(edit self) {
   if @gesture is none { @history.undo(edit @sketch) } else { @abandon_gesture() }
 }
 
-fn Pad.abandon_gesture(edit self) {
+pub fn Pad.abandon_gesture(edit self) {
   if @gesture.take() is some(gesture) { @sketch = gesture.before }
 }
 

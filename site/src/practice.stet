@@ -1,0 +1,62 @@
+// The line that's being practised, if any. It has a pad and a fall of its own, so the week's are
+// left as they were.
+import ./falling
+import ./game
+import ./progress
+import ./rules/days { Day }
+import ./rules/fall { Fall }
+import ./rules/pad { Input }
+import ./rules/round { Round }
+import ./rules/session { Session }
+
+pub var current: Session? = none
+pub var fall: Fall? = none
+
+// The week changes with "New week", and also by the browser's Back and Forward.
+task close_with_the_week {
+  restart on progress.number
+
+  close()
+}
+
+pub fn open(day: Day) {
+  opened = Session.open(progress.this_week, day) else return
+  game.abandon_gesture()
+  stop_fall()
+  @current = opened
+}
+
+pub fn close() {
+  stop_fall()
+  @current = none
+}
+
+// A rope that's coiled again stops falling.
+fn change_session(change: fn(edit Session)) {
+  edit changing = @current else return
+  change(edit changing)
+  if changing.drop is none { stop_fall() }
+}
+
+pub fn use_pad(input: Input) { change_session(it => it.use_pad(input)) }
+pub fn try_again() { change_session(it => it.try_again()) }
+
+pub fn let_go() {
+  edit changing = @current else return
+  if changing.let_go() { drop_rope() }
+}
+
+pub fn drop_rope() {
+  if @current?.drop is some(drop) { play_fall(drop.round) }
+}
+
+action play_fall(round: Round) {
+  skip if running
+
+  await falling.play(round, fall => @fall = fall)
+}
+
+fn stop_fall() {
+  play_fall.stop()
+  @fall = none
+}

@@ -1,0 +1,98 @@
+// The practice screen.
+import icons { Icon }
+import ./controls { Buttons, Phase, announcement }
+import ./findings { Findings, Score, how_deep, low_point_place }
+import ./game
+import ./practice
+import ./rules/round { Round }
+import ./rules/session { Session }
+import ./rules/verdict { Verdict, judge, measure }
+import ./scene { Scene }
+
+// A verdict and the week's end take the focus by themselves.
+fn go_back() {
+  practice.close()
+  if game.phase == :sketching { Window.focus("scene") }
+}
+
+fn try_again() {
+  practice.try_again()
+  Window.focus("scene")
+}
+
+pub view PracticeBoard(session: Session) {
+  live setup = session.setup
+  live prospect = @setup.prospect()
+  live phase: Phase = if session.drop is none {
+    :sketching
+  } else if practice.fall is none {
+    :settled
+  } else {
+    :falling
+  }
+
+  live settled = if @phase == :settled { session.drop } else { none }
+  live verdict: Verdict? = if @settled is some(drop) and drop.sketch is some(sketch) {
+    judge(drop.round, sketch)
+  } else {
+    none
+  }
+
+  <main class="practice sky-practice">
+    <div class="banner">
+      <hgroup>
+        <h2 tabindex="-1" autofocus>"Practising {session.day.label}'s line"</h2>
+        <p>"Nothing here is saved or counted."</p>
+      </hgroup>
+      <button on.click={go_back()}><Icon name={icons.arrow_left}/>"Back to the week"</button>
+    </div>
+    <div class="frame">
+      <Scene
+        line={@setup.line}
+        ground={@setup.ground()}
+        pad={session.pad}
+        drop={session.drop}
+        fall={practice.fall}
+        verdict={@verdict}
+        on.input={practice.use_pad(value)}
+        on.let_go={practice.let_go()}
+      />
+    </div>
+    <Buttons
+      phase={@phase}
+      pad={session.pad}
+      can_let_go={@prospect is :clear(_)}
+      onward="Try again"
+      on.input={practice.use_pad(value)}
+      on.let_go={practice.let_go()}
+      on.drop_again={practice.drop_rope()}
+      on.go_on={try_again()}
+    />
+    <div class="outcome" aria-live="polite">
+      if @settled is some(drop) {
+        <Outcome round={drop.round} verdict={@verdict}/>
+      } else if @phase == :sketching {
+        <p class="muted">"Change the line and sketch it, or just let go and watch."</p>
+      }
+    </div>
+    if @settled is some(drop) and @verdict is some(verdict) {
+      <div class="notes"><Findings verdict={verdict} round={drop.round}/></div>
+    }
+    <p class="sr-only" role="status">{announcement(@phase, session.pad, @verdict)}</p>
+  </main>
+}
+
+// With a verdict, the cards give the line's depth and low point.
+view Outcome(round: Round, verdict: Verdict?) {
+  live hang = measure(round)
+
+  if verdict is some(marked) {
+    <Score verdict={marked}/>
+  } else {
+    <p>{how_deep(@hang.depth, round.line)}</p>
+    if @hang.low_point is some(across) {
+      <p>"Its low point is {low_point_place(across, round)}."</p>
+    }
+  }
+  if @hang.low_point is none { <p>"This line has no clear low point."</p> }
+}
