@@ -46,6 +46,13 @@ h2, h3 { font-family: var(--font-heading) }
   padding: 0 clamp(0.6rem, 2vw, 1.5rem) 1rem;
 }
 
+/* Practice has a banner above the picture, and a wide window has room for its controls too. */
+.page:has(.practice) { --picture-width: max(min(30rem, 120dvh), (100dvh - 11rem) * 4 / 3) }
+
+@media (width >= 1100px) {
+  .page:has(.practice) { max-width: calc(var(--picture-width) + 18rem + var(--side-width)) }
+}
+
 .page > header {
   display: flex;
   flex-wrap: wrap;

@@ -3,17 +3,9 @@ import ./picture/figures
 import ./rules/days { Day }
 import ./rules/line { Line, rope_kilograms_per_metre }
 
-fn capitalised(words: Str) -> Text { words[..1].upper_ascii() + words[1..] }
-
-pub view Briefing(line: Line, day: Day) {
+pub view Facts(line: Line) {
   live rise = line.right.y - line.left.y
 
-  if day == :monday {
-    <p>
-      "Two households share one line across the valley."
-      " What shape will it take once the washing is on it?"
-    </p>
-  }
   <dl class="facts">
     <div><dt>"Rope"</dt><dd>{figures.metres(line.length())}</dd></div>
     <div><dt>"Across"</dt><dd>{figures.metres(line.span())}</dd></div>
@@ -26,10 +18,20 @@ pub view Briefing(line: Line, day: Day) {
       </dd>
     </div>
   </dl>
+}
+
+pub view Briefing(line: Line, day: Day) {
+  if day == :monday {
+    <p>
+      "Two households share one line across the valley."
+      " What shape will it take once the washing is on it?"
+    </p>
+  }
+  <Facts line={line}/>
   <ol class="basket" aria-label="The washing, from left to right">
     for garment in line.garments key garment.peg {
       <li>
-        <span>"{capitalised(garment.kind.label)} "</span>
+        <span>"{figures.capitalised(garment.kind.label)} "</span>
         <span class="muted">"at {figures.metres(garment.metres())} "</span>
         <strong>"{garment.kilograms} kg"</strong>
       </li>

@@ -102,3 +102,14 @@ pub fn pin(tab: BrowserTab, across: F64, down: F64) {
   right_y = pair_of((right else "").replace("translate(", "").cut(')').0, ' ').1
   draw(tab, [(left.0 + 100.0 * across, max(left.1, right_y) + 100.0 * down)])
 }
+
+pub fn enter(tab: BrowserTab, field: Str, text: Str) {
+  tab.type(field, text)
+  tab.press_in(field, "enter")
+}
+
+pub fn peg_on(tab: BrowserTab, kind: Str, metres: Str) {
+  tab.type("Kind of garment", kind)
+  tab.type("Where to peg it", "at {metres} m")
+  tab.click("Peg it on")
+}

@@ -8,6 +8,7 @@ import ./rules/fall { Fall }
 import ./rules/pad { Input }
 import ./rules/round { Round }
 import ./rules/session { Session }
+import ./rules/setup { Change }
 
 pub var current: Session? = none
 pub var fall: Fall? = none
@@ -39,7 +40,9 @@ fn change_session(change: fn(edit Session)) {
 }
 
 pub fn use_pad(input: Input) { change_session(it => it.use_pad(input)) }
+pub fn change_line(change: Change) { change_session(it => it.change(change)) }
 pub fn try_again() { change_session(it => it.try_again()) }
+pub fn start_over() { change_session(it => it.start_over()) }
 
 pub fn let_go() {
   edit changing = @current else return

@@ -4,6 +4,7 @@
     "banner banner" auto
     "frame buttons" auto
     "frame outcome" auto
+    "frame editor" auto
     "frame notes" 1fr
     / minmax(0, 1fr) var(--side-width);
   align-items: start;
@@ -27,10 +28,32 @@ hgroup p { color: inherit; font-size: 0.85rem }
 h2 { color: inherit; font-size: clamp(1.05rem, 4.5vw, 1.35rem); outline: none }
 .banner button { flex: none; height: 2.6rem }
 
-.frame { grid-area: frame; container-type: inline-size }
-.outcome { grid-area: outcome; display: grid; align-content: start; gap: 0.4rem }
+/* The picture stays in sight while the controls scroll by. */
+.frame { grid-area: frame; container-type: inline-size; position: sticky; top: 0; z-index: 1 }
+
+/* It keeps its height, so that the controls below don't move as they're used. */
+.outcome { grid-area: outcome; min-height: 8.5rem }
+.outcome, .outcome > div { display: grid; align-content: start; gap: 0.4rem }
 .notes { grid-area: notes; display: grid; gap: 0.6rem }
 
 @media (width < 660px), (orientation: portrait) {
-  .practice { grid-template: "banner" "frame" "buttons" "outcome" "notes" / minmax(0, 1fr) }
+  .practice {
+    grid-template: "banner" "frame" "buttons" "outcome" "editor" "notes" / minmax(0, 1fr);
+  }
+
+  .frame ~ * :global(:is(button, input, select)), .frame ~ :global(.buttons) { scroll-margin-top: 78vw }
+}
+
+@media (width >= 1100px) and (orientation: landscape) {
+  .practice {
+    grid-template:
+      "banner banner banner" auto
+      "editor frame buttons" auto
+      "editor frame outcome" auto
+      "editor frame notes" 1fr
+      / 16rem minmax(0, 1fr) clamp(17rem, 22vw, 21rem);
+    column-gap: 1.1rem;
+  }
+
+  .outcome { min-height: 0 }
 }

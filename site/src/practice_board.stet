@@ -1,8 +1,11 @@
 // The practice screen.
 import icons { Icon }
+import ./briefing { Facts }
 import ./controls { Buttons, Phase, announcement }
+import ./editor { Editor }
 import ./findings { Findings, Score, how_deep, low_point_place }
 import ./game
+import ./picture/figures
 import ./practice
 import ./rules/round { Round }
 import ./rules/session { Session }
@@ -68,13 +71,24 @@ pub view PracticeBoard(session: Session) {
       on.drop_again={practice.drop_rope()}
       on.go_on={try_again()}
     />
-    <div class="outcome" aria-live="polite">
-      if @settled is some(drop) {
-        <Outcome round={drop.round} verdict={@verdict}/>
-      } else if @phase == :sketching {
-        <p class="muted">"Change the line and sketch it, or just let go and watch."</p>
-      }
+    <div class="outcome">
+      if @settled is none { <Facts line={@setup.line}/> }
+      <div aria-live="polite">
+        if @settled is some(drop) {
+          <Outcome round={drop.round} verdict={@verdict}/>
+        } else if @prospect is :too_low(garment) {
+          name = garment.map(it => figures.name_of(it, @setup.line)) else "the rope"
+          <p class="alert warning">"{figures.capitalised(name)} would hang too near the ground."</p>
+        } else if @phase == :sketching {
+          <p class="muted">"Change the line and sketch it, or just let go and watch."</p>
+        }
+      </div>
     </div>
+    <Editor
+      setup={@setup}
+      on.change={practice.change_line(value)}
+      on.start_over={practice.start_over()}
+    />
     if @settled is some(drop) and @verdict is some(verdict) {
       <div class="notes"><Findings verdict={verdict} round={drop.round}/></div>
     }

@@ -13,6 +13,8 @@ pub fn metres(length: F64) -> Text {
 // For a length that's measured, such as "2.05 m".
 pub fn measured(centimetres: Int) -> Text { "{(F64(centimetres) / 100.0).to_fixed(2)} m" }
 
+pub fn capitalised(words: Str) -> Text { words[..1].upper_ascii() + words[1..] }
+
 // Such as "the quilt". Garments of one kind are told apart by their pegs.
 pub fn name_of(garment: Garment, line: Line) -> Text {
   name = "the {garment.kind.label}"

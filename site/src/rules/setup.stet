@@ -6,6 +6,7 @@ import ./line { Garment, Kind, Line, link_length }
 import ./round { Round, garment_at_fault }
 import ./statics
 
+pub const metres_per_mark = F64(links_per_mark) * link_length
 pub const most_garments = 5
 pub const weight_limits = Limits { least: 1, most: 40 }
 
