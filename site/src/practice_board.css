@@ -34,6 +34,8 @@ h2 { color: inherit; font-size: clamp(1.05rem, 4.5vw, 1.35rem); outline: none }
 /* It keeps its height, so that the controls below don't move as they're used. */
 .outcome { grid-area: outcome; min-height: 8.5rem }
 .outcome, .outcome > div { display: grid; align-content: start; gap: 0.4rem }
+.comparison { font: 700 1.05rem/1.3 var(--font-heading) }
+.original { font-size: 0.88rem; line-height: 1.35 }
 .notes { grid-area: notes; display: grid; gap: 0.6rem }
 
 @media (width < 660px), (orientation: portrait) {

@@ -7,6 +7,7 @@ import ./findings { Findings, Score, how_deep, low_point_place }
 import ./game
 import ./picture/figures
 import ./practice
+import ./rules/days { Day }
 import ./rules/round { Round }
 import ./rules/session { Session }
 import ./rules/verdict { Verdict, judge, measure }
@@ -41,6 +42,9 @@ pub view PracticeBoard(session: Session) {
     none
   }
 
+  live is_compared = @settled is not none and session.is_changed()
+  live faint_rope = if @is_compared { some(session.dealt.joints) } else { none }
+
   <main class="practice sky-practice">
     <div class="banner">
       <hgroup>
@@ -57,6 +61,7 @@ pub view PracticeBoard(session: Session) {
         drop={session.drop}
         fall={practice.fall}
         verdict={@verdict}
+        faint_rope={@faint_rope}
         on.input={practice.use_pad(value)}
         on.let_go={practice.let_go()}
       />
@@ -76,6 +81,9 @@ pub view PracticeBoard(session: Session) {
       <div aria-live="polite">
         if @settled is some(drop) {
           <Outcome round={drop.round} verdict={@verdict}/>
+          if @is_compared {
+            <Comparison round={drop.round} dealt={session.dealt} day={session.day}/>
+          }
         } else if @prospect is :too_low(garment) {
           name = garment.map(it => figures.name_of(it, @setup.line)) else "the rope"
           <p class="alert warning">"{figures.capitalised(name)} would hang too near the ground."</p>
@@ -109,4 +117,17 @@ view Outcome(round: Round, verdict: Verdict?) {
     }
   }
   if @hang.low_point is none { <p>"This line has no clear low point."</p> }
+}
+
+view Comparison(round: Round, dealt: Round, day: Day) {
+  live (now, was) = (measure(round), measure(dealt))
+
+  <p class="comparison">{figures.comparison(@now, @was, day)}</p>
+  <p class="original muted">
+    "{day.label}'s, shown faintly, sank {figures.measured(@was.depth)}"
+    if @now.low_point is not none and @was.low_point is some(across) {
+      ", with its low point {figures.measured(across)} across"
+    }
+    "."
+  </p>
 }

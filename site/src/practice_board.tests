@@ -1,7 +1,7 @@
 import test_tabs { BrowserTab, css, open_tab, wait }
 import ./playing {
-  draw, is_at, let_go, open_first_week, open_on, open_played, open_practice, open_verdict, pin,
-  place_of, points_of, scene,
+  enter, is_at, let_go, open_first_week, open_on, open_played, open_practice, peg_on, pin, place_of,
+  points_of, scene,
 }
 
 with test_tabs
@@ -25,6 +25,7 @@ test "Monday can be practised in the middle of Tuesday, which is then just as it
   pin(tab, 3.6, 2.7)
   let_go(tab)
   expect tab.texts(css(".score")) == ["100 / 100"]
+  expect tab.count(css(".faint-rope, .comparison")) == 0
 
   if each("button", "reload") == "button" { tab.click("Back to the week") } else { tab.reload() }
   expect tab.texts(css("h2")) == ["A light wash"] and points_of(tab, ".sketch") == tuesday
@@ -150,4 +151,97 @@ test "another tab can play on, and neither disturbs the other" {
   let_go(tab)
   tab.click("Back to the week")
   expect tab.texts(css("[aria-current]")) == ["Wed"] and saved(tab) == before
+}
+
+test "a heavier coat changes nothing, and more rope is compared with Monday's" {
+  set_time_limit(120s)
+  tab = open_practice(:monday)
+  pin(tab, 3.6, 2.7)
+  enter(tab, "Weight of the wet overcoat", "18")
+  expect tab.count(css(".faint-rope")) == 0
+  let_go(tab)
+  expect tab.texts(css(".score")) == ["100 / 100"]
+  expect tab.texts(css(".comparison"))
+    == ["As deep as Monday's, with the low point in the same place."]
+
+  tab.click("Start over")
+  tab.click("Lengthen the rope")
+  pin(tab, 3.6, 2.7)
+  let_go(tab)
+  expect tab.texts(css(".earned")) == ["30 / 40", "26 / 30", "30 / 30"]
+  expect tab.texts(css(".outcome p")) == [
+    "86 / 100",
+    "That would dry nicely.",
+    "0.41 m deeper than Monday's, with the low point 0.35 m further left.",
+    "Monday's, shown faintly, sank 2.71 m, with its low point 3.59 m across.",
+  ]
+  expect tab.has_text(css(".notes"), "sank 3.12 m") and tab.has_text(css(".notes"), "3.24 m across")
+  expect is_at(points_of(tab, ".faint-rope")[18], 584.0, 621.0)
+  expect is_at(points_of(tab, ".rope")[18], 549.0, 662.0)
+}
+
+test "a blank sketch's line is compared too" {
+  tab = open_practice(:tuesday)
+  peg_on(tab, "Quilt", "3.5")
+  let_go(tab)
+  expect tab.texts(css(".outcome p")) == [
+    "The rope sank 2.76 m below the posts.",
+    "Its low point is 2.15 m across from the left post, at the quilt.",
+    "0.07 m shallower than Tuesday's, with the low point 2.53 m further left.",
+    "Tuesday's, shown faintly, sank 2.83 m, with its low point 4.68 m across.",
+  ]
+  expect tab.count(css(".score, .finding")) == 0 and tab.count(css(".faint-rope")) == 1
+}
+
+test "a line with no clear low point is given none, and is marked out of 70" {
+  set_time_limit(120s)
+  tab = open_practice(:monday)
+  peg_on(tab, "Wet overcoat", "6.5")
+  enter(tab, "Weight of the wet overcoat at 6.5 m", "9")
+  let_go(tab)
+  expect tab.texts(css(".outcome p")) == [
+    "The rope sank 2.49 m below the posts.",
+    "This line has no clear low point.",
+    "0.22 m shallower than Monday's.",
+    "Monday's, shown faintly, sank 2.71 m.",
+  ]
+
+  tab.click("Try again")
+  for across in [3.75, 5.75] { pin(tab, across, 2.49) }
+  let_go(tab)
+  expect tab.texts(css(".result p")) == ["70 / 70", "Not a thread out of place."]
+  expect tab.is_visible("This line has no clear low point.") and tab.count(css(".low-point")) == 0
+
+  // Both of the depth's guides start at the far post, and so point to no place.
+  for guide in 1..=2 {
+    expect points_of(tab, ".depth .guide:nth-child({guide})")[0].0 == 1175.0
+  }
+
+  tab.click("Try again")
+  pin(tab, 3.75, 2.49)
+  let_go(tab)
+  expect tab.texts(css(".score")) == ["55 / 70"]
+  expect tab.has_text(css(".kinks .detail"), "Missing: the wet overcoat at 6.5 m (")
+}
+
+test "a line that never dips sinks 0.00 m, and its 70 of 70 leaves the week's totals alone" {
+  tab = open_played(1, List.filled(6, []) + [[(3.9, 2.16)]], 7, best_total: 150)
+  before = saved(tab)
+  tab.click(css("figure.sky-friday button"))
+  for name in ["shirt", "trousers", "socks", "wet overcoat at 3.5 m"] {
+    tab.click("Take off the {name}")
+  }
+
+  enter(tab, "Peg of the wet overcoat", "8")
+  enter(tab, "Length of the rope", "10")
+  pin(tab, 7.96, -0.72)
+  let_go(tab)
+  expect tab.texts(css(".score")) == ["70 / 70"]
+  expect tab.is_visible("This line has no clear low point.")
+  expect tab.texts(css(".depth .detail"))
+    == ["The rope sank 0.00 m below the lower post. You drew 0.00 m."]
+
+  tab.click("Back to the week")
+  expect tab.texts(css(".total, .best")) == ["100 / 700", "Your best is 150."]
+  expect saved(tab) == before
 }

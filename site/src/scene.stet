@@ -32,6 +32,7 @@ pub view Scene(
   drop: Drop?,
   fall: Fall?,
   verdict: Verdict?,
+  faint_rope: List<Point>? = none,
   on.input: Input,
   on.let_go,
 ) {
@@ -82,6 +83,7 @@ pub view Scene(
     <scenery.Land ground={ground}/>
     <scenery.Households line={line}/>
     <measures.Ruler line={line}/>
+    if faint_rope is some(points) { <washing.FaintRope points={points}/> }
     if drop is none { <Draft line={line} pad={pad}/> }
     if drop is some(dropped) and dropped.sketch is some(sketch) {
       <pencil.Stroke curve={sketch}/>

@@ -1,6 +1,8 @@
 // How lengths, errors and garments are written.
+import ../rules/days { Day }
 import ../rules/line { Garment, Line }
 import ../rules/marks
+import ../rules/verdict { Hang }
 
 pub const no_low_point = "No low point drawn"
 
@@ -32,9 +34,26 @@ pub fn low_point_error(centimetres: Int) -> Text {
   "{measured(centimetres.abs())} too far {if centimetres > 0 { "right" } else { "left" }}"
 }
 
+// How a changed line hangs beside a day's.
+pub fn comparison(changed: Hang, dealt: Hang, day: Day) -> Text {
+  deeper = changed.depth - dealt.depth
+  amount = "{measured(deeper.abs())} {if deeper > 0 { "deeper" } else { "shallower" }} than"
+  depth = "{if deeper == 0 { "As deep as" } else { amount }} {day.label}'s"
+
+  (some(now), some(was)) = (changed.low_point, dealt.low_point) else return "{depth}."
+  shift = "{measured((now - was).abs())} further {if now > was { "right" } else { "left" }}"
+  "{depth}, with the low point {if now == was { "in the same place" } else { shift }}."
+}
+
 expect [metres(9.0), metres(10.5), metres(10.0)] == ["9 m", "10.5 m", "10 m"]
 expect [measured(205), measured(7)] == ["2.05 m", "0.07 m"]
 expect [-11, 10, 120].map(depth_error) == ["0.11 m too shallow", "Spot on", "1.20 m too deep"]
 
 expect [-16, -15, 40].map(low_point_error)
   == ["0.16 m too far left", "Spot on", "0.40 m too far right"]
+
+expect comparison(Hang { depth: 271, low_point: 360 }, Hang { depth: 271, low_point: 359 }, :friday)
+  == "As deep as Friday's, with the low point 0.01 m further right."
+
+expect comparison(Hang { depth: 270, low_point: 359 }, Hang { depth: 271, low_point: 359 }, :sunday)
+  == "0.01 m shallower than Sunday's, with the low point in the same place."

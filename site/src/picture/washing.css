@@ -1,6 +1,7 @@
-.rope, .strand { fill: none; stroke-linejoin: round }
+.rope, .strand, .faint-rope { fill: none; stroke-linejoin: round }
 .rope { stroke: #5b3d28; stroke-width: 8; stroke-linecap: round }
 .strand { stroke: #e2b877; stroke-width: 4.5; stroke-dasharray: 8 3 }
+.faint-rope { stroke: #5b3d28; stroke-width: calc(8px * var(--enlarge)); opacity: 0.28 }
 
 .dye-0 { --dye: #d1533b }
 .dye-1 { --dye: #3f8fa8 }

@@ -11,6 +11,10 @@ pub view Rope(points: List<Point>) {
   <polyline class="strand" points={@path}/>
 }
 
+pub view FaintRope(points: List<Point>) {
+  <polyline class="faint-rope" points={svg.points(points)}/>
+}
+
 pub view Hanging(garment: Garment, at: Point, swing: F64 = 0.0) {
   // The colour and the breeze depend on the peg, so that neighbours differ.
   <g class="garment dye-{garment.peg / 2 % 3}" transform={svg.move_to(at)}>
