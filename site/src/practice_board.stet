@@ -5,6 +5,7 @@ import ./controls { Buttons, Phase, announcement }
 import ./editor { Editor }
 import ./findings { Findings, Score, how_deep, low_point_place }
 import ./game
+import ./grips { Grips }
 import ./picture/figures
 import ./practice
 import ./rules/days { Day }
@@ -65,6 +66,11 @@ pub view PracticeBoard(session: Session) {
         on.input={practice.use_pad(value)}
         on.let_go={practice.let_go()}
       />
+      <Grips
+        line={@setup.line}
+        is_coiled={@phase == :sketching}
+        on.change={practice.change_line(value)}
+      />
     </div>
     <Buttons
       phase={@phase}
@@ -88,7 +94,10 @@ pub view PracticeBoard(session: Session) {
           name = garment.map(it => figures.name_of(it, @setup.line)) else "the rope"
           <p class="alert warning">"{figures.capitalised(name)} would hang too near the ground."</p>
         } else if @phase == :sketching {
-          <p class="muted">"Change the line and sketch it, or just let go and watch."</p>
+          <p class="muted">
+            "Drag a peg along the ruler, or change the rope and the washing."
+            " Then sketch the line, or just let go and watch."
+          </p>
         }
       </div>
     </div>

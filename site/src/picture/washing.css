@@ -7,6 +7,11 @@
 .dye-1 { --dye: #3f8fa8 }
 .dye-2 { --dye: #e3a52f }
 
+/* In practice the colour goes by kind, or it would flicker as a peg is dragged. */
+:global(.practice) .garment { --dye: #d1533b }
+:global(.practice) .garment:is([data-kind=shirt], [data-kind=overcoat]) { --dye: #3f8fa8 }
+:global(.practice) .garment[data-kind=trousers] { --dye: #e3a52f }
+
 .garment { stroke-linejoin: round; stroke-linecap: round }
 .cloth, .linen, .wool, .binding, .peg { stroke: #3b2f2b; stroke-width: 2.5 }
 .cloth { fill: var(--dye) }

@@ -17,7 +17,11 @@ pub view FaintRope(points: List<Point>) {
 
 pub view Hanging(garment: Garment, at: Point, swing: F64 = 0.0) {
   // The colour and the breeze depend on the peg, so that neighbours differ.
-  <g class="garment dye-{garment.peg / 2 % 3}" transform={svg.move_to(at)}>
+  <g
+    class="garment dye-{garment.peg / 2 % 3}"
+    data-kind={garment.kind.name}
+    transform={svg.move_to(at)}
+  >
     <g transform="rotate({swing.round_to(1)})">
       <g
         class="breeze"
