@@ -1,5 +1,7 @@
 import test_tabs { BrowserTab, css, role, wait }
-import ./playing { draw, let_go, open_first_week, place_of, points_of, scene }
+import ./playing {
+  draw, let_go, open_first_week, open_practice, open_verdict, place_of, points_of, scene,
+}
 
 with test_tabs
 
@@ -92,4 +94,53 @@ test "the picture and the main button are on the screen together, with nothing o
     box = tab.bounding_box(target)
     expect box.y >= 0.0 and box.y + box.height <= F64(height)
   }
+}
+
+test "Friday's long verdict leaves room for both of its buttons" {
+  tab = open_verdict(1, :friday, [(3.0, 1.62)])
+  (width, height) = each((390, 720), (1024, 640), (1280, 720))
+  tab.resize(width, height)
+  for target in ["Practise this line", "On to Saturday"] {
+    box = tab.bounding_box(target)
+    expect box.y >= 0.0 and box.y + box.height <= F64(height)
+  }
+}
+
+test "practice fits the screen, with the picture in sight of every control" {
+  set_time_limit(120s)
+  tab = open_practice(:friday)
+  (width, height) =
+    each((320, 640), (390, 720), (768, 1024), (1024, 640), (1280, 720), (1920, 1080))
+  tab.resize(width, height)
+  expect not tab.overflows_horizontally(css("html"))
+  for control in ["Let go of the rope", "Make the shirt heavier", "Lengthen the rope"] {
+    tab.focus(control)
+    (picture, button) = (tab.bounding_box(scene()), tab.bounding_box(control))
+    for box in [picture, button] {
+      expect box.y >= 0.0 and box.y + box.height <= F64(height) + 1.0
+    }
+
+    is_beside = button.x >= picture.x + picture.width or button.x + button.width <= picture.x
+    expect is_beside or button.y >= picture.y + picture.height
+  }
+}
+
+test "a control stays under the finger when its change takes away the verdict" {
+  set_time_limit(120s)
+  tab = open_practice(:friday)
+  (width, height) = each((320, 640), (390, 720), (1024, 640), (1280, 720))
+  tab.resize(width, height)
+  tab.click("Lengthen the rope")
+  if each(true, false) { draw(tab, [(625.0, 650.0)]) }
+  let_go(tab)
+  tab.focus("Make the socks heavier")
+  before = tab.bounding_box("Make the socks heavier")
+  tab.click("Make the socks heavier")
+  expect tab.count(css(".comparison")) == 0
+  expect tab.bounding_box("Make the socks heavier").y.is_near(before.y, 4.0)
+}
+
+test "clicking about at random in practice breaks nothing" {
+  set_time_limit(120s)
+  open_practice(:saturday).run_random_steps(60)
 }

@@ -35,11 +35,12 @@ pub view Board() {
     />
     <div class="notes">
       if game.verdict is some(verdict) {
-        <Score verdict={verdict}/>
+        <Score verdict={verdict}>
+          <button class="small" on.click={practice.open(game.day)}>
+            <Icon name={icons.pencil_ruler}/>"Practise this line"
+          </button>
+        </Score>
         <Findings verdict={verdict} round={game.round}/>
-        <button on.click={practice.open(game.day)}>
-          <Icon name={icons.pencil_ruler}/>"Practise this line"
-        </button>
       } else {
         <Briefing line={game.round.line} day={game.day}/>
       }

@@ -20,6 +20,12 @@ pub view Facts(line: Line) {
   </dl>
 }
 
+pub view RopeNote() {
+  <small class="muted">
+    "Pegs are measured along the rope, which itself weighs {rope_kilograms_per_metre} kg a metre."
+  </small>
+}
+
 pub view Briefing(line: Line, day: Day) {
   if day == :monday {
     <p>
@@ -37,9 +43,7 @@ pub view Briefing(line: Line, day: Day) {
       </li>
     }
   </ol>
-  <small class="muted">
-    "Pegs are measured along the rope, which itself weighs {rope_kilograms_per_metre} kg a metre."
-  </small>
+  <RopeNote/>
   <p class="hint">{days.hint(day)}</p>
   <p class="muted">"Drag to draw freehand, or tap to pin a corner and then drag it into place."</p>
 }

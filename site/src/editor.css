@@ -25,8 +25,18 @@ h3 { font-size: 1rem; line-height: 1.6rem }
 }
 
 .stepper button { flex: none; width: 2.2rem; height: 100%; touch-action: manipulation }
-.stepper label { display: flex; flex: 1; align-items: baseline; align-self: center; justify-content: center; gap: 0.15rem; min-width: 0 }
 .stepper span { font-size: 0.85rem }
+.stepper:has(input:focus) { outline: 2px solid var(--primary) }
+
+label {
+  display: flex;
+  flex: 1;
+  align-items: baseline;
+  align-self: center;
+  justify-content: center;
+  gap: 0.15rem;
+  min-width: 0;
+}
 
 input {
   width: 2.3rem;
@@ -34,6 +44,7 @@ input {
   min-height: 0;
   padding: 0.2rem 0;
   border: none;
+  outline: none;
   background: none;
   box-shadow: none;
   font-size: 1rem;

@@ -1,6 +1,7 @@
 .result { display: flex; align-items: center; gap: 1rem }
 .score { color: var(--muted-foreground); white-space: nowrap }
 .score strong { color: var(--foreground); font: 700 3rem/1 var(--font-heading) }
+.beside { display: grid; justify-items: start; gap: 0.25rem }
 .remark { font: italic 1.05rem/1.25 var(--font-heading) }
 
 .finding {

@@ -14,10 +14,13 @@ table remark(percent: Int) -> Str {
   else    => "The neighbours say nothing, politely."
 }
 
-pub view Score(verdict: Verdict) {
+pub view Score(verdict: Verdict, children: view()) {
   <div class="result">
     <p class="score"><strong>"{verdict.score()}"</strong>" / {verdict.out_of()}"</p>
-    <p class="remark">{remark(100 * verdict.score() / verdict.out_of())}</p>
+    <div class="beside">
+      <p class="remark">{remark(100 * verdict.score() / verdict.out_of())}</p>
+      children()
+    </div>
   </div>
 }
 

@@ -31,19 +31,25 @@ h2 { color: inherit; font-size: clamp(1.05rem, 4.5vw, 1.35rem); outline: none }
 /* The picture stays in sight while the controls scroll by. */
 .frame { grid-area: frame; container-type: inline-size; position: sticky; top: 0; z-index: 1 }
 
-/* It keeps its height, so that the controls below don't move as they're used. */
-.outcome { grid-area: outcome; min-height: 8.5rem }
-.outcome, .outcome > div { display: grid; align-content: start; gap: 0.4rem }
+/* These two keep their heights, so that the controls don't move when a change clears them. */
+.outcome { grid-area: outcome; min-height: 12rem; font-size: 0.92rem; line-height: 1.35 }
+.notes { grid-area: notes; min-height: 24rem }
+
+/* Nor may the browser scroll to follow a line of the outcome. */
+.outcome { overflow-anchor: none }
+
+.outcome, .outcome > div, .notes { display: grid; align-content: start; gap: 0.5rem }
 .comparison { font: 700 1.05rem/1.3 var(--font-heading) }
-.original { font-size: 0.88rem; line-height: 1.35 }
-.notes { grid-area: notes; display: grid; gap: 0.6rem }
 
 @media (width < 660px), (orientation: portrait) {
   .practice {
     grid-template: "banner" "frame" "buttons" "outcome" "editor" "notes" / minmax(0, 1fr);
   }
 
-  .frame ~ * :global(:is(button, input, select)), .frame ~ :global(.buttons) { scroll-margin-top: 78vw }
+  .outcome { min-height: 10.5rem }
+
+  /* A control that takes the focus is scrolled clear of the picture. */
+  .practice > :global(:is(.buttons, .editor) *) { scroll-margin-top: 78vw }
 }
 
 @media (width >= 1100px) and (orientation: landscape) {
@@ -57,5 +63,5 @@ h2 { color: inherit; font-size: clamp(1.05rem, 4.5vw, 1.35rem); outline: none }
     column-gap: 1.1rem;
   }
 
-  .outcome { min-height: 0 }
+  .outcome, .notes { min-height: 0 }
 }

@@ -1,6 +1,6 @@
 // The practice screen.
 import icons { Icon }
-import ./briefing { Facts }
+import ./briefing { Facts, RopeNote }
 import ./controls { Buttons, Phase, announcement }
 import ./editor { Editor }
 import ./findings { Findings, Score, how_deep, low_point_place }
@@ -100,15 +100,18 @@ pub view PracticeBoard(session: Session) {
           </p>
         }
       </div>
+      if @phase == :sketching { <RopeNote/> }
     </div>
     <Editor
       setup={@setup}
       on.change={practice.change_line(value)}
       on.start_over={practice.start_over()}
     />
-    if @settled is some(drop) and @verdict is some(verdict) {
-      <div class="notes"><Findings verdict={verdict} round={drop.round}/></div>
-    }
+    <div class="notes">
+      if @settled is some(drop) and @verdict is some(verdict) {
+        <Findings verdict={verdict} round={drop.round}/>
+      }
+    </div>
     <p class="sr-only" role="status">{announcement(@phase, session.pad, @verdict)}</p>
   </main>
 }
@@ -132,7 +135,7 @@ view Comparison(round: Round, dealt: Round, day: Day) {
   live (now, was) = (measure(round), measure(dealt))
 
   <p class="comparison">{figures.comparison(@now, @was, day)}</p>
-  <p class="original muted">
+  <p class="muted">
     "{day.label}'s, shown faintly, sank {figures.measured(@was.depth)}"
     if @now.low_point is not none and @was.low_point is some(across) {
       ", with its low point {figures.measured(across)} across"
