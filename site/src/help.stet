@@ -32,6 +32,17 @@ pub view Help(on.close) {
           " A stray corner costs {marks.per_stray}."
         </dd>
       </dl>
+      <h3>"Practice"</h3>
+      <p>
+        "Once a day's sketch is handed in, you can practise its line, from its verdict, its tag in"
+        " the calendar or its postcard. Change the rope and the weights, drag the pegs along the"
+        " ruler, and peg washing on or take it off. Then sketch it, or just let go and watch."
+      </p>
+      <p>
+        "A changed line is compared with the day's, which shows faintly. One with no clear low point"
+        " is marked out of {marks.for_depth + marks.for_kinks}, and one that would hang too near the"
+        " ground can't be let go. Practice isn't saved, and never changes your week."
+      </p>
       <h3>"With a keyboard"</h3>
       <dl>
         <dt>"Arrow keys"</dt>
