@@ -1,5 +1,5 @@
 // The line that's being practised, if any. It has a pad and a fall of its own, so the week's are
-// left as they were.
+// left as they were, and each way in claims that it saves nothing.
 import ./falling
 import ./game
 import ./progress
@@ -21,6 +21,8 @@ task close_with_the_week {
 }
 
 pub fn open(day: Day) {
+  claim never uses Storage.set
+
   opened = Session.open(progress.this_week, day) else return
   game.abandon_gesture()
   stop_fall()
@@ -28,12 +30,16 @@ pub fn open(day: Day) {
 }
 
 pub fn close() {
+  claim never uses Storage.set
+
   stop_fall()
   @current = none
 }
 
 // A rope that's coiled again stops falling.
 fn change_session(change: fn(edit Session)) {
+  claim never uses Storage.set
+
   edit changing = @current else return
   change(edit changing)
   if changing.drop is none { stop_fall() }
@@ -45,11 +51,15 @@ pub fn try_again() { change_session(it => it.try_again()) }
 pub fn start_over() { change_session(it => it.start_over()) }
 
 pub fn let_go() {
+  claim never uses Storage.set
+
   edit changing = @current else return
   if changing.let_go() { drop_rope() }
 }
 
 pub fn drop_rope() {
+  claim never uses Storage.set
+
   if @current?.drop is some(drop) { play_fall(drop.round) }
 }
 

@@ -89,7 +89,8 @@ pub type Change =
 
 // Goes as far as the limits allow, and moves nothing else to make room.
 pub fn Setup.apply(edit self, change: Change) {
-  claim @line.left == old @line.left and @line.right == old @line.right
+  claim identical(@line.left, old @line.left) and identical(@line.right, old @line.right)
+  claim changes_nothing_else(old @line, @line, change)
 
   count = @line.garments.size
   match change {
@@ -98,6 +99,22 @@ pub fn Setup.apply(edit self, change: Change) {
     :peg(index, mark) => if index < count { @move_peg(index, mark) }
     :take_off(index) => if index < count { @take_off(index) }
     :add(kind, mark) => @add(kind, mark)
+  }
+}
+
+spec fn changes_nothing_else(was: Line, now: Line, change: Change) -> Bool {
+  (before, after) = (was.garments, now.garments)
+  if change is :rope(_) { return after == before }
+  now.links == was.links and match change {
+    :weight(index, _) => after.size == before.size and every i, old_one in before {
+      after[i]
+        == if i == index { Garment { ..old_one, kilograms: after[i].kilograms } } else { old_one }
+    }
+    :peg(index, _) => after.size == before.size and every i, old_one in before {
+      after[i] == if i == index { Garment { ..old_one, peg: after[i].peg } } else { old_one }
+    }
+    :take_off(index) => after == before or after == before[..index] + before[index + 1..]
+    else => after == before or any i in 0..after.size { after[..i] + after[i + 1..] == before }
   }
 }
 
