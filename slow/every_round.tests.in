@@ -4,6 +4,7 @@ import ./deal { deal }
 import ./kinks { is_traced_at_any_speed }
 import ./records { fingerprint }
 import ./round { Round }
+import ./setup { Setup }
 import ./verdict { judge, pinned, spoiled_by_a_shake, traced }
 import ./week { last_week }
 
@@ -74,4 +75,13 @@ test "misjudging the sag costs no kink, and a mark for the low point in 421 roun
   })
 
   expect lost_a_kink == [] and low_point_marks == List.filled(421, 29)
+}
+
+test "every round is within the limits of practice, and hangs the same over the gorge" {
+  set_time_limit(30m)
+  refused = rounds_where(round => {
+    not (Setup.of(round.line)?.prospect() is some(:clear(hung)) and hung.joints == round.joints)
+  })
+
+  expect refused == []
 }

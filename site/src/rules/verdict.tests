@@ -3,7 +3,7 @@ import ./days { Day }
 import ./deal { deal }
 import ./examples { flat_ground, level_line, offer, triangle_line }
 import ./line { Garment, Line }
-import ./setup { Change, changed }
+import ./setup { Change, Move, changed }
 import ./sketch { Sketch }
 import ./week { WeekNumber }
 
@@ -327,4 +327,25 @@ test "a line that never dips below the lower post has no depth and no low point"
   round = hung(:friday, alone + [:peg(0, 16), :rope(20)])
   expect measure(round) == Hang { depth: 0, low_point: none }
   expect judge_pins(round, [(7.96, -0.72)]).score() == 70
+}
+
+test "pinning the pegs of a changed line earns all the marks for kinks" (
+  number: WeekNumber,
+  day: Day,
+  moves: List<Move>,
+) {
+  :clear(round) = changed(number, day, moves.map(it => it.change())).prospect() else return
+  expect judge(round, pinned(round)).kink_marks() == 30
+}
+
+// The posts are 8.73 m apart, which leaves the least slack of any line.
+test "so it does when five garments share the slightest bend that there is" {
+  crowded: List<Change> = [:take_off(1), :peg(0, 3), :rope(18)]
+  socks = [6, 9, 12, 15].map(mark => Change.add(:socks, mark))
+  kilograms = each(1, 40)
+  weights = List.filled_by(5, index => Change.weight(index, kilograms))
+  :clear(round) =
+    changed(13, :thursday, crowded + socks + weights).prospect() else panic("Too low.")
+  expect round.line.garments.size == 5 and round.line.length() == 9.0
+  expect judge(round, pinned(round)).kink_marks() == 30
 }
