@@ -49,6 +49,17 @@ were. Practice isn't saved, and never changes a sketch of the week, a mark or th
 - After a drop, **Try again** or any change coils the rope and blanks the sketch. Before one, a
   change keeps the sketch. **Start over** blanks it either way, and brings back the day's line.
 
+Where the ticket left it open:
+
+- A typed number takes effect on Enter, or on leaving its field. It's rounded to the nearest step,
+  and stops at its limit. A change that can't be made at all leaves a dropped rope hanging.
+- A line that's changed and then changed back is the day's line, and isn't compared with it.
+- Practice has no address. It ends when the week changes, and a tag starts its day afresh.
+- A garment's colour goes by its kind, and not by its peg as in the week.
+- Corners are found by the week's rule (below), which suits a very light load less well. There the
+  rope curves beside a peg, so an exact freehand trace can lose a kink, as it did on 233 of 16,714
+  lines that were changed at random. Pinning the pegs found every kink on all of them.
+
 In practice and in the week, garments that share a kind are named by their pegs, as in "the wet
 overcoat at 1.5 m".
 
@@ -122,11 +133,11 @@ These are proved too:
   the rope, and the joints within 15 cm of that height are all within a metre of each other. This
   too is checked on every deal.
 - A weight is a whole number of kilograms, by its type.
-- A score is from 0 to 100. It's 100 just when the depth is measured as within 10 cm and the low
-  point within 15 cm, and every kink is found, with no strays. A smaller error in depth or low point
-  never earns fewer marks.
+- A score is out of 100 if the line has one clear low point, and otherwise out of 70. It's full just
+  when the depth is measured as within 10 cm and any such low point within 15 cm, and every kink is
+  found, with no strays. A smaller error in depth or low point never earns fewer marks.
 - A sketch has no low point just when its depth is measured as 10 cm or less, and then it earns
-  nothing for one. Any other's marks for the low point go by its error alone.
+  nothing for one. Any other's marks for the line's low point go by its error alone.
 - Handing in adds a sketch only for the day that's due, and only once. Neither that nor going on
   to the next day changes an earlier sketch.
 - A week starts on Monday. Going on leads to the very next day, or from Sunday to the week's end. It
@@ -137,6 +148,16 @@ These are proved too:
   except that a week's first sketch pushes out the oldest, if twenty others have been played.
 - The best total only changes on the move that ends a week, and then becomes the week's if that's
   higher.
+
+And of practice:
+
+- **It opens on just the days whose sketches have been handed in,** with that day's line.
+- **A rope that's let go is a `Round`** of the very line that was set up, over the gorge. So once it
+  has settled, it keeps the three rules above.
+- A line is always within the limits on its rope, weights, pegs and number of garments. A change
+  alters nothing but what it names, and before a drop it keeps the sketch.
+- **Its actions save nothing** (site/src/practice.stet), so they can't change a saved sketch or the
+  best total. The compiler checks that.
 
 These are **only tested**:
 
@@ -165,6 +186,13 @@ These are **only tested**:
 - That a stroke is drawn where the pointer went, at any speed and in either direction.
 - Drawing by mouse, touch and keyboard, saving, keeping an unfinished sketch, and playing in two
   tabs at once.
+- In practice:
+  - That a change goes as far as the limits allow, and that every day's line is within them and
+    clears the gorge (†).
+  - The gorge's shape, that a line is only refused for the ground, and which garment is blamed.
+  - The comparison, and that with no clear low point a kink is only looked for at its own place.
+  - That the page's controls and keys reach practice and not the week, whose unfinished sketch and
+    Undo steps are as they were afterward, and that practice ends when the week changes.
 - That opening the page keeps every week, unfinished sketch and best total that can be read.
 
 For those marked †, `stet test` tries a sample, and slow/every_round.sh tries every round.
@@ -175,15 +203,16 @@ left out whole, and the others are kept in their order. Text that isn't JSON has
 be read. The last damaged text stays in the browser's storage, as diary.unread or drafts.unread.
 
 The fall is a show. While it lasts the rope may bunch up, or stretch by a few percent, and nothing
-keeps it off the ground. It's then eased onto the checked shape.
+keeps it off the ground. Under the heaviest loads in practice, it stretches by nearly a tenth. It's
+then eased onto the checked shape.
 
 ## The code
 
 | Under site/src | What's there |
 |-|-|
-| rules/ | Plain functions and their claims. Start with line, statics and round, and then verdict. |
+| rules/ | Plain functions and their claims. Start with line, statics and round, and then verdict. Practice's are setup and session. |
 | picture/ | The SVG drawings, which keep no state. |
-| progress.stet, game.stet | The state of the week, and of the round in play. |
+| progress.stet, game.stet, practice.stet | The state of the week, of the round in play, and of practice. |
 | The rest | The screens, from app.stet down. |
 
 Rounds aren't saved, but dealt again from the week's number. So a change to rules/deal.stet changes
@@ -192,5 +221,7 @@ Nor are marks saved: a saved sketch is marked afresh, and only the best total st
 
 The page uses Stet's look, icons, dialog, toasts, tooltips, shortcuts and extra/undo. It leaves out
 extra/data_table, since the washing is a list of at most five things that has to stay in pegged
-order, and extra/gestures and extra/zoomable, since here a drag draws and nothing pans or zooms. The
+order, and extra/gestures and extra/zoomable, since here a drag draws and nothing pans or zooms.
+Practice leaves out extra/sortable, since pegs never change their order, widgets/range_slider, which
+has just two thumbs, and widgets/combobox and menus, since a plain select holds six kinds. The
 help lists its keys by hand, because shortcuts' sheet wouldn't have the picture's own.
