@@ -18,7 +18,7 @@ hgroup p {
   text-transform: uppercase;
 }
 
-hgroup h2 { font-size: 1.6rem }
+hgroup h2 { font-size: 1.6rem; outline: none }
 
 .frame { grid-area: frame; container-type: inline-size }
 .notes { grid-area: notes; display: flex; flex-direction: column; gap: 0.8rem }

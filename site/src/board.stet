@@ -10,7 +10,7 @@ import ./scene { Scene }
 
 pub view Board() {
   <main class="board sky-{game.day.name}">
-    <hgroup><p>{game.day.label}</p><h2>{game.day.title}</h2></hgroup>
+    <hgroup><p>{game.day.label}</p><h2 id="day-title" tabindex="-1">{game.day.title}</h2></hgroup>
     <div class="frame">
       <Scene
         line={game.round.line}

@@ -14,10 +14,11 @@ import ./rules/session { Session }
 import ./rules/verdict { Verdict, judge, measure }
 import ./scene { Scene }
 
-// A verdict and the week's end take the focus by themselves.
+// A verdict and the week's end take the focus by themselves. An unfinished sketch mustn't, or one
+// Enter too many would hand it in.
 fn go_back() {
   practice.close()
-  if game.phase == :sketching { Window.focus("scene") }
+  if game.phase == :sketching { Window.focus("day-title") }
 }
 
 fn try_again() {

@@ -79,7 +79,17 @@ test "Undo and Clear in practice leave the week's sketch and its Undo steps alon
   for _ in 0..2 { tab.press("ctrl+z") }
   expect tab.count(css(".pin")) == 0
   tab.click("Back to the week")
-  expect tab.count(css(".pin")) == 1 and tab.is_enabled("Undo") and tab.is_focused(scene())
+  expect tab.count(css(".pin")) == 1 and tab.is_enabled("Undo")
+}
+
+test "a second Enter on the way back doesn't hand in the week's unfinished sketch" {
+  tab = open_on(1, :tuesday)
+  pin(tab, 5.0, 2.0)
+  before = saved(tab)
+  tab.click("Practise Monday's line")
+  tab.press_in("Back to the week", "enter")
+  tab.press("enter")
+  expect saved(tab) == before and tab.is_focused(css("h2"))
 }
 
 test "a stroke that's cut off by opening practice doesn't carry on afterward" {
@@ -103,6 +113,17 @@ test "a blank sketch gets the line's depth and low point, and no marks" {
   ]
   expect tab.count(css(".score, .finding, .correction, .sketch")) == 0
   expect is_at(place_of(tab, ".garment"), 584.0, 621.0)
+}
+
+test "dropping it again keeps the sketch and its marks" {
+  tab = open_practice(:monday)
+  pin(tab, 5.0, 2.0)
+  let_go(tab)
+  tab.click("Drop it again")
+  wait(500ms)
+  expect place_of(tab, ".garment").1 == 95.0 and tab.is_disabled("Try again")
+  wait(4s)
+  expect tab.texts(css(".score")) == ["61 / 100"]
 }
 
 test "trying again coils the rope and blanks the sketch, all by the keyboard" {
