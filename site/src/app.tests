@@ -126,6 +126,14 @@ test "practice fits the screen, with the picture in sight of every control" {
   }
 }
 
+test "on a small phone that's held sideways, the picture doesn't cover the controls" {
+  tab = open_practice(:monday)
+  tab.resize(640, 360)
+  tab.focus("Lengthen the rope")
+  (picture, button) = (tab.bounding_box(scene()), tab.bounding_box("Lengthen the rope"))
+  expect picture.y + picture.height <= button.y and 0.0 <= button.y <= 360.0 - button.height
+}
+
 test "a control stays under the finger when its change takes away the verdict" {
   set_time_limit(120s)
   tab = open_practice(:friday)

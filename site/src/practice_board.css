@@ -52,6 +52,12 @@ h2 { color: inherit; font-size: clamp(1.05rem, 4.5vw, 1.35rem); outline: none }
   .practice > :global(:is(.buttons, .editor) *) { scroll-margin-top: 78vw }
 }
 
+/* On a small phone that's held sideways, the picture would cover the controls. */
+@media (width < 660px) and (orientation: landscape) {
+  .frame { position: relative }
+  .practice > :global(:is(.buttons, .editor) *) { scroll-margin-top: 0 }
+}
+
 @media (width >= 1100px) and (orientation: landscape) {
   .practice {
     grid-template:
