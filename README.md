@@ -48,13 +48,15 @@ were. Practice isn't saved, and never changes a sketch of the week, a mark or th
   compared, by the whole centimetres that the page gives for each.
 - After a drop, **Try again** or any change coils the rope and blanks the sketch. Before one, a
   change keeps the sketch. **Start over** blanks it either way, and brings back the day's line.
+- On an upright phone, the picture, **Let go of the rope** and any warning about the ground stay in
+  sight while the controls scroll by.
 
 Where the ticket left it open:
 
 - A typed number takes effect on Enter, or on leaving its field. It's rounded to the nearest step,
   and stops at its limit. A change that can't be made at all leaves a dropped rope hanging.
 - A line that's changed and then changed back is the day's line, and isn't compared with it.
-- Practice has no address. It ends when the week changes, and a tag starts its day afresh.
+- Practice leaves the address alone. It ends when the week changes, and a tag starts its day afresh.
 - A garment's colour goes by its kind, and not by its peg as in the week.
 - Corners are found by the week's rule (below), which suits a very light load less well. There the
   rope curves beside a peg, so an exact freehand trace can lose a kink, as it did on 233 of 16,714
@@ -62,6 +64,36 @@ Where the ticket left it open:
 
 In practice and in the week, garments that share a kind are named by their pegs, as in "the wet
 overcoat at 1.5 m".
+
+## A link to a practice line
+
+**A question for the owner:** should a link open on a day that the friend hasn't handed in yet? Its
+ticket doesn't say, and practice's own rule is that it opens only on a day that's been handed in,
+since it gives the answer away. That rule stands, so such a link is refused until they have.
+
+**Copy link,** before or after a drop, copies the page's address with the week, the day, the rope's
+length, and each garment's kind, weight and peg, from left to right:
+
+    ?week=1&practise=tuesday&rope=11&washing=socks-1-1.5_quilt-24-3.5
+
+The kinds are socks, shirt, trousers, sheet, overcoat and quilt. The link holds no sketch or score.
+If the browser won't copy it, the page shows it to copy by hand.
+
+- Opening it goes to that week, and opens practice on exactly that line, with the rope coiled and
+  the sketch blank. The line is compared with the day's, which **Start over** brings back.
+- The address becomes the plain week's, so a reload returns to the week.
+- Neither copying nor opening changes a sketch of the week, a mark or the best total.
+- If a link can't be opened, the page shows the week as usual, and says why, once. It never guesses.
+
+Where the ticket left it open:
+
+- An address is a practice link if it has any of `practise`, `rope` and `washing`. It then needs all
+  four parts, once each and in any order. Anything else in it is ignored.
+- A part is only read as the page writes it, so `11.0` and `Monday` aren't. A line that's outside
+  practice's limits, or out of order, is refused and not put right.
+- A line that would hang too near the ground can be copied, and opens with its warning.
+- If the week is what's missing or can't be read, the page shows the latest one, with no practice.
+- The reason stays until it's dismissed.
 
 ## Choices that the brief left open
 
