@@ -6,12 +6,15 @@ import widgets/toasts
 import widgets/tooltips
 import ./board { Board }
 import ./calendar { Calendar }
+import ./copy_link { BrowserCopier, Copier }
 import ./game
 import ./help { Help }
 import ./practice
 import ./practice_board { PracticeBoard }
 import ./progress
 import ./summary { Summary }
+
+with Copier = BrowserCopier {}
 
 type Shortcut = undo | help
 

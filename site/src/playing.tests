@@ -113,3 +113,12 @@ pub fn peg_on(tab: BrowserTab, kind: Str, metres: Str) {
   tab.type("Where to peg it", "at {metres} m")
   tab.click("Peg it on")
 }
+
+pub fn saved(tab: BrowserTab) -> List<Text?> { ["diary", "drafts"].map(key => tab.stored(:local, key)) }
+
+// Copies the link, and gives it without the site's name.
+pub fn copied_link(tab: BrowserTab) -> Text {
+  tab.click("Copy link")
+  link = tab.copied() else panic("Nothing was copied.")
+  "/?{link.cut('?').1 else panic("{link} has no query.")}"
+}

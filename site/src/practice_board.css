@@ -26,7 +26,13 @@
 hgroup { display: flex; flex-wrap: wrap; align-items: baseline; gap: 0 1rem }
 hgroup p { color: inherit; font-size: 0.85rem }
 h2 { color: inherit; font-size: clamp(1.05rem, 4.5vw, 1.35rem); outline: none }
-.banner button { flex: none; height: 2.6rem }
+.ways-out { display: flex; flex: none; gap: 0.4rem }
+.ways-out > :global(button) { height: 2.6rem }
+
+@media (width < 520px) {
+  .ways-out { flex-direction: column }
+  .ways-out > :global(button) { height: 2.3rem }
+}
 
 /* The picture stays in sight while the controls scroll by. */
 .frame { grid-area: frame; container-type: inline-size; position: sticky; top: 0; z-index: 1 }

@@ -2,6 +2,7 @@
 import icons { Icon }
 import ./briefing { Facts, RopeNote }
 import ./controls { Buttons, Phase, announcement }
+import ./copy_link { CopyLink }
 import ./editor { Editor }
 import ./findings { Findings, Score, how_deep, low_point_place }
 import ./game
@@ -53,7 +54,10 @@ pub view PracticeBoard(session: Session) {
         <h2 tabindex="-1" autofocus>"Practising {session.day.label}'s line"</h2>
         <p>"Nothing here is saved or counted."</p>
       </hgroup>
-      <button on.click={go_back()}><Icon name={icons.arrow_left}/>"Back to the week"</button>
+      <div class="ways-out">
+        <CopyLink/>
+        <button on.click={go_back()}><Icon name={icons.arrow_left}/>"Back to the week"</button>
+      </div>
     </div>
     <div class="frame">
       <Scene

@@ -1,12 +1,11 @@
 import test_tabs { BrowserTab, css, open_tab, wait }
 import ./playing {
   enter, is_at, let_go, open_first_week, open_on, open_played, open_practice, peg_on, pin, place_of,
-  points_of, scene,
+  points_of, saved, scene,
 }
 
 with test_tabs
 
-fn saved(tab: BrowserTab) -> List<Text?> { ["diary", "drafts"].map(key => tab.stored(:local, key)) }
 fn is_practising(tab: BrowserTab) -> Bool { tab.count(css(".practice")) == 1 }
 
 test "Monday can be practised in the middle of Tuesday, which is then just as it was" {

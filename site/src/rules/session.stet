@@ -1,13 +1,15 @@
 // One visit to practice: a day's line as the player has changed it, their sketch and the drop.
 import ./days { Day }
 import ./deal { deal }
+import ./link { Link }
 import ./pad { Input, Pad }
 import ./round { Round }
 import ./setup { Change, Setup }
 import ./verdict { Drop }
-import ./week { Week }
+import ./week { Week, WeekNumber }
 
 pub type Session {
+  pub readonly number: WeekNumber,
   pub readonly day: Day,
   pub readonly dealt: Round,
   pub readonly setup: Setup,
@@ -23,7 +25,8 @@ pub fn Session.open(week: Week, day: Day) -> Session? {
   // It opens on just the days whose sketches have been handed in, so it gives no answer away.
   claim (result is not none) == (Int(day) < week.sketches.size)
   claim if result is some(session) {
-    session.day == day
+    session.number == week.number
+      and session.day == day
       and identical(session.dealt, deal(week.number, day))
       and identical(session.setup.line, session.dealt.line)
       and session.drop is none
@@ -31,12 +34,14 @@ pub fn Session.open(week: Week, day: Day) -> Session? {
 
   if week.sketches.get(Int(day)) is none { return none }
   dealt = deal(week.number, day)
-  Session { day, dealt, setup: as_dealt(dealt), pad: Pad(dealt.line) }
+  Session { number: week.number, day, dealt, setup: as_dealt(dealt), pad: Pad(dealt.line) }
 }
 
 fn as_dealt(round: Round) -> Setup {
   Setup.of(round.line) else panic("A line that's dealt is within the limits.")
 }
+
+pub fn Session.link(self) -> Link { Link { number: @number, day: @day, setup: @setup } }
 
 pub fn Session.is_changed(self) -> Bool { @setup.line != @dealt.line }
 
