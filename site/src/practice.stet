@@ -1,10 +1,14 @@
 // The line that's being practised, if any. It has a pad and a fall of its own, so the week's are
 // left as they were, and each way in claims that it saves nothing.
+import router
+import widgets/toasts
 import ./falling
 import ./game
+import ./picture/figures
 import ./progress
 import ./rules/days { Day }
 import ./rules/fall { Fall }
+import ./rules/link { Link }
 import ./rules/pad { Input }
 import ./rules/round { Round }
 import ./rules/session { Session }
@@ -13,11 +17,26 @@ import ./rules/setup { Change }
 pub var current: Session? = none
 pub var fall: Fall? = none
 
+// The query that the page was loaded with, until it has been acted on. It's kept here, since one with
+// no week in it is soon replaced.
+var first_query: Text? = router.url.cut('#').0.cut('?').1
+
 // The week changes with "New week", and also by the browser's Back and Forward.
-task close_with_the_week {
+task keep_to_the_week {
   restart on progress.number
 
   close()
+  if @first_query.take() is some(query) and link.is_to_a_line(query) { follow_link(query) }
+}
+
+fn follow_link(query: Str) {
+  claim never uses Storage.set
+
+  router.replace("?week={progress.number}")
+  @current = Session.follow(progress.this_week, Link.read(query)) catch why {
+    toasts.show(figures.refusal(why), kind: :warning, duration: 0s)
+    return
+  }
 }
 
 pub fn open(day: Day) {

@@ -1,6 +1,7 @@
-// How lengths, errors and garments are written.
+// How lengths, errors, garments and refusals are written.
 import ../rules/days { Day }
 import ../rules/line { Garment, Line }
+import ../rules/link { Part, Refusal }
 import ../rules/marks
 import ../rules/verdict { Hang }
 
@@ -44,6 +45,20 @@ pub fn comparison(changed: Hang, dealt: Hang, day: Day) -> Text {
   shift = "{measured((now - was).abs())} further {if now > was { "right" } else { "left" }}"
   "{depth}, with the low point {if now == was { "in the same place" } else { shift }}."
 }
+
+pub fn refusal(why: Refusal) -> Text {
+  reason: Text = match why {
+    :missing(part) => "because its {noun_for(part)} is missing"
+    :repeated(part) => "because it gives its {noun_for(part)} more than once"
+    :unreadable(part) => "because its {noun_for(part)} can't be read"
+    :outside_limits => "because its line is outside practice's limits"
+    :not_handed_in(day) => "until you've handed in this week's sketch for {day.label}"
+  }
+
+  "That link can't be opened {reason}."
+}
+
+fn noun_for(part: Part) -> Str { if part == :practise { "day" } else { part.name } }
 
 expect [metres(9.0), metres(10.5), metres(10.0)] == ["9 m", "10.5 m", "10 m"]
 expect [measured(205), measured(7)] == ["2.05 m", "0.07 m"]

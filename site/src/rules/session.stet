@@ -1,7 +1,7 @@
 // One visit to practice: a day's line as the player has changed it, their sketch and the drop.
 import ./days { Day }
 import ./deal { deal }
-import ./link { Link }
+import ./link { Link, Refusal }
 import ./pad { Input, Pad }
 import ./round { Round }
 import ./setup { Change, Setup }
@@ -35,6 +35,13 @@ pub fn Session.open(week: Week, day: Day) -> Session? {
   if week.sketches.get(Int(day)) is none { return none }
   dealt = deal(week.number, day)
   Session { number: week.number, day, dealt, setup: as_dealt(dealt), pad: Pad(dealt.line) }
+}
+
+pub fn Session.follow(week: Week, link: Link) -> Session {
+  require week.number == link.number
+
+  opened = Session.open(week, link.day) else fail Refusal.not_handed_in(link.day)
+  Session { ..opened, setup: link.setup }
 }
 
 fn as_dealt(round: Round) -> Setup {

@@ -27,6 +27,15 @@ fn Session.is_fresh(self) -> Bool {
 
 expect Day.all.filter(day => Session.open(first_week(), day) is not none) == [:monday]
 
+test "a link opens on just the days that are handed in, with its line and nothing else" {
+  var copied = with_a_pin()
+  copied.change(:rope(23))
+  expect copied.let_go()
+  opened = Session.follow(first_week(), Link.read(copied.link().query()))
+  expect opened.is_fresh() and opened.setup == copied.setup and opened.dealt == copied.dealt
+  expect Session.follow(Week(1), copied.link()) fails :not_handed_in(:monday)
+}
+
 test "a change keeps the sketch before a drop, and blanks it after one" {
   var before = with_a_pin(), after = dropped()
   before.change(:weight(0, 18))

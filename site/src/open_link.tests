@@ -1,0 +1,161 @@
+// Opening a link to a practice line.
+import test_tabs { BrowserTab, css, open_tab, wait }
+import ./playing { copied_link, let_go, open_on, open_played, peg_on, pin, place_of, saved, scene }
+
+with test_tabs
+
+const monday = "/?week=1&practise=monday"
+const more_rope = monday + "&rope=11.5&washing=overcoat-9-4.5"
+
+fn on_wednesday() -> BrowserTab {
+  tab = open_on(1, :wednesday)
+  for key in ["shift+down", "space"] { tab.press_in(scene(), key) }
+  tab
+}
+
+fn shows_wednesday(tab: BrowserTab) -> Bool {
+  tab.texts(css("h2")) == ["Both households at once"] and tab.count(css(".pin")) == 1
+}
+
+// The × is the button that dismisses one.
+fn messages(tab: BrowserTab) -> List<Text> {
+  tab.texts(css(".toast")).map(it => it.replace(" ×", ""))
+}
+
+test "a copied link opens that line in a new tab, and it's compared with the day's" {
+  first = on_wednesday()
+  before = saved(first)
+  first.click("Practise Tuesday's line")
+  peg_on(first, "Quilt", "3.5")
+
+  tab = open_tab(copied_link(first))
+  expect tab.texts(css("h2")) == ["Practising Tuesday's line"] and messages(tab) == []
+  expect tab.texts(css(".editor li h3")) == ["Socks", "Quilt", "Trousers", "Sheet"]
+  expect tab.texts(css(".tag")) == ["1 kg", "24 kg", "3 kg", "5 kg"]
+  let_go(tab)
+  expect tab.is_visible("The rope sank 2.76 m below the posts.")
+  expect tab.texts(css(".comparison"))
+    == ["0.07 m shallower than Tuesday's, with the low point 2.53 m further left."]
+
+  expect saved(tab) == before
+}
+
+test "a friend at the week's end gets the line with no sketch, and keeps their own totals" {
+  set_time_limit(120s)
+  tab = open_played(1, List.filled(6, []) + [[(3.9, 2.16)]], 7, best_total: 150)
+  before = saved(tab)
+  tab.visit(more_rope)
+  expect place_of(tab, ".garment") == (580.0, 95.0) and tab.count(css(".sketch, .score")) == 0
+  pin(tab, 3.6, 2.7)
+  let_go(tab)
+  expect tab.texts(css(".score")) == ["86 / 100"]
+  tab.click("Back to the week")
+  expect tab.texts(css(".total, .best")) == ["100 / 700", "Your best is 150."]
+  expect saved(tab) == before
+}
+
+test "from a link it's practice as usual, and a reload returns to the week" {
+  tab = on_wednesday()
+  before = saved(tab)
+  tab.visit(more_rope)
+  expect tab.address() == "/?week=1"
+  let_go(tab)
+  tab.click("Try again")
+  expect tab.texts(css(".rope-length")) == ["11.5 m"]
+  tab.click("Start over")
+  expect tab.texts(css(".rope-length")) == ["11 m"]
+  if each(true, false) { tab.reload() } else { tab.click("Back to the week") }
+  expect shows_wednesday(tab) and saved(tab) == before and tab.address() == "/?week=1"
+}
+
+test "a link to the day's own line has nothing to compare" {
+  tab = on_wednesday()
+  tab.visit("{monday}&rope=11&washing=overcoat-9-4.5")
+  let_go(tab)
+  expect tab.is_visible("The rope sank 2.71 m below the posts.")
+  expect tab.count(css(".faint-rope, .comparison")) == 0
+}
+
+test "a link's line can be changed, and copied again" {
+  tab = on_wednesday()
+  tab.visit("{monday}&rope=11&washing=overcoat-9-4.5_overcoat-9-6.5")
+  let_go(tab)
+  expect tab.is_visible("This line has no clear low point.")
+  expect tab.texts(css(".comparison")) == ["0.22 m shallower than Monday's."]
+  tab.click("Move the wet overcoat at 6.5 m right")
+  expect copied_link(tab) == "{monday}&rope=11&washing=overcoat-9-4.5_overcoat-9-7"
+}
+
+test "a line that's too low opens with its warning, and can be copied" {
+  tab = on_wednesday()
+  too_low = "{monday}&rope=12&washing=overcoat-9-2.5"
+  tab.visit(too_low)
+  expect tab.texts(css(".alert")) == ["The wet overcoat would hang too near the ground."]
+  expect tab.is_disabled("Let go of the rope") and copied_link(tab) == too_low
+}
+
+test "a link that can't be opened shows the week, and says why once" {
+  sound = "rope=11&washing=socks-1-4.5"
+  (address, reason) = each(
+    ("{monday}&rope=11&washing=hat-1-4.5", "because its washing can't be read"),
+    ("/?week=1&practise=someday&{sound}", "because its day can't be read"),
+    ("{monday}&rope=11", "because its washing is missing"),
+    ("/?week=1&{sound}", "because its day is missing"),
+    ("/?practise=monday&{sound}", "because its week is missing"),
+    ("/?week=0&practise=monday&{sound}", "because its week can't be read"),
+    ("{monday}&rope=12&{sound}", "because it gives its rope more than once"),
+    ("{monday}&rope=13&washing=socks-1-4.5", "because its line is outside practice's limits"),
+    (
+      "/?week=1&practise=wednesday&{sound}",
+      "until you've handed in this week's sketch for Wednesday",
+    ),
+  )
+  tab = on_wednesday()
+  before = saved(tab)
+  tab.visit(address)
+  wait(1m)
+  expect shows_wednesday(tab) and messages(tab) == ["That link can't be opened {reason}."]
+  expect tab.address() == "/?week=1" and saved(tab) == before
+  tab.reload()
+  expect shows_wednesday(tab) and messages(tab) == []
+}
+
+test "a link gives nothing away to someone who hasn't played its day, and opens once they have" {
+  tab = open_tab(more_rope)
+  expect tab.texts(css("h2")) == ["One wet overcoat"] and messages(tab).size == 1
+  for key in ["down", "space", "enter"] { tab.press_in(scene(), key) }
+  tab.visit(more_rope)
+  expect tab.texts(css("h2")) == ["Practising Monday's line"] and messages(tab) == []
+}
+
+test "a link goes by its own week, and leaves the one that's under way alone" {
+  tab = on_wednesday()
+  tab.visit("/?week=2&practise=monday&rope=11&washing=socks-1-4.5")
+  expect tab.address() == "/?week=2" and tab.count(css(".practice")) == 0
+  for key in ["down", "space"] { tab.press_in(scene(), key) }
+
+  tab.visit(more_rope)
+  expect tab.texts(css(".rope-length")) == ["11.5 m"]
+  tab.click("Back to the week")
+  expect shows_wednesday(tab)
+  tab.visit("/?week=2")
+  expect tab.count(css(".pin")) == 1
+}
+
+test "a link is only followed once, and not on coming back to its week" {
+  tab = on_wednesday()
+  tab.visit(each(more_rope + "&from=chat#top", monday + "&rope=11"))
+  expect tab.count(css(".practice, .toast")) == 1
+  told = messages(tab)
+  tab.click("New week")
+  tab.click("Start")
+  expect tab.count(css(".practice")) == 0
+  tab.back()
+  expect shows_wednesday(tab) and messages(tab) == told and tab.address() == "/?week=1"
+}
+
+test "a link to a week opens no practice, and says nothing" {
+  tab = on_wednesday()
+  tab.visit("/?week=1&from=chat")
+  expect shows_wednesday(tab) and messages(tab) == [] and tab.address() == "/?week=1&from=chat"
+}
