@@ -5,6 +5,7 @@
 
 :root {
   --font-heading: "Iowan Old Style", "Palatino Linotype", Palatino, Georgia, serif;
+  --paper: light-dark(#faf5ea, #1d1a19);
   --practice: #2f6b4f;
   --radius: 10px;
   --side-width: clamp(17rem, 26vw, 21rem);
@@ -15,7 +16,7 @@
   :root { font-size: 125% }
 }
 
-:root, body { background: light-dark(#faf5ea, #1d1a19) }
+:root, body { background: var(--paper) }
 p, h1, h2, h3 { margin: 0 }
 h2, h3 { font-family: var(--font-heading) }
 

@@ -1,6 +1,7 @@
 import test_tabs { BrowserTab, css, role, wait }
 import ./playing {
-  draw, let_go, open_first_week, open_practice, open_verdict, place_of, points_of, scene,
+  draw, enter, let_go, open_first_week, open_played, open_practice, open_verdict, place_of,
+  points_of, scene,
 }
 
 with test_tabs
@@ -152,4 +153,61 @@ test "a control stays under the finger when its change takes away the verdict" {
 test "clicking about at random in practice breaks nothing" {
   set_time_limit(120s)
   open_practice(:saturday).run_random_steps(60)
+}
+
+// Whether each is wholly on the screen, and below the one before.
+fn are_in_sight(tab: BrowserTab, targets: [Text], height: Int) -> Bool {
+  var top = 0.0
+  for target in targets {
+    box = tab.bounding_box(target)
+    if box.y < top { return false }
+    top = box.y + box.height
+  }
+
+  top <= F64(height)
+}
+
+// Scrolls a control to just above the foot of the screen, as a thumb would.
+fn scroll_down_to(tab: BrowserTab, control: Str, height: Int) {
+  tab.scroll_by(scene(), 0.0, tab.bounding_box(control).y - F64(height - 80))
+  wait(1s)
+}
+
+test "on an upright phone, one try follows another with no scrolling" {
+  set_time_limit(120s)
+  tab = open_played(1, List.filled(7, []), 7)
+  tab.click(css("figure.sky-friday button"))
+  (width, height) = each((390, 800), (320, 640), (375, 553), (768, 1024))
+  tab.resize(width, height)
+  tab.set_frame_rate(10)
+  heavier = "Make the shirt heavier"
+  scroll_down_to(tab, heavier, height)
+  place = tab.bounding_box(heavier).y
+
+  for step in [heavier, "Let go of the rope", heavier, "Let go of the rope", "Try again"] {
+    main_button = css(".buttons .primary")
+    expect are_in_sight(tab, [scene(), main_button, heavier], height)
+    tab.click(step)
+    expect are_in_sight(tab, [scene(), main_button, heavier], height)
+    wait(4s)
+    expect tab.bounding_box(heavier).y.is_near(place, 4.0)
+    expect tab.count(css(".comparison")) == if step == "Let go of the rope" { 1 } else { 0 }
+  }
+
+  expect tab.value("Weight of the shirt") == "4"
+}
+
+test "on an upright phone, a warning about the ground is in sight and moves no control" {
+  set_time_limit(120s)
+  tab = open_practice(:monday)
+  (width, height) = each((390, 800), (320, 640), (375, 553))
+  tab.resize(width, height)
+  enter(tab, "Peg of the wet overcoat", "2.5")
+  longer = "Lengthen the rope"
+  scroll_down_to(tab, longer, height - 120)
+  place = tab.bounding_box(longer).y
+  for _ in 0..2 { tab.click(longer) }
+  expect tab.texts(css(".alert")) == ["The wet overcoat would hang too near the ground."]
+  expect are_in_sight(tab, [css(".alert"), "Let go of the rope", longer], height)
+  expect tab.bounding_box(longer).y == place
 }

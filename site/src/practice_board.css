@@ -37,6 +37,9 @@ h2 { color: inherit; font-size: clamp(1.05rem, 4.5vw, 1.35rem); outline: none }
 /* The picture stays in sight while the controls scroll by. */
 .frame { grid-area: frame; container-type: inline-size; position: sticky; top: 0; z-index: 1 }
 
+.stage { display: contents }
+.on-picture { display: none }
+
 /* These two keep their heights, so that the controls don't move when a change clears them. */
 .outcome { grid-area: outcome; min-height: 12rem; font-size: 0.92rem; line-height: 1.35 }
 .notes { grid-area: notes; min-height: 24rem }
@@ -53,15 +56,38 @@ h2 { color: inherit; font-size: clamp(1.05rem, 4.5vw, 1.35rem); outline: none }
   }
 
   .outcome { min-height: 10.5rem }
+}
 
-  /* A control that takes the focus is scrolled clear of the picture. */
-  .practice > :global(:is(.buttons, .editor) *) { scroll-margin-top: 78vw }
+/* The controls are below the picture here, so its buttons and any warning stay in sight with it. */
+@media (orientation: portrait) {
+  .practice { grid-template: "banner" "stage" "outcome" "editor" "notes" / minmax(0, 1fr) }
+  .frame { position: relative }
+
+  .stage {
+    grid-area: stage;
+    display: grid;
+    grid-template: "frame" "buttons" / minmax(0, 1fr);
+    gap: 0.5rem;
+    position: sticky;
+    top: 0;
+    z-index: 1;
+    margin: 0 -0.5rem -0.5rem;
+    padding: 0 0.5rem 0.5rem;
+    background: var(--paper);
+  }
+
+  /* Over the gorge's floor, it takes no room and so moves no control. */
+  .on-picture { display: block; position: absolute; inset: auto 0.4rem 0.4rem; pointer-events: none }
+  .on-picture .alert { padding: 0.3rem 0.6rem; font-size: 0.85rem; line-height: 1.25 }
+  .outcome .alert { display: none }
+
+  /* A control that takes the focus is scrolled clear of them. */
+  .practice > :global(.editor *) { scroll-margin-top: calc(75vw + 4.5rem) }
 }
 
 /* On a small phone that's held sideways, the picture would cover the controls. */
 @media (width < 660px) and (orientation: landscape) {
   .frame { position: relative }
-  .practice > :global(:is(.buttons, .editor) *) { scroll-margin-top: 0 }
 }
 
 @media (width >= 1100px) and (orientation: landscape) {

@@ -10,8 +10,10 @@ import ./grips { Grips }
 import ./picture/figures
 import ./practice
 import ./rules/days { Day }
+import ./rules/line { Line }
 import ./rules/round { Round }
 import ./rules/session { Session }
+import ./rules/setup { Prospect }
 import ./rules/verdict { Verdict, judge, measure }
 import ./scene { Scene }
 
@@ -59,34 +61,37 @@ pub view PracticeBoard(session: Session) {
         <button on.click={go_back()}><Icon name={icons.arrow_left}/>"Back to the week"</button>
       </div>
     </div>
-    <div class="frame">
-      <Scene
-        line={@setup.line}
-        ground={@setup.ground()}
+    <div class="stage">
+      <div class="frame">
+        <Scene
+          line={@setup.line}
+          ground={@setup.ground()}
+          pad={session.pad}
+          drop={session.drop}
+          fall={practice.fall}
+          verdict={@verdict}
+          faint_rope={@faint_rope}
+          on.input={practice.use_pad(value)}
+          on.let_go={practice.let_go()}
+        />
+        <Grips
+          line={@setup.line}
+          is_coiled={@phase == :sketching}
+          on.change={practice.change_line(value)}
+        />
+        <div class="on-picture" aria-live="polite"><GroundWarning line={@setup.line} prospect={@prospect}/></div>
+      </div>
+      <Buttons
+        phase={@phase}
         pad={session.pad}
-        drop={session.drop}
-        fall={practice.fall}
-        verdict={@verdict}
-        faint_rope={@faint_rope}
+        can_let_go={@prospect is :clear(_)}
+        onward="Try again"
         on.input={practice.use_pad(value)}
         on.let_go={practice.let_go()}
-      />
-      <Grips
-        line={@setup.line}
-        is_coiled={@phase == :sketching}
-        on.change={practice.change_line(value)}
+        on.drop_again={practice.drop_rope()}
+        on.go_on={try_again()}
       />
     </div>
-    <Buttons
-      phase={@phase}
-      pad={session.pad}
-      can_let_go={@prospect is :clear(_)}
-      onward="Try again"
-      on.input={practice.use_pad(value)}
-      on.let_go={practice.let_go()}
-      on.drop_again={practice.drop_rope()}
-      on.go_on={try_again()}
-    />
     <div class="outcome">
       if @settled is none { <Facts line={@setup.line}/> }
       <div aria-live="polite">
@@ -95,9 +100,8 @@ pub view PracticeBoard(session: Session) {
           if @is_compared {
             <Comparison round={drop.round} dealt={session.dealt} day={session.day}/>
           }
-        } else if @prospect is :too_low(garment) {
-          name = garment.map(it => figures.name_of(it, @setup.line)) else "the rope"
-          <p class="alert warning">"{figures.capitalised(name)} would hang too near the ground."</p>
+        } else if @prospect is :too_low(_) {
+          <GroundWarning line={@setup.line} prospect={@prospect}/>
         } else if @phase == :sketching {
           <p class="muted">
             "Drag a peg along the ruler, or change the rope and the washing."
@@ -119,6 +123,14 @@ pub view PracticeBoard(session: Session) {
     </div>
     <p class="sr-only" role="status">{announcement(@phase, session.pad, @verdict)}</p>
   </main>
+}
+
+// It's drawn both on the picture and beside it, and the styles show just one.
+view GroundWarning(line: Line, prospect: Prospect) {
+  if prospect is :too_low(garment) {
+    name = garment.map(it => figures.name_of(it, line)) else "the rope"
+    <p class="alert warning">"{figures.capitalised(name)} would hang too near the ground."</p>
+  }
 }
 
 // With a verdict, the cards give the line's depth and low point.
