@@ -57,6 +57,7 @@ test "the help opens and closes without disturbing the sketch" {
   expect tab.has_text(role(:dialog), "dips 10 cm or less below the lower post has no low point")
   expect tab.has_text(role(:dialog), "A smooth curve earns nothing for kinks.")
   expect tab.has_text(role(:dialog), "with no clear low point is marked out of 70")
+  expect tab.has_text(role(:dialog), "“Copy link” gives you a link to the line")
   tab.press("ctrl+z")
   tab.click("Back to the washing")
   expect tab.count(role(:dialog)) == 0 and tab.count(css(".pin")) == 1

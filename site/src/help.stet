@@ -43,6 +43,10 @@ pub view Help(on.close) {
         " is marked out of {marks.for_depth + marks.for_kinks}, and one that would hang too near the"
         " ground can't be let go. Practice isn't saved, and never changes your week."
       </p>
+      <p>
+        "“Copy link” gives you a link to the line as you've set it up, with no sketch or score."
+        " It opens that line in practice, for anyone who has handed in that day's sketch."
+      </p>
       <h3>"With a keyboard"</h3>
       <dl>
         <dt>"Arrow keys"</dt>
