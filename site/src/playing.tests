@@ -114,7 +114,9 @@ pub fn peg_on(tab: BrowserTab, kind: Str, metres: Str) {
   tab.click("Peg it on")
 }
 
-pub fn saved(tab: BrowserTab) -> List<Text?> { ["diary", "drafts"].map(key => tab.stored(:local, key)) }
+pub fn saved(tab: BrowserTab) -> List<Text?> {
+  ["diary", "drafts"].map(key => tab.stored(:local, key))
+}
 
 // Copies the link, and gives it without the site's name.
 pub fn copied_link(tab: BrowserTab) -> Text {

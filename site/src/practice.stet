@@ -17,8 +17,8 @@ import ./rules/setup { Change }
 pub var current: Session? = none
 pub var fall: Fall? = none
 
-// The query that the page was loaded with, until it has been acted on. It's kept here, since one with
-// no week in it is soon replaced.
+// The query that the page was loaded with, until it has been acted on. It's kept here, since one
+// with no week in it is soon replaced.
 var first_query: Text? = router.url.cut('#').0.cut('?').1
 
 // The week changes with "New week", and also by the browser's Back and Forward.

@@ -79,7 +79,9 @@ pub view PracticeBoard(session: Session) {
           is_coiled={@phase == :sketching}
           on.change={practice.change_line(value)}
         />
-        <div class="on-picture" aria-live="polite"><GroundWarning line={@setup.line} prospect={@prospect}/></div>
+        <div class="on-picture" aria-live="polite">
+          <GroundWarning line={@setup.line} prospect={@prospect}/>
+        </div>
       </div>
       <Buttons
         phase={@phase}

@@ -58,7 +58,9 @@ pub fn refusal(why: Refusal) -> Text {
   "That link can't be opened {reason}."
 }
 
-fn noun_for(part: Part) -> Str { if part == :practise { "day" } else { part.name } }
+fn noun_for(part: Part) -> Str {
+  if part == :practise { "day" } else { part.name }
+}
 
 expect [metres(9.0), metres(10.5), metres(10.0)] == ["9 m", "10.5 m", "10 m"]
 expect [measured(205), measured(7)] == ["2.05 m", "0.07 m"]
