@@ -7,7 +7,19 @@ import ./line { Garment, Kilograms, Kind, Line, Links }
 import ./setup { Setup }
 import ./week { WeekNumber }
 
-pub data Link { number: WeekNumber, day: Day, setup: Setup }
+pub type Link { pub readonly number: WeekNumber, pub readonly day: Day, pub readonly setup: Setup }
+  // The posts are the day's, so the query needn't hold them.
+  claim has_posts_of(@setup.line, deal(@number, @day).line)
+
+pub fn Link.new(number: WeekNumber, day: Day, setup: Setup) -> Link {
+  proved require has_posts_of(setup.line, deal(number, day).line)
+
+  Link { number, day, setup }
+}
+
+pub spec fn has_posts_of(line: Line, dealt: Line) -> Bool {
+  identical(line.left, dealt.left) and identical(line.right, dealt.right)
+}
 
 // `name` is what the query calls it.
 pub type Part = week | practise | rope | washing
@@ -70,18 +82,14 @@ fn value_of(params: [Param], part: Part) -> Text {
 
 fn read_week(text: Str) -> WeekNumber? { WeekNumber.of(try read_whole(text)) }
 
-fn read_washing(text: Str) -> List<Garment> {
-  var garments = List<Garment>()
-  for piece in text.split('_') {
-    (kind, weight, peg) = read_garment(piece) else fail Refusal.unreadable(:washing)
-    kilograms = Kilograms.of(weight) else fail Refusal.outside_limits
-    garments.push(Garment { kind, kilograms, peg })
-  }
+fn read_washing(text: Str) -> List<Garment> { text.split('_').list().map(read_garment) }
 
-  garments
+fn read_garment(text: Str) -> Garment {
+  (kind, weight, peg) = read_fields(text) else fail Refusal.unreadable(:washing)
+  Garment { kind, kilograms: Kilograms.of(weight) else fail Refusal.outside_limits, peg }
 }
 
-fn read_garment(text: Str) -> (Kind, u32, Size)? {
+fn read_fields(text: Str) -> (Kind, u32, Size)? {
   (kind, some(numbers)) = text.cut('-') else return none
   (weight, some(place)) = numbers.cut('-') else return none
   (try Kind.from_name(kind), try read_whole(weight), try read_metres(place))
@@ -100,3 +108,63 @@ fn read_whole(text: Str) -> u32? {
   number = try u32.of(try text.to_int())
   if "{number}" == text { number } else { none }
 }
+
+pub proof fn reads_back(link: Link) {
+  claim not (Link.read(link.query()) fails _)
+  claim if Link.read(link.query()) returns again { identical(again, link) }
+
+  part_reads_back(link, :week)
+  part_reads_back(link, :practise)
+  part_reads_back(link, :rope)
+  part_reads_back(link, :washing)
+  whole_reads_back(u32(link.number))
+  metres_read_back(link.setup.line.links)
+  washing_reads_back(link.setup.line.garments, link.written(:washing))
+}
+
+proof fn part_reads_back(link: Link, part: Part) {
+  claim value_of(url.parse_query(link.query()), part) returns value and value == link.written(part)
+}
+
+proof fn washing_reads_back(garments: List<Garment>, text: Str) {
+  require garments.size > 0 and text == garments.map(write_garment).join("_")
+  require every garment in garments { garment.peg % 2 == 0 and garment.peg <= 100 }
+  claim read_washing(text) returns washing and washing == garments
+
+  prove every garment in garments {
+    read_garment(write_garment(garment)) returns again
+      and again == garment
+      and not write_garment(garment).has('_')
+  } by {
+    garment_reads_back(garment)
+  }
+
+  splits_back(garments.map(write_garment))
+}
+
+proof fn splits_back(pieces: [[u8]]) {
+  require pieces.size > 0 and every piece in pieces { not piece.has('_') }
+  claim pieces.join("_").parts('_') == pieces
+
+  last = pieces.size - 1
+  parts_join(pieces[..last].join("_"), '_', pieces[last])
+  if last > 0 { splits_back(pieces[..last]) }
+}
+
+proof fn garment_reads_back(garment: Garment) {
+  require garment.peg % 2 == 0 and garment.peg <= 100
+  claim read_garment(write_garment(garment)) returns again and again == garment
+  claim not write_garment(garment).has('_')
+
+  whole_reads_back(u32(garment.kilograms))
+  metres_read_back(garment.peg)
+}
+
+proof fn metres_read_back(links: Size) {
+  require links % 2 == 0 and links <= 100
+  claim read_metres(write_metres(links)) == links and not write_metres(links).has('_')
+
+  whole_reads_back(u32(links / 4))
+}
+
+proof fn whole_reads_back(number: u32) { claim read_whole("{number}") == number }

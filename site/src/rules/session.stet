@@ -1,7 +1,7 @@
 // One visit to practice: a day's line as the player has changed it, their sketch and the drop.
 import ./days { Day }
 import ./deal { deal }
-import ./link { Link, Refusal }
+import ./link { Link, Refusal, has_posts_of }
 import ./pad { Input, Pad }
 import ./round { Round }
 import ./setup { Change, Setup }
@@ -16,6 +16,7 @@ pub type Session {
   pub readonly pad: Pad,
   pub readonly drop: Drop? = none,
 }
+  claim identical(@dealt, deal(@number, @day)) and has_posts_of(@setup.line, @dealt.line)
   // What was let go is the very line that's shown, over the gorge. A Round keeps the other rules.
   claim if @drop is some(drop) {
     identical(drop.round.line, @setup.line) and identical(drop.round.ground, @setup.ground())
@@ -40,15 +41,30 @@ pub fn Session.open(week: Week, day: Day) -> Session? {
 pub fn Session.follow(week: Week, link: Link) -> Session {
   require week.number == link.number
 
+  // A link is no way round handing in.
+  claim succeeds == (Int(link.day) < week.sketches.size)
+  claim if succeeds { identical(result.link(), link) and result.drop is none }
+
   opened = Session.open(week, link.day) else fail Refusal.not_handed_in(link.day)
   Session { ..opened, setup: link.setup }
+}
+
+// A link that's copied opens the very line that it was copied from, for anyone who may practise it.
+pub proof fn a_copied_link_opens_the_same_line(copied: Session, theirs: Week) {
+  require theirs.number == copied.number and Int(copied.day) < theirs.sketches.size
+  claim not (Session.follow(theirs, Link.read(copied.link().query())) fails _)
+  claim if Session.follow(theirs, Link.read(copied.link().query())) returns opened {
+    identical(opened.setup.line, copied.setup.line) and identical(opened.dealt, copied.dealt)
+  }
+
+  link.reads_back(copied.link())
 }
 
 fn as_dealt(round: Round) -> Setup {
   Setup.of(round.line) else panic("A line that's dealt is within the limits.")
 }
 
-pub fn Session.link(self) -> Link { Link { number: @number, day: @day, setup: @setup } }
+pub fn Session.link(self) -> Link { Link(@number, @day, @setup) }
 
 pub fn Session.is_changed(self) -> Bool { @setup.line != @dealt.line }
 
