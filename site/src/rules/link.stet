@@ -61,6 +61,14 @@ pub fn is_to_a_line(query: Str) -> Bool {
 }
 
 pub fn Link.read(query: Str) -> Link {
+  // Nothing is guessed or put right. Each part was there once, just as a copy would have it.
+  claim if succeeds {
+    every part: Part {
+      given = url.parse_query(query).filter(param => param.name == part.name)
+      given.size == 1 and given[0].value == result.written(part)
+    }
+  }
+
   params = url.parse_query(query)
   number = read_week(value_of(params, :week)) else fail Refusal.unreadable(:week)
   day = Day.from_name(value_of(params, :practise)) else fail Refusal.unreadable(:practise)
@@ -82,9 +90,19 @@ fn value_of(params: [Param], part: Part) -> Text {
 
 fn read_week(text: Str) -> WeekNumber? { WeekNumber.of(try read_whole(text)) }
 
-fn read_washing(text: Str) -> List<Garment> { text.split('_').list().map(read_garment) }
+fn read_washing(text: Str) -> List<Garment> {
+  claim if succeeds { result.map(write_garment).join("_") == text }
+
+  pieces = text.split('_').list()
+  garments = pieces.map(read_garment)
+  prove garments.map(write_garment) == text.parts('_')
+  proof parts_rejoin(text, text.parts('_'), "_")
+  garments
+}
 
 fn read_garment(text: Str) -> Garment {
+  claim if succeeds { write_garment(result) == text }
+
   (kind, weight, peg) = read_fields(text) else fail Refusal.unreadable(:washing)
   Garment { kind, kilograms: Kilograms.of(weight) else fail Refusal.outside_limits, peg }
 }
@@ -97,6 +115,8 @@ fn read_fields(text: Str) -> (Kind, u32, Size)? {
 
 // The answer is in links.
 fn read_metres(text: Str) -> Size? {
+  claim if result is some(links) { write_metres(links) == text }
+
   (whole, fraction) = text.cut('.')
   if fraction is some(digits) and digits != "5" { return none }
   marks = 2 * Int(try read_whole(whole)) + if fraction is none { 0 } else { 1 }
