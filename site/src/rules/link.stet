@@ -96,7 +96,6 @@ fn read_washing(text: Str) -> List<Garment> {
   pieces = text.split('_').list()
   garments = pieces.map(read_garment)
   prove garments.map(write_garment) == text.parts('_')
-  proof parts_rejoin(text, text.parts('_'), "_")
   garments
 }
 
@@ -158,17 +157,6 @@ proof fn washing_reads_back(garments: List<Garment>, text: Str) {
   } by {
     garment_reads_back(garment)
   }
-
-  splits_back(garments.map(write_garment))
-}
-
-proof fn splits_back(pieces: [[u8]]) {
-  require pieces.size > 0 and every piece in pieces { not piece.has('_') }
-  claim pieces.join("_").parts('_') == pieces
-
-  last = pieces.size - 1
-  parts_join(pieces[..last].join("_"), '_', pieces[last])
-  if last > 0 { splits_back(pieces[..last]) }
 }
 
 proof fn garment_reads_back(garment: Garment) {
@@ -183,8 +171,6 @@ proof fn garment_reads_back(garment: Garment) {
 proof fn metres_read_back(links: Size) {
   require links % 2 == 0 and links <= 100
   claim read_metres(write_metres(links)) == links and not write_metres(links).has('_')
-
-  whole_reads_back(u32(links / 4))
 }
 
 proof fn whole_reads_back(number: u32) { claim read_whole("{number}") == number }
