@@ -159,3 +159,19 @@ test "a link to a week opens no practice, and says nothing" {
   tab.visit("/?week=1&from=chat")
   expect shows_wednesday(tab) and messages(tab) == [] and tab.address() == "/?week=1&from=chat"
 }
+
+test "the fullest line opens, even from a link that has been escaped on its way" {
+  washing = ["1.5", "3", "6", "9", "10.5"].map(peg => "trousers-40-{peg}").join("_")
+  fullest = "{monday}&rope=12&washing={washing}"
+  tab = on_wednesday()
+  tab.visit(fullest.replace("_", "%5F").replace("week", "wee%6B"))
+  expect tab.texts(css(".tag")) == List.filled(5, "40 kg") and copied_link(tab) == fullest
+}
+
+test "a mangled or enormous link is refused like any other" {
+  washing = each("%", "%zz%FF%00", "<b>socks</b>-1-4.5", "socks-1-3_".repeat(5000) + "socks-1-6")
+  tab = on_wednesday()
+  tab.visit("{monday}&rope=11&washing={washing}")
+  expect shows_wednesday(tab) and messages(tab).size == 1 and tab.address() == "/?week=1"
+  expect messages(tab)[0].starts_with("That link can't be opened because its ")
+}
