@@ -93,7 +93,8 @@ Where the ticket left it open:
   practice's limits, or out of order, is refused and not put right.
 - A line that would hang too near the ground can be copied, and opens with its warning.
 - If the week is what's missing or can't be read, the page shows the latest one, with no practice.
-- The reason stays until it's dismissed.
+- The reason stays until it's dismissed. The address is made plain either way, so a link that was
+  refused for its day has to be opened again afterward.
 
 ## Choices that the brief left open
 
@@ -191,6 +192,15 @@ And of practice:
 - **Its actions save nothing** (site/src/practice.stet), so they can't change a saved sketch or the
   best total. The compiler checks that.
 
+And of a link to a practice line (site/src/rules/link.stet and session.stet):
+
+- **A copied link's query opens exactly the line that was copied,** with the rope coiled, for anyone
+  who has handed in that day of that week. It opens for nobody else.
+- **Nothing is guessed.** If a query is read at all, each of its four parts was there once, and is
+  just what a copy of the opened line would have.
+- **Copying a link and following one save nothing,** which the compiler checks. The link's week is
+  opened like any other, which loses no sketch and leaves the best total alone.
+
 These are **only tested**:
 
 - That the shape is the one that a real rope would take. It's compared with a catenary, a
@@ -225,6 +235,10 @@ These are **only tested**:
   - The comparison, and that with no clear low point a kink is only looked for at its own place.
   - That the page's controls and keys reach practice and not the week, whose unfinished sketch and
     Undo steps are as they were afterward, and that practice ends when the week changes.
+  - That the picture, its buttons and the ground's warning stay in sight on an upright phone.
+- For a link: its exact spelling, that the page passes it between the rules and the clipboard or the
+  address, that the sketch starts blank, which reason is given for a refusal, and that it's said
+  just once.
 - That opening the page keeps every week, unfinished sketch and best total that can be read.
 
 For those marked †, `stet test` tries a sample, and slow/every_round.sh tries every round.
@@ -242,7 +256,7 @@ then eased onto the checked shape.
 
 | Under site/src | What's there |
 |-|-|
-| rules/ | Plain functions and their claims. Start with line, statics and round, and then verdict. Practice's are setup and session. |
+| rules/ | Plain functions and their claims. Start with line, statics and round, and then verdict. Practice's are setup, session and link. |
 | picture/ | The SVG drawings, which keep no state. |
 | progress.stet, game.stet, practice.stet | The state of the week, of the round in play, and of practice. |
 | The rest | The screens, from app.stet down. |
