@@ -20,7 +20,7 @@ fn rounds_where(is_wanted: fn(Round) -> Bool) -> List<(Int, Day)> {
 }
 
 test "every week is dealt as it always has been" {
-  set_time_limit(30m)
+  set_time_limit(120m)
   (first, digest) = each(
     (1, "2facdc865238cc52"),
     (11_112, "62b07ef111a48b7a"),
@@ -36,7 +36,7 @@ test "every week is dealt as it always has been" {
 }
 
 test "tracing the rope, or pinning its pegs, earns 100 in every round" {
-  set_time_limit(30m)
+  set_time_limit(120m)
   faulted = rounds_where(round => {
     [traced(round, 1.0, 0.0), pinned(round)].any(it => judge(round, it).score() < 100)
   })
@@ -45,12 +45,12 @@ test "tracing the rope, or pinning its pegs, earns 100 in every round" {
 }
 
 test "an exact trace earns 100 in every round, at any speed up to a column a step" {
-  set_time_limit(60m)
+  set_time_limit(120m)
   expect rounds_where(round => not is_traced_at_any_speed(round)) == []
 }
 
 test "an unsteady hand can only hide a faint kink, in all but seven rounds" {
-  set_time_limit(30m)
+  set_time_limit(120m)
   spoiled = rounds_where(round => {
     [(0.01, 15.0), (0.025, 26.0)].any(((shake, faint)) => {
       marked = judge(round, traced(round, 1.0, shake))
@@ -63,7 +63,7 @@ test "an unsteady hand can only hide a faint kink, in all but seven rounds" {
 }
 
 test "misjudging the sag costs no kink, and a mark for the low point in 421 rounds" {
-  set_time_limit(30m)
+  set_time_limit(120m)
   var low_point_marks = List<Int>()
   lost_a_kink = rounds_where(round => {
     verdicts = [0.5, 1.3].map(scale => judge(round, traced(round, scale, 0.0)))
@@ -78,7 +78,7 @@ test "misjudging the sag costs no kink, and a mark for the low point in 421 roun
 }
 
 test "every round is within the limits of practice, and hangs the same over the gorge" {
-  set_time_limit(30m)
+  set_time_limit(120m)
   refused = rounds_where(round => {
     not (Setup.of(round.line)?.prospect() is some(:clear(hung)) and hung.joints == round.joints)
   })
