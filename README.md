@@ -166,21 +166,22 @@ These are proved too:
   the rope, and the joints within 15 cm of that height are all within a metre of each other. This
   too is checked on every deal.
 - A weight is a whole number of kilograms, by its type.
-- A score is out of 100 if the line has one clear low point, and otherwise out of 70. It's full just
-  when the depth is measured as within 10 cm and any such low point within 15 cm, and every kink is
-  found, with no strays. A smaller error in depth or low point never earns fewer marks.
-- A sketch has no low point just when its depth is measured as 10 cm or less, and then it earns
-  nothing for one. Any other's marks for the line's low point go by its error alone.
+- A score is out of 100 if the line has one clear low point, and otherwise out of 70.
+- A sketch gets full marks exactly when its depth is within 10 cm, its low point is within 15 cm (if
+  the line has one), and every kink is found, with no stray corners. A smaller error in depth or low
+  point never earns fewer marks.
+- A sketch that's 10 cm deep or less has no low point, and earns nothing for one. A deeper sketch's
+  marks for the low point depend only on how far off it is.
 - Handing in adds a sketch only for the day that's due, and only once. Neither that nor going on
   to the next day changes an earlier sketch.
 - A week starts on Monday. Going on leads to the very next day, or from Sunday to the week's end. It
   does nothing to the week unless the day that's left is today, and has its sketch.
 - The week that's chosen as new isn't the current one, and is on Monday with no sketch saved,
   finished or unfinished.
-- Opening a week never loses a sketch. A move in it keeps the other played weeks as they were,
-  except that a week's first sketch pushes out the oldest, if twenty others have been played.
-- The best total only changes on the move that ends a week, and then becomes the week's if that's
-  higher.
+- Opening a week never loses a sketch that has been handed in. Nor does playing it, except that only
+  twenty played weeks are kept. Handing in a twenty-first week's Monday pushes out the week that was
+  opened longest ago.
+- The best total only changes when a week ends, and then becomes that week's total if it's higher.
 
 And of practice:
 
@@ -189,17 +190,21 @@ And of practice:
   has settled, it keeps the three rules above.
 - A line is always within the limits on its rope, weights, pegs and number of garments. A change
   alters nothing but what it names, and before a drop it keeps the sketch.
-- **Its actions save nothing** (site/src/practice.stet), so they can't change a saved sketch or the
-  best total. The compiler checks that.
+- **Practice saves nothing,** so it leaves the week's sketches and the best total alone. The compiler
+  checks that for opening it, letting go and leaving it (site/src/practice.stet). For drawing,
+  changing the line, Try again and Start over, it's only tested.
 
 And of a link to a practice line (site/src/rules/link.stet and session.stet):
 
-- **A copied link's query opens exactly the line that was copied,** with the rope coiled, for anyone
-  who has handed in that day of that week. It opens for nobody else.
-- **Nothing is guessed.** If a query is read at all, each of its four parts was there once, and is
-  just what a copy of the opened line would have.
-- **Copying a link and following one save nothing,** which the compiler checks. The link's week is
-  opened like any other, which loses no sketch and leaves the best total alone.
+- **A copied link opens exactly the line that was copied,** with the rope coiled, for anyone who has
+  handed in that day of that week. It opens for nobody else.
+- **No part of the line is guessed.** A link only opens practice if it gives the week, the day, the
+  rope and the washing once each, written just as Copy link writes them.
+- **Copying a link saves nothing, and nor does opening its line in practice.** The compiler checks
+  that. The link's week is opened like any other, so it's saved as the latest week.
+
+**Keeping an unfinished sketch isn't proved,** and REVIEWS.md has cases in which one is lost or
+changed. Measuring a sketch isn't proved either, so the rules on marks start from what was measured.
 
 These are **only tested**:
 
