@@ -66,3 +66,67 @@ one.** It takes just one tab.
   takes the trousers with them.
 - **On a phone that's held sideways** (844 by 390), "Let go of the rope" still scrolls out of sight.
   The ticket only asked about an upright one.
+
+## 2027-01-09, a second look, of commit f91d9f1
+
+The last review dwelt on links and practice's rules, so this one is mostly of the week itself. The
+code hasn't changed since. I drove the built site in Chromium, where touch is emulated.
+
+- I played 140 rounds of 20 weeks by mouse, against a solver of my own. Every rope was within a
+  millimetre of mine, every pinning or trace earned 100, and the totals added up.
+- I made 600 random moves, by mouse and again by touch: strokes, pins, keys, Undo, reloads and
+  practice's controls. The saved sketch kept up with the picture, and practice saved nothing.
+- I tried a whole week with storage blocked, a twenty-first week, Back during a fall, two tabs handing
+  in the same day, typing during a fall, shortcuts under a dialog, and odd saved sketches.
+- Through the rules, I marked 63,000 sketches pinned roughly at the pegs, 50,400 smooth sweeps and
+  35,000 scribbles. Nothing panicked, no clear pin by its peg lost its kink, and no sweep got a stray.
+
+### Bugs, worst first
+
+**1. On a small phone that's held sideways, the player is stuck on the picture, and trying to scroll
+spoils the sketch.**
+
+- Input: by touch at 640 by 360, open `?week=1`, hand in Monday and tap "On to Tuesday". Pin a corner
+  4.7 m across and 2.8 m down. Swipe up the middle of the screen, to reach "Let go of the rope".
+- Right: the player can get to the buttons, and see the washing and its weights, with the sketch as
+  they drew it. SPEC.md has the weights shown before the sketch is made.
+- Seen: the page scrolls itself so that the picture fills the screen from top to bottom. The ruler and
+  the washing are cut off above it, and Undo and "Let go of the rope" are below it. The swipe doesn't
+  scroll. It adds a pin 30 cm above the posts, which is saved.
+- The margins are 13 px wide, but a swipe 3 px or more from the screen's edge didn't scroll either.
+  One at 2 px did. Otherwise the way out is to turn the phone upright.
+- It's the same at 568 by 320, 640 by 280 and 659 by 360. From 660 px wide, the buttons are in sight.
+
+**2. A double click on "Cancel", in "Start a new week?", draws on the sketch.** It's like the last
+review's second bug, but needs neither practice nor a phone.
+
+- Input: by mouse at 1280 by 800, be on Wednesday of week 1 with one pin. Press "New week", and
+  double click the middle of "Cancel".
+- Right: Wednesday with its one pin, since cancelling should change nothing.
+- Seen: the sketch gains a pin 8.6 m across and 2 m down, and is saved with it. Undo is there to take
+  it back, but not after a reload.
+- A double tap did so at all five upright sizes that I tried, from 320 to 768 px wide. At 640 by 360,
+  so did one on "Start", "On to Thursday", "Start a new week" and the help's "Back to the washing".
+
+**3. The last review's first bug doesn't need a practice link.** Loading the page again in the same
+tab, at another address, is enough.
+
+- Input: open `?week=1` and pin one corner. In the same tab, open the plain address, which carries on
+  with week 1, and pin two more. Press the browser's Back button.
+- Right: all three pins, which are what's saved.
+- Seen: just the first. Going by way of `?week=2` and then `?week=1` brings back the old sketch too.
+
+### For the owner to decide
+
+- **A mangled link to a week opens another week, without a word.** `?week=48213.`, with a sentence's
+  full stop, gave a new player week 4194. Someone who has played gets their latest week. The address
+  is rewritten, and the screen doesn't show the week's number, so two friends may compare scores on
+  different lines. A practice link that can't be read does say so.
+- **A pinch on the picture draws.** At 390 by 800 it didn't zoom, and its first finger drew over the
+  sketch's only pin.
+- **Two taps can make three pins.** Draw a bowl, and tap 3.2 m and 4 m across. The scrap of bowl that's
+  left between them becomes a pin too.
+- **A smooth sweep can still earn a tick, though seldom.** A finger's bowl of random depth and place
+  got one in 7 of 4,200 rounds, which is a limit that README.md names. A bowl through the true low
+  point that starts and ends up to 80 cm short of the posts, and 25 cm off their height, got one in 14
+  of 12,600, and scored up to 99. None did that came within 30 cm of them.
