@@ -92,7 +92,7 @@ async function openTab() {
     await sleep(1000)
   }
 
-  // In metres from the left post, which on week 1's first two days is 2.25 m in and 3.5 m down.
+  // In metres from where week 1 has Monday's left post, which is 2.25 m in and 3.5 m down.
   async function pin(across, down) {
     const box = await run(`document.querySelector("#scene").getBoundingClientRect().toJSON()`)
     const metre = box.width / 14

@@ -72,6 +72,11 @@ pub fn points_of(tab: BrowserTab, selector: Str) -> List<(F64, F64)> {
   text.split(' ').list().map(pair => pair_of(pair, ','))
 }
 
+// The points of the sketch, of which a blank one has none.
+pub fn drawn(tab: BrowserTab) -> List<(F64, F64)> {
+  if tab.count(css(".sketch")) == 0 { [] } else { points_of(tab, ".sketch") }
+}
+
 // Reads back where an element has been moved to.
 pub fn place_of(tab: BrowserTab, selector: Str) -> (F64, F64) {
   text = tab.attribute(css(selector), "transform") else panic("{selector} has no transform.")

@@ -1,7 +1,7 @@
 import json
 import random
-import test_tabs { BrowserTab, css, open_blank_tab, open_tab, wait }
-import ./playing { draw, is_at, let_go, open_first_week, open_on, place_of, points_of, scene }
+import test_tabs { css, open_blank_tab, open_tab, wait }
+import ./playing { draw, drawn, is_at, let_go, open_first_week, open_on, place_of, points_of, scene }
 import ./rules/curve { Curve }
 import ./rules/days { Day }
 import ./rules/point { Point }
@@ -124,10 +124,6 @@ test "handing in leaves another week's unfinished sketch alone" {
 }
 
 type Move = pin_left | pin_right | undo | clear | reload | reopen | other_week
-
-fn drawn(tab: BrowserTab) -> List<(F64, F64)> {
-  if tab.count(css(".sketch")) == 0 { [] } else { points_of(tab, ".sketch") }
-}
 
 test "whatever is drawn in two weeks, each shows its own sketch on coming back" {
   set_time_limit(120s)
