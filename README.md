@@ -13,8 +13,9 @@ A game is a week of seven rounds. Uneven peaks arrive on Thursday, and the quilt
 - The week's number is in the address, so a link gives a friend the same seven lines. A link
   opens any week, but a new week is never the current one, or one with a sketch saved in it.
 - The browser keeps the last twenty weeks that you've played, and your best total.
-- It keeps an unfinished sketch too, in up to twenty weeks, though not its Undo steps. If two tabs
-  draw on the same day, the one that changed last is kept.
+- It keeps an unfinished sketch too, in up to twenty weeks, though not its Undo steps. Whenever you
+  come back to the page, by Back or Forward or from another tab, it shows the sketch that was changed
+  last. If that was changed elsewhere, it comes with no Undo steps.
 - If a saved week, an unfinished sketch or the best total can't be read, just that is left out, and
   the page says so once.
 

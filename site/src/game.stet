@@ -12,6 +12,8 @@ pub live day = progress.this_week.today() else Day.sunday
 pub live round = deal(progress.number, @day)
 live handed_in = progress.this_week.sketches.get(Int(@day))
 
+live saved_draft = progress.draft_for(@day)
+
 pub var pad = Pad(@round.line)
 pub var fall: Fall? = none
 
@@ -34,7 +36,15 @@ task lay_out_the_pad {
 
   drop_rope.stop()
   @fall = none
-  @pad = Pad(@round.line, draft: progress.draft_for(@day))
+  @pad = Pad(@round.line, draft: @saved_draft)
+}
+
+// A sketch that was changed elsewhere comes with no Undo steps, since these would take it away.
+task follow_the_saved_draft {
+  restart on @saved_draft
+
+  latest = Pad(@round.line, draft: @saved_draft)
+  if latest.sketch != @pad.draft() { @pad = latest }
 }
 
 // A change to the pad is saved once its gesture is over. Nothing is saved if nothing changed, since

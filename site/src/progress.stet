@@ -2,6 +2,7 @@
 import json { Json }
 import router
 import storage
+import tab
 import widgets/toasts
 import ./rules/days { Day }
 import ./rules/deal { deal }
@@ -73,6 +74,14 @@ fn change_drafts(change: pure fn(edit Drafts)) {
 
 // The diary needs no such task, since opening a week saves it.
 task mend_drafts { mend(drafts_key, Drafts.read) }
+
+// A tab that's frozen in the background isn't told what the others save.
+task catch_up {
+  run while tab.visible
+
+  @diary.read_again()
+  @drafts.read_again()
+}
 
 // With the week in the address, it can be shared, and Back returns to the week before.
 task note_week {

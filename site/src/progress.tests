@@ -1,7 +1,9 @@
 import json
 import random
 import test_tabs { css, open_blank_tab, open_tab, wait }
-import ./playing { draw, drawn, is_at, let_go, open_first_week, open_on, place_of, points_of, scene }
+import ./playing {
+  draw, drawn, is_at, let_go, open_first_week, open_on, place_of, points_of, scene,
+}
 import ./rules/curve { Curve }
 import ./rules/days { Day }
 import ./rules/point { Point }
@@ -52,7 +54,7 @@ test "a first visit picks a week, and stays with it" {
 test "a half-drawn sketch in one tab gives way to the one that another hands in" {
   (first, second) = (open_first_week(), open_first_week())
   draw(second, [(585.0, 621.0)])
-  draw(first, [(725.0, 550.0)])
+  draw(first, [(585.0, 621.0), (725.0, 550.0)])
   let_go(first)
   expect second.texts(css(".score")) == ["61 / 100"]
 
