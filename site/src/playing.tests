@@ -101,11 +101,19 @@ pub fn open_practice(day: Day) -> BrowserTab {
   tab
 }
 
-// Clicks this many metres across from the left post, and down from the lower one.
-pub fn pin(tab: BrowserTab, across: F64, down: F64) {
+// The place that's this many metres across from the left post, and down from the lower one.
+pub fn place_at(tab: BrowserTab, across: F64, down: F64) -> (F64, F64) {
   (left, right) = (place_of(tab, "#scene .west"), tab.attribute(css("#scene .east"), "transform"))
   right_y = pair_of((right else "").replace("translate(", "").cut(')').0, ' ').1
-  draw(tab, [(left.0 + 100.0 * across, max(left.1, right_y) + 100.0 * down)])
+  (left.0 + 100.0 * across, max(left.1, right_y) + 100.0 * down)
+}
+
+pub fn pin(tab: BrowserTab, across: F64, down: F64) { draw(tab, [place_at(tab, across, down)]) }
+
+pub fn pin_by_finger(tab: BrowserTab, across: F64, down: F64) {
+  (x, y) = place_at(tab, across, down)
+  tab.finger_down(scene(), x, y)
+  tab.finger_up()
 }
 
 pub fn enter(tab: BrowserTab, field: Str, text: Str) {
