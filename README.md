@@ -9,6 +9,8 @@ A game is a week of seven rounds. Uneven peaks arrive on Thursday, and the quilt
 
 - **Drag** to draw freehand, and draw over any part to redo it. Or **tap** to pin a corner, which
   you can then drag.
+- On a sideways phone, from 568 by 320 up, the whole picture and **Let go of the rope** stay in
+  sight, in the week and in practice. The rest is a column beside them, where a finger can scroll.
 - With a keyboard, tab to the picture. The arrows move a pencil, Space pins and Enter lets go.
 - The week's number is in the address, so a link gives a friend the same seven lines. A link
   opens any week, but a new week is never the current one, or one with a sketch saved in it.
@@ -49,8 +51,8 @@ were. Practice isn't saved, and never changes a sketch of the week, a mark or th
   compared, by the whole centimetres that the page gives for each.
 - After a drop, **Try again** or any change coils the rope and blanks the sketch. Before one, a
   change keeps the sketch. **Start over** blanks it either way, and brings back the day's line.
-- On an upright phone, the picture, **Let go of the rope** and any warning about the ground stay in
-  sight while the controls scroll by.
+- On a phone, upright or sideways, the picture, **Let go of the rope** and any warning about the
+  ground stay in sight while the controls scroll by.
 
 Where the ticket left it open:
 

@@ -1,4 +1,5 @@
 @import "stet/look";
+@import "./sideways.css";
 @import "./skies.css";
 
 @palette { color: #b8432d; gray: warm }

@@ -133,13 +133,13 @@ test "on a small phone that's held sideways, the picture doesn't cover the contr
   tab.resize(640, 360)
   tab.focus("Lengthen the rope")
   (picture, button) = (tab.bounding_box(scene()), tab.bounding_box("Lengthen the rope"))
-  expect picture.y + picture.height <= button.y and 0.0 <= button.y <= 360.0 - button.height
+  expect picture.x + picture.width <= button.x and 0.0 <= button.y <= 360.0 - button.height
 }
 
 test "a control stays under the finger when its change takes away the verdict" {
   set_time_limit(120s)
   tab = open_practice(:friday)
-  (width, height) = each((320, 640), (390, 720), (1024, 640), (1280, 720))
+  (width, height) = each((320, 640), (390, 720), (568, 320), (844, 390), (1024, 640), (1280, 720))
   tab.resize(width, height)
   tab.click("Lengthen the rope")
   if each(true, false) { draw(tab, [(625.0, 650.0)]) }

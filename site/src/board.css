@@ -31,6 +31,6 @@ hgroup h2 { font-size: 1.6rem; outline: none }
   }
 }
 
-@media (width < 660px), (orientation: portrait) {
+@media (orientation: portrait) {
   .board { grid-template: "heading" "frame" "buttons" "notes" / minmax(0, 1fr) }
 }

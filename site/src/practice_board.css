@@ -38,7 +38,10 @@ h2 { color: inherit; font-size: clamp(1.05rem, 4.5vw, 1.35rem); outline: none }
 .frame { grid-area: frame; container-type: inline-size; position: sticky; top: 0; z-index: 1 }
 
 .stage { display: contents }
-.on-picture { display: none }
+
+/* A phone shows it. Over the gorge's floor, it takes no room and so moves no control. */
+.on-picture { display: none; position: absolute; inset: auto 0.4rem 0.4rem; pointer-events: none }
+.on-picture .alert { padding: 0.3rem 0.6rem; font-size: 0.85rem; line-height: 1.25 }
 
 /* These two keep their heights, so that the controls don't move when a change clears them. */
 .outcome { grid-area: outcome; min-height: 12rem; font-size: 0.92rem; line-height: 1.35 }
@@ -50,18 +53,11 @@ h2 { color: inherit; font-size: clamp(1.05rem, 4.5vw, 1.35rem); outline: none }
 .outcome, .outcome > div, .notes { display: grid; align-content: start; gap: 0.5rem }
 .comparison { font: 700 1.05rem/1.3 var(--font-heading) }
 
-@media (width < 660px), (orientation: portrait) {
-  .practice {
-    grid-template: "banner" "frame" "buttons" "outcome" "editor" "notes" / minmax(0, 1fr);
-  }
-
-  .outcome { min-height: 10.5rem }
-}
-
 /* The controls are below the picture here, so its buttons and any warning stay in sight with it. */
 @media (orientation: portrait) {
   .practice { grid-template: "banner" "stage" "outcome" "editor" "notes" / minmax(0, 1fr) }
   .frame { position: relative }
+  .outcome { min-height: 10.5rem }
 
   .stage {
     grid-area: stage;
@@ -76,18 +72,11 @@ h2 { color: inherit; font-size: clamp(1.05rem, 4.5vw, 1.35rem); outline: none }
     background: var(--paper);
   }
 
-  /* Over the gorge's floor, it takes no room and so moves no control. */
-  .on-picture { display: block; position: absolute; inset: auto 0.4rem 0.4rem; pointer-events: none }
-  .on-picture .alert { padding: 0.3rem 0.6rem; font-size: 0.85rem; line-height: 1.25 }
+  .on-picture { display: block }
   .outcome .alert { display: none }
 
   /* A control that takes the focus is scrolled clear of them. */
   .practice > :global(.editor *) { scroll-margin-top: calc(75vw + 4.5rem) }
-}
-
-/* On a small phone that's held sideways, the picture would cover the controls. */
-@media (width < 660px) and (orientation: landscape) {
-  .frame { position: relative }
 }
 
 @media (width >= 1100px) and (orientation: landscape) {

@@ -66,7 +66,7 @@ test "at any size and however far it's scrolled, the picture and its buttons are
   tab.set_frame_rate(10)
   pin_by_finger(tab, 3.0, 1.6)
   for _ in 0..2 {
-    expect not tab.overflows_horizontally(css("html"))
+    expect not tab.overflows_horizontally(css("html, main"))
     for distance in [-2000.0, 150.0, 2000.0] {
       tab.scroll_by(scene(), 0.0, distance)
       wait(1s)
