@@ -49,6 +49,30 @@ test "a touch that's interrupted leaves no mark, and the next one works" {
   expect tab.count(css(".pin")) == 1
 }
 
+test "a swipe that starts beside the picture never draws, however near it is" {
+  set_time_limit(120s)
+  tab = open_first_week()
+  (width, height) = each((390, 800), (568, 320), (844, 390))
+  tab.resize(width, height)
+  for gap in [1.0, 3.0, 5.0] {
+    for (across, down) in [(-1.0, 0.0), (1.0, 0.0), (0.0, -1.0), (0.0, 1.0)] {
+      tab.scroll_by(css("h2"), 0.0, -2000.0)
+      wait(1s)
+      (picture, page) = (tab.bounding_box(scene()), tab.bounding_box(css("body")))
+      x = picture.x - page.x + picture.width / 2.0
+      y = picture.y - page.y + picture.height / 2.0
+      tab.finger_down(
+        css("body"),
+        x + across * (picture.width / 2.0 + gap),
+        y + down * (picture.height / 2.0 + gap),
+      )
+      tab.finger_move(css("body"), x, y)
+      tab.finger_up()
+      expect tab.count(css(".sketch")) == 0
+    }
+  }
+}
+
 test "a right click draws nothing" {
   tab = open_first_week()
   tab.right_click(scene())

@@ -83,7 +83,7 @@ test "at any size and however far it's scrolled, the picture and its buttons are
   }
 }
 
-test "a swipe never draws, however near the picture it starts, and one that's clear of it scrolls" {
+test "a swipe in the column scrolls it, and draws nothing" {
   set_time_limit(120s)
   tab = open_practice(:friday)
   (width, height) = each((568, 320), (640, 360), (844, 390))
@@ -91,18 +91,10 @@ test "a swipe never draws, however near the picture it starts, and one that's cl
   pin_by_finger(tab, 3.0, 1.6)
   sketch = drawn(tab)
   picture = tab.bounding_box(scene())
-  (right, bottom) = (picture.x + picture.width, picture.y + picture.height)
-  for gap in [1.0, 3.0, 6.0] {
-    for (x, y) in [(right + gap, 200.0), (right - 150.0, bottom + gap)] {
-      swipe_up(tab, x, y)
-      expect drawn(tab) == sketch
-    }
-  }
-
   for gap in [40.0, 200.0] {
     tab.scroll_by(scene(), 0.0, -2000.0)
     wait(1s)
-    swipe_up(tab, right + gap, 200.0)
+    swipe_up(tab, picture.x + picture.width + gap, 200.0)
     expect drawn(tab) == sketch and tab.bounding_box(css("body")).y < -50.0
   }
 }
