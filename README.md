@@ -8,7 +8,7 @@ separately for **depth** (40), **low point** (30) and **kinks** (30).
 A game is a week of seven rounds. Uneven peaks arrive on Thursday, and the quilt on Saturday.
 
 - **Drag** to draw freehand, and draw over any part to redo it. Or **tap** to pin a corner, which
-  you can then drag.
+  you can then drag. A swipe that starts beside the picture never draws.
 - On a sideways phone, from 568 by 320 up, the whole picture and **Let go of the rope** stay in
   sight, in the week and in practice. The rest is a column beside them, where a finger can scroll.
 - With a keyboard, tab to the picture. The arrows move a pencil, Space pins and Enter lets go.

@@ -24,6 +24,11 @@ fn place_under(event: PointerEvent) -> Point {
   Point { x: event.x * scale, y: picture_height - event.y * scale }
 }
 
+// The browser also gives the picture a touch that's just beside it, which may be meant to scroll.
+fn is_on_picture(event: PointerEvent) -> Bool {
+  0.0 <= event.x <= event.width and 0.0 <= event.y <= event.height
+}
+
 // The rope is in its coil until there's a `drop`.
 pub view Scene(
   line: Line,
@@ -43,7 +48,7 @@ pub view Scene(
   }
 
   fn press(event: PointerEvent) {
-    if event.button != 0 or drop is not none { return }
+    if event.button != 0 or drop is not none or not is_on_picture(event) { return }
     reach = if event.touch { finger_reach } else { cursor_reach }
     on.input(:press(event.id, place_under(event), reach * metres_per_pixel(event)))
   }
