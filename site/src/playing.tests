@@ -116,6 +116,12 @@ pub fn pin_by_finger(tab: BrowserTab, across: F64, down: F64) {
   tab.finger_up()
 }
 
+// Puts a finger on a place in the window, whatever is there.
+pub fn touch_window(tab: BrowserTab, x: F64, y: F64, finger: Int = 1) {
+  page = tab.bounding_box(css("html"))
+  tab.finger_down(css("html"), x - page.x, y - page.y, finger: finger)
+}
+
 pub fn enter(tab: BrowserTab, field: Str, text: Str) {
   tab.type(field, text)
   tab.press_in(field, "enter")
