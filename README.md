@@ -12,6 +12,9 @@ A game is a week of seven rounds. Uneven peaks arrive on Thursday, and the quilt
 - On a sideways phone, from 568 by 320 up, the whole picture and **Let go of the rope** stay in
   sight, in the week and in practice. The rest is a column beside them, where a finger can scroll.
 - With a keyboard, tab to the picture. The arrows move a pencil, Space pins and Enter lets go.
+- When a press closes, removes or replaces what was pressed, the second half of a double press does
+  nothing. That's a click or tap in the same place, or another Enter or Space, within half a second.
+  Quick presses on a button that stays, and quick taps on the picture, all count.
 - The week's number is in the address, so a link gives a friend the same seven lines. A link
   opens any week, but a new week is never the current one, or one with a sketch saved in it.
 - The browser keeps the last twenty weeks that you've played, and your best total.

@@ -11,6 +11,7 @@ import ./game
 import ./help { Help }
 import ./practice
 import ./practice_board { PracticeBoard }
+import ./presses
 import ./progress
 import ./summary { Summary }
 
@@ -47,7 +48,7 @@ action leave_week() {
 }
 
 view Page() {
-  <div class="page" on.keydown={run_shortcut(event)}>
+  <div class="page" on.mount={presses.watch()} on.keydown={run_shortcut(event)}>
     <header>
       <div class="title">
         <h1>"How the Washing Hangs"</h1>

@@ -1,6 +1,9 @@
 // Pressing twice, where the first press takes away what was pressed.
-import test_tabs { BrowserTab, css, wait }
-import ./playing { drawn, open_on, open_practice, pin, pin_by_finger, saved, scene, touch_window }
+import clock { FakeRandom }
+import test_tabs { BrowserTab, css, role, wait }
+import ./playing {
+  drawn, let_go, open_on, open_practice, pin, pin_by_finger, saved, scene, touch_window,
+}
 
 with test_tabs
 
@@ -10,11 +13,12 @@ fn middle_of(tab: BrowserTab, target: Str) -> (F64, F64) {
   (box.x + box.width / 2.0, box.y + box.height / 2.0)
 }
 
-fn double_tap(tab: BrowserTab, target: Str) {
+// The second tap is `slip` pixels above the first, and as far to its left.
+fn double_tap(tab: BrowserTab, target: Str, slip: F64 = 0.0) {
   (x, y) = middle_of(tab, target)
   tab.tap(target)
   wait(150ms)
-  touch_window(tab, x, y)
+  touch_window(tab, x - slip, y - slip)
   tab.finger_up()
 }
 
@@ -63,43 +67,87 @@ test "a double click takes off one garment, but quick presses on what stays all 
   expect tab.count(css(".pin")) == 2
 }
 
+test "a double click doesn't take the focus away from the picture" {
+  tab = open_practice(:monday)
+  let_go(tab)
+  tab.double_click("Try again")
+  expect tab.is_focused(scene())
+}
+
 type Hand = mouse | finger | enter | space
 
-// The focus is here since a field that takes it brings up a phone's keyboard.
-fn state_of(tab: BrowserTab) -> (Text, List<(F64, F64)>, List<Text?>, Int) {
-  sketch = if tab.count(scene()) == 0 { [] } else { drawn(tab) }
-  (tab.screen(), sketch, saved(tab), tab.count(css("input:focus, select:focus")))
-}
+// All that there is to see after a press, but a tooltip, which any press hides. A field that has
+// the focus brings up a phone's keyboard.
+data State { shown: List<Text>, sketch: List<(F64, F64)>, saved: List<Text?>, focused_fields: Int }
 
-// A finger doesn't come down in quite the same place twice.
-fn expect_one_press_of_two(tab: BrowserTab, hand: Hand, target: Str) {
-  (x, y) = middle_of(tab, target)
-  match hand {
-    :mouse => tab.click(target)
-    :finger => tab.tap(target)
-    :enter | :space => tab.press(hand.name)
+fn press(tab: BrowserTab, target: Str, hand: Hand, is_double: Bool) -> State {
+  tab.focus(target)
+  match (hand, is_double) {
+    (:mouse, false) => tab.click(target)
+    (:mouse, true) => tab.double_click(target)
+    (:finger, false) => tab.tap(target)
+    (:finger, true) => double_tap(tab, target, slip: 9.0)
+    (:enter | :space, _) => for _ in 0..if is_double { 2 } else { 1 } { tab.press(hand.name) }
   }
 
-  wait(150ms)
-  after_one = state_of(tab)
-  match hand {
-    :mouse => {
-      tab.pointer_down()
-      tab.pointer_up()
-    }
-    :finger => {
-      touch_window(tab, x - 9.0, y - 9.0)
-      tab.finger_up()
-    }
-    :enter | :space => tab.press(hand.name)
+  wait(5s)
+  State {
+    shown: tab.texts(css("header, main, dialog, .toast")),
+    sketch: if tab.count(scene()) == 0 { [] } else { drawn(tab) },
+    saved: saved(tab),
+    focused_fields: tab.count(css("input:focus, select:focus")),
   }
-
-  expect (target, state_of(tab)) == (target, after_one)
-  wait(4s)
 }
 
-test "on each button that goes when it's pressed, a second press does nothing" {
-  set_time_limit(120s)
+// Presses each button that goes when it's pressed, from Saturday to a new week.
+fn play_through(hand: Hand, width: Int, height: Int, is_double: Bool) -> List<(Text, State)> {
+  tab = open_on(1, :saturday)
+  tab.resize(width, height)
+  tab.store(:local, "drafts", none)
+  tab.visit("/?week=1&rope=11")
+  tab.set_frame_rate(10)
+
+  new_week = role(:button, "New week")
+
+  // The keys come first. The help hands the focus back to the picture, with the pencil ready to
+  // pin.
+  steps: List<(Str, Text)> = [
+    ("", "Dismiss"),
+    ("shift+down space shift+left ?", "Back to the washing"),
+    ("", new_week),
+    ("", "Cancel"),
+    ("", "Let go of the rope"),
+    ("", "Practise this line"),
+    ("", "Let go of the rope"),
+    ("", "Try again"),
+    ("", css(".editor li:first-child .take-off")),
+    ("", css(".editor li:last-child .take-off")),
+    ("", "Back to the week"),
+    ("", "On to Sunday"),
+    ("shift+down space", "Let go of the rope"),
+    ("", "Bring the washing in"),
+    ("", css("figure.sky-friday button")),
+    ("", "Back to the week"),
+    ("", "Start a new week"),
+    ("shift+down space", "Let go of the rope"),
+    ("", new_week),
+    ("", "Start"),
+  ]
+
+  var states = List<(Text, State)>()
+  for (keys, target) in steps {
+    for key in keys.words() { tab.press_in(scene(), key) }
+
+    // This one stays, and only opens the question.
+    states.push((target, press(tab, target, hand, is_double and target != new_week)))
+  }
+
+  tab.close()
+  states
+}
+
+test "on each button that goes when it's pressed, two presses do just what one does" {
+  set_time_limit(300s)
   (hand, width, height) = each(
     (Hand.mouse, 1280, 800),
     (Hand.finger, 390, 800),
@@ -107,46 +155,7 @@ test "on each button that goes when it's pressed, a second press does nothing" {
     (Hand.enter, 1280, 800),
     (Hand.space, 1280, 800),
   )
-  tab = open_on(1, :saturday)
-  tab.resize(width, height)
-  tab.visit("/?week=1&rope=11")
-  tab.set_frame_rate(4)
-  expect_one_press_of_two(tab, hand, "Dismiss")
-
-  // The help hands the focus back to the picture, where the pencil is ready to pin.
-  for key in ["shift+down", "space", "shift+left", "?"] { tab.press_in(scene(), key) }
-  expect_one_press_of_two(tab, hand, "Back to the washing")
-  tab.click("New week")
-  wait(1s)
-  for target in [
-    "Cancel",
-    "Let go of the rope",
-    "Practise this line",
-    "Let go of the rope",
-    "Try again",
-    css(".editor li:first-child .take-off"),
-    css(".editor li:last-child .take-off"),
-    "Back to the week",
-    "On to Sunday",
-  ] {
-    expect_one_press_of_two(tab, hand, target)
-  }
-
-  for key in ["shift+down", "space", "enter"] { tab.press_in(scene(), key) }
-  wait(4s)
-  for target in [
-    "Bring the washing in",
-    css("figure.sky-friday button"),
-    "Back to the week",
-    "Start a new week",
-  ] {
-    expect_one_press_of_two(tab, hand, target)
-  }
-
-  tab.visit("/?week=2")
-  for key in ["shift+down", "space", "enter"] { tab.press_in(scene(), key) }
-  wait(4s)
-  tab.click("New week")
-  wait(1s)
-  expect_one_press_of_two(tab, hand, "Start")
+  once = with Random = FakeRandom() { play_through(hand, width, height, false) }
+  twice = with Random = FakeRandom() { play_through(hand, width, height, true) }
+  for i, state in twice { expect state == once[i] }
 }
