@@ -17,6 +17,10 @@ fn shows_wednesday(tab: BrowserTab) -> Bool {
   tab.texts(css("h2")) == ["Both households at once"] and tab.count(css(".pin")) == 1
 }
 
+fn shows_week(tab: BrowserTab, number: Int) -> Bool {
+  tab.attribute(css(".calendar"), "aria-label") == "Week {number}"
+}
+
 // The × is the button that dismisses one.
 fn messages(tab: BrowserTab) -> List<Text> {
   tab.texts(css(".toast")).map(it => it.replace(" ×", ""))
@@ -174,4 +178,39 @@ test "a mangled or enormous link is refused like any other" {
   tab.visit("{monday}&rope=11&washing={washing}")
   expect shows_wednesday(tab) and messages(tab).size == 1 and tab.address() == "/?week=1"
   expect messages(tab)[0].starts_with("That link can't be opened because its ")
+}
+
+const bad_week = "That link can't be opened because its week can't be read."
+
+test "a link whose week can't be read shows the latest, and says so once" {
+  tab = open_tab("/?week=2")
+  tab.visit(
+    each(
+      "/?week=48213.",
+      "/?week=0",
+      "/?week=100000",
+      "/?week=01",
+      "/?week=1&week=3",
+      "/?week=01&practise=monday&rope=11.5&washing=overcoat-9-4.5",
+    )
+  )
+  wait(1m)
+  expect shows_week(tab, 2) and tab.address() == "/?week=2" and messages(tab) == [bad_week]
+  tab.reload()
+  expect shows_week(tab, 2) and messages(tab) == []
+}
+
+test "an address with a sound week, or with none, gets no message" {
+  tab = open_tab("/?week=2")
+  (address, number) = each(("/", 2), ("/?week=99999", 99999), ("/?week=1&from=chat", 1))
+  tab.visit(address)
+  expect shows_week(tab, number) and messages(tab) == []
+}
+
+test "a new player whose link is mangled gets a new week, and is told" {
+  tab = open_tab("/?week=48213.")
+  expect messages(tab) == [bad_week] and tab.texts(css("[aria-current]")) == ["Mon"]
+  address = tab.address()
+  tab.reload()
+  expect tab.address() == address and messages(tab) == []
 }
