@@ -214,3 +214,34 @@ test "a new player whose link is mangled gets a new week, and is told" {
   tab.reload()
   expect tab.address() == address and messages(tab) == []
 }
+
+type Shown = Int where 0 <= it <= 100_001
+type Spelling = plain | zero_first | plus_first | space_first | stop_last | point_nought | empty
+type Mentions = List<(Shown, Spelling)> where it.size <= 2
+
+table spell(number: Int, spelling: Spelling) -> Text {
+  _ | :plain        => "{number}"
+  _ | :zero_first   => "0{number}"
+  _ | :plus_first   => "%2B{number}"
+  _ | :space_first  => "%20{number}"
+  _ | :stop_last    => "{number}."
+  _ | :point_nought => "{number}.0"
+  _ | :empty        => ""
+}
+
+test "a link of either kind opens the one week that it names, or else the page says that it can't" (
+  mentions: Mentions,
+  has_line: Bool,
+) {
+  set_time_limit(120s)
+  var parts = mentions.map(((number, spelling)) => "week={spell(number, spelling)}")
+  if has_line { parts.push("practise=monday&rope=11&washing=socks-1-4.5") }
+  tab = open_tab("/?week=2")
+  tab.visit("/?{parts.join("&")}")
+  if mentions is [(number, :plain)] and 1 <= number <= 99_999 {
+    expect shows_week(tab, number) and not messages(tab).has(bad_week)
+  } else {
+    expect shows_week(tab, 2) and tab.address() == "/?week=2"
+    expect messages(tab) == if parts.is_empty() { [] } else { [bad_week] }
+  }
+}
