@@ -17,6 +17,10 @@ A game is a week of seven rounds. Uneven peaks arrive on Thursday, and the quilt
   Quick presses on a button that stays, and quick taps on the picture, all count.
 - The week's number is in the address, so a link gives a friend the same seven lines. A link
   opens any week, but a new week is never the current one, or one with a sketch saved in it.
+- A link's week is read only if it's given once, as the page writes it, from 1 to 99999. Otherwise
+  the page shows the latest week, or a new one if there's none, and says once that the link's week
+  can't be read. That goes for a practice link too. An address with no week and no practice line
+  gets no message.
 - The browser keeps the last twenty weeks that you've played, and your best total.
 - It keeps an unfinished sketch too, in up to twenty weeks, though not its Undo steps. Whenever you
   come back to the page, by Back or Forward or from another tab, it shows the sketch that was changed
@@ -98,7 +102,7 @@ Where the ticket left it open:
 - A part is only read as the page writes it, so `11.0` and `Monday` aren't. A line that's outside
   practice's limits, or out of order, is refused and not put right.
 - A line that would hang too near the ground can be copied, and opens with its warning.
-- If the week is what's missing or can't be read, the page shows the latest one, with no practice.
+- A practice link with no week is told that its week can't be read, and opens no practice.
 - The reason stays until it's dismissed. The address is made plain either way, so a link that was
   refused for its day has to be opened again afterward.
 

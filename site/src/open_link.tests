@@ -105,7 +105,7 @@ test "a link that can't be opened shows the week, and says why once" {
     ("/?week=1&practise=someday&{sound}", "because its day can't be read"),
     ("{monday}&rope=11", "because its washing is missing"),
     ("/?week=1&{sound}", "because its day is missing"),
-    ("/?practise=monday&{sound}", "because its week is missing"),
+    ("/?practise=monday&{sound}", "because its week can't be read"),
     ("/?week=0&practise=monday&{sound}", "because its week can't be read"),
     ("{monday}&rope=12&{sound}", "because it gives its rope more than once"),
     ("{monday}&rope=13&washing=socks-1-4.5", "because its line is outside practice's limits"),

@@ -1,10 +1,8 @@
 // The line that's being practised, if any. It has a pad and a fall of its own, so the week's are
 // left as they were, and each way in claims that it saves nothing.
 import router
-import widgets/toasts
 import ./falling
 import ./game
-import ./picture/figures
 import ./progress
 import ./rules/days { Day }
 import ./rules/fall { Fall }
@@ -19,14 +17,17 @@ pub var fall: Fall? = none
 
 // The query that the page was loaded with, until it has been acted on. It's kept here, since one
 // with no week in it is soon replaced.
-var first_query: Text? = router.url.cut('#').0.cut('?').1
+var first_query: Text? = progress.query
 
 // The week changes with "New week", and also by the browser's Back and Forward.
 task keep_to_the_week {
   restart on progress.number
 
   close()
-  if @first_query.take() is some(query) and link.is_to_a_line(query) { follow_link(query) }
+  query = @first_query.take() else return
+
+  // If its week can't be read, progress says so.
+  if link.is_to_a_line(query) and link.week_in(query) is not none { follow_link(query) }
 }
 
 fn follow_link(query: Str) {
@@ -34,7 +35,7 @@ fn follow_link(query: Str) {
 
   router.replace("?week={progress.number}")
   @current = Session.follow(progress.this_week, Link.read(query)) catch why {
-    toasts.show(figures.refusal(why), kind: :warning, duration: 0s)
+    progress.refuse_link(why)
     return
   }
 }

@@ -4,9 +4,11 @@ import router
 import storage
 import tab
 import widgets/toasts
+import ./picture/figures
 import ./rules/days { Day }
 import ./rules/deal { deal }
 import ./rules/drafts { Drafts }
+import ./rules/link { Refusal }
 import ./rules/new_week
 import ./rules/round { Round }
 import ./rules/tally
@@ -23,10 +25,12 @@ live drafts = storage.slot(drafts_key, Drafts(), from_text: Drafts.read)
 
 var has_warned = false
 
-// With no week in its address, the page carries on with the latest one.
+pub live query: Text = router.url.cut('#').0.cut('?').1 else ""
+
+// With no week that can be read in its address, the page carries on with the latest one.
 var usual_number: WeekNumber = @diary.value.weeks.last()?.number else new_number(none)
 
-pub live number = number_in_address() else @usual_number
+pub live number = link.week_in(@query) else @usual_number
 pub live this_week = @diary.value.week(@number)
 
 // There's one for each sketch that has been handed in.
@@ -43,8 +47,6 @@ fn new_number(current: WeekNumber?) -> WeekNumber {
   new_week.choose(1 + Random.below(last_week), current, @diary.value, @drafts.value)
     else panic("Every week has been played.")
 }
-
-fn number_in_address() -> WeekNumber? { WeekNumber.of(try (try router.query("week")).to_int()) }
 
 // Replaces a damaged text with what can be read of it, so that the player is only told once. A slot
 // won't do that, since its value is the same either way. The text is copied first, as a slot would.
@@ -89,7 +91,13 @@ task note_week {
 
   opened = @number
   change_diary(it => it.open(opened))
-  if number_in_address() is none { router.replace("?week={opened}") }
+  if link.week_in(@query) is not none { return }
+  if link.is_link(@query) { refuse_link(:unreadable(:week)) }
+  router.replace("?week={opened}")
+}
+
+pub fn refuse_link(why: Refusal) {
+  toasts.show(figures.refusal(why), kind: :warning, duration: 0s)
 }
 
 pub fn start_new_week() { router.push("?week={new_number(@number)}") }

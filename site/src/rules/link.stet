@@ -55,9 +55,26 @@ fn write_metres(links: Size) -> Text {
   if marks % 2 == 0 { "{marks / 2}" } else { "{marks / 2}.5" }
 }
 
+// An address that has none of the parts only asks for the page.
+pub fn is_link(query: Str) -> Bool {
+  url.parse_query(query).any(param => Part.from_name(param.name) is not none)
+}
+
 // A week alone is a link to that week, and not to a line.
 pub fn is_to_a_line(query: Str) -> Bool {
   url.parse_query(query).any(param => Part.from_name(param.name) is some(part) and part != :week)
+}
+
+// The one rule for a link's week, whether or not it has a line too.
+pub fn week_in(query: Str) -> WeekNumber? {
+  // A week is read exactly when it's given once, as the page writes it. So no other is ever opened.
+  spec given = url.parse_query(query).filter(param => param.name == "week")
+  claim every number: WeekNumber {
+    (result == number) == (given.size == 1 and given[0].value == "{number}")
+  }
+
+  text = value_of(url.parse_query(query), :week) catch _ { return none }
+  WeekNumber.of(try read_whole(text))
 }
 
 pub fn Link.read(query: Str) -> Link {
@@ -70,7 +87,7 @@ pub fn Link.read(query: Str) -> Link {
   }
 
   params = url.parse_query(query)
-  number = read_week(value_of(params, :week)) else fail Refusal.unreadable(:week)
+  number = week_in(query) else fail Refusal.unreadable(:week)
   day = Day.from_name(value_of(params, :practise)) else fail Refusal.unreadable(:practise)
   length = read_metres(value_of(params, :rope)) else fail Refusal.unreadable(:rope)
   garments = read_washing(value_of(params, :washing))
@@ -87,8 +104,6 @@ fn value_of(params: [Param], part: Part) -> Text {
     else => fail Refusal.repeated(part)
   }
 }
-
-fn read_week(text: Str) -> WeekNumber? { WeekNumber.of(try read_whole(text)) }
 
 fn read_washing(text: Str) -> List<Garment> {
   claim if succeeds { result.map(write_garment).join("_") == text }
