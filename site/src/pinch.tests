@@ -1,6 +1,7 @@
 // Touching the picture with more than one finger.
+import random
 import test_tabs { css }
-import ./playing { drawn, open_on, pin_by_finger, place_at, saved, scene }
+import ./playing { drawn, open_on, open_practice, pin_by_finger, place_at, saved, scene }
 
 with test_tabs
 
@@ -23,4 +24,84 @@ test "a pinch leaves the sketch as it was, and one finger then draws as usual" {
   tab.click("Undo")
   tab.reload()
   expect drawn(tab) == sketch
+}
+
+test "from a second finger until the last one lifts, nothing is drawn, saved or left to undo" {
+  set_time_limit(120s)
+  var rng = random.new(each(1..=3))
+  tab = if each("week", "practice") == "week" {
+    open_on(1, :tuesday)
+  } else {
+    open_practice(:monday)
+  }
+
+  tab.resize(390, 800)
+  pin_by_finger(tab, 4.0, 2.0)
+  (sketch, before) = (drawn(tab), saved(tab))
+
+  // These are the pin, the sky, the ground and the ruler, where practice has a peg to drag.
+  places = [place_at(tab, 4.0, 2.0), (900.0, 450.0), (400.0, 900.0), (580.0, 60.0)]
+  pixels = tab.bounding_box(scene()).width / 1400.0
+  frame = css(".frame")
+  pegs = tab.bounding_boxes(css("#scene .tag")).map(box => box.x.round())
+  for _ in 0..3 {
+    // The first finger may be well into a stroke by the time that the second comes.
+    var steps: List<Int> = if rng.below(2) == 0 { [0, 1] } else { [0, 0, 1] }
+    for _ in 0..5 { steps.push(rng.below(3)) }
+    var is_down = [false; 3], is_pinch = false
+    for finger in steps {
+      (x, y) = places[rng.below(places.size)]
+      (left, top) = (x * pixels + 5.0 * F64(finger), y * pixels)
+      fingers = is_down.count(it => it)
+      if not is_down[finger] {
+        tab.finger_down(frame, left, top, finger: finger + 1)
+        is_down[finger] = true
+        is_pinch = is_pinch or fingers > 0
+      } else if fingers > 1 and rng.below(2) == 0 {
+        tab.finger_up(finger: finger + 1)
+        is_down[finger] = false
+      } else {
+        tab.finger_move(frame, left + 40.0, top, finger: finger + 1)
+      }
+
+      if is_pinch { expect drawn(tab) == sketch }
+    }
+
+    for finger in 0..3 {
+      if is_down[finger] { tab.finger_up(finger: finger + 1) }
+    }
+
+    expect drawn(tab) == sketch and saved(tab) == before
+    expect tab.bounding_boxes(css("#scene .tag")).map(box => box.x.round()) == pegs
+  }
+
+  tab.click("Undo")
+  expect drawn(tab).is_empty()
+}
+
+test "a pinch that has just one finger on the picture draws nothing" {
+  tab = open_on(1, :wednesday)
+  tab.resize(390, 800)
+  on_picture = each(1, 2)
+  for finger in [1, 2] {
+    if finger == on_picture {
+      tab.finger_down(scene(), 700.0, 500.0, finger: finger)
+    } else {
+      tab.finger_down(css("h2"), 100.0, 5.0, finger: finger)
+    }
+  }
+
+  tab.finger_move(scene(), 500.0, 800.0, finger: on_picture)
+  for finger in [1, 2] { tab.finger_up(finger: finger) }
+  expect drawn(tab).is_empty() and tab.is_disabled("Undo")
+}
+
+test "a pinch puts back a peg that its first finger has dragged" {
+  tab = open_practice(:monday)
+  pixels = tab.bounding_box(scene()).width / 1400.0
+  tab.finger_down(css(".frame"), 580.0 * pixels, 60.0 * pixels)
+  tab.finger_move(css(".frame"), 380.0 * pixels, 60.0 * pixels)
+  expect tab.value("Peg of the wet overcoat") == "2.5"
+  tab.finger_down(scene(), 900.0, 500.0, finger: 2)
+  expect tab.value("Peg of the wet overcoat") == "4.5"
 }
