@@ -9,6 +9,9 @@ A game is a week of seven rounds. Uneven peaks arrive on Thursday, and the quilt
 
 - **Drag** to draw freehand, and draw over any part to redo it. Or **tap** to pin a corner, which
   you can then drag. A swipe that starts beside the picture never draws.
+- A pinch doesn't draw, or zoom. A second finger, on the picture or beside it, calls off what the
+  first was doing, with nothing saved and no Undo step. In practice, a dragged peg goes back. Nothing
+  more is drawn until every finger has lifted.
 - On a sideways phone, from 568 by 320 up, the whole picture and **Let go of the rope** stay in
   sight, in the week and in practice. The rest is a column beside them, where a finger can scroll.
 - With a keyboard, tab to the picture. The arrows move a pencil, Space pins and Enter lets go.

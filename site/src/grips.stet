@@ -1,5 +1,6 @@
 // Handles that lie over the picture's ruler, by which the pegs are dragged. They're HTML, since not
 // every browser lets a part of an SVG keep a finger from scrolling. A keyboard has the editor.
+import ./presses
 import ./rules/ground { picture_height, picture_width }
 import ./rules/line { Garment, Line }
 import ./rules/ruler
@@ -34,6 +35,15 @@ view Grip(garment: Garment, is_coiled: Bool, on.move: Int) {
     if held.pointer != event.id { return }
     metres = (event.client_x - held.grabbed_at) * grip_width / event.width
     on.move(held.mark + (metres / metres_per_mark).round().to_int_clamped(-100, 100))
+  }
+
+  task call_off_at_a_pinch {
+    restart on presses.pinching_finger
+
+    held = @hold else return
+    if presses.pinching_finger != held.pointer { return }
+    @hold = none
+    on.move(held.mark)
   }
 
   <div

@@ -1,4 +1,5 @@
-// Drops the presses that weren't meant for what they land on, before the page hears them.
+// Drops the presses that weren't meant for what they land on, before the page hears them. Those are
+// the second half of a double press, and a pinch's later fingers.
 import browser
 
 const double_press_time = 500ms
@@ -9,8 +10,14 @@ const double_press_reach = 40.0
 // The click of a button, or beside a dialog, for as long as it may be half of a double press.
 var first_half: browser.PointerEvent? = none
 
+var first_finger: Int? = none
+
+// The first finger, once another has joined it. Whatever it was doing has to be called off.
+pub var pinching_finger: Int? = none
+
 pub fn watch() {
   document.on_click(click => if is_within(click, "button, dialog") { note(click) }, capture: true)
+  document.on_pointerdown(press => screen_finger(press), capture: true)
   document.on_pointerdown(press => screen_press(press), capture: true)
   document.on_mousedown(press => screen_mouse_down(press), capture: true)
   document.on_keydown(key => screen_key(key), capture: true)
@@ -22,6 +29,18 @@ action note(click: browser.PointerEvent) {
   @first_half = click
   await sleep(double_press_time)
   @first_half = none
+}
+
+// A finger is only primary if every earlier one has lifted, wherever on the page they were.
+fn screen_finger(press: browser.PointerEvent) {
+  if press.pointer_type != "touch" { return }
+  if press.is_primary {
+    @first_finger = press.pointer_id
+    @pinching_finger = none
+  } else {
+    @pinching_finger = @first_finger
+    if is_within(press, ".frame") { drop(press) }
+  }
 }
 
 // Stet itself drops a second click that lands on another control, but the picture isn't one.

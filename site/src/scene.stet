@@ -5,6 +5,7 @@ import ./picture/pencil
 import ./picture/scenery
 import ./picture/svg
 import ./picture/washing
+import ./presses
 import ./rules/fall { Fall }
 import ./rules/ground { Ground, picture_height, picture_width }
 import ./rules/line { Garment, Line }
@@ -51,6 +52,12 @@ pub view Scene(
     if event.button != 0 or drop is not none or not is_on_picture(event) { return }
     reach = if event.touch { finger_reach } else { cursor_reach }
     on.input(:press(event.id, place_under(event), reach * metres_per_pixel(event)))
+  }
+
+  task call_off_at_a_pinch {
+    restart on presses.pinching_finger
+
+    if presses.pinching_finger is some(finger) { on.input(:cancel(finger)) }
   }
 
   fn use_key(event: KeyEvent) {

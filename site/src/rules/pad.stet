@@ -74,7 +74,7 @@ fn Pad.move_pencil(edit self, by: Point) {
   @pencil = @sketch.nearest_pin_place(to)
 }
 
-// A second finger is ignored. If the same pointer presses again, its release must have been lost.
+// A second pointer is ignored. If the same pointer presses again, its release must have been lost.
 pub fn Pad.press(edit self, pointer: Int, at: Point, reach: F64) {
   @pencil = none
   @release(pointer)
@@ -121,7 +121,7 @@ pub fn Pad.release(edit self, pointer: Int) {
   if @sketch != gesture.before { @history.record(gesture.before) }
 }
 
-// Takes back a gesture that the browser has interrupted.
+// Takes back a gesture that the browser or a pinch has interrupted.
 pub fn Pad.cancel(edit self, pointer: Int) {
   if @end_gesture(pointer) is some(gesture) { @sketch = gesture.before }
 }
