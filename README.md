@@ -10,8 +10,8 @@ A game is a week of seven rounds. Uneven peaks arrive on Thursday, and the quilt
 - **Drag** to draw freehand, and draw over any part to redo it. Or **tap** to pin a corner, which
   you can then drag. A swipe that starts beside the picture never draws.
 - A pinch doesn't draw, or zoom. A second finger, on the picture or beside it, calls off what the
-  first was doing, with nothing saved and no Undo step. In practice, a dragged peg goes back. Nothing
-  more is drawn until every finger has lifted.
+  first was doing, with nothing saved and no Undo step. Nothing more is drawn until every finger has
+  lifted. In practice a dragged peg goes back, though a rope that its move has coiled stays coiled.
 - On a sideways phone, from 568 by 320 up, the whole picture and **Let go of the rope** stay in
   sight, in the week and in practice. The rest is a column beside them, where a finger can scroll.
 - With a keyboard, tab to the picture. The arrows move a pencil, Space pins and Enter lets go.
@@ -28,6 +28,8 @@ A game is a week of seven rounds. Uneven peaks arrive on Thursday, and the quilt
 - It keeps an unfinished sketch too, in up to twenty weeks, though not its Undo steps. Whenever you
   come back to the page, by Back or Forward or from another tab, it shows the sketch that was changed
   last. If that was changed elsewhere, it comes with no Undo steps.
+- **A limit:** with storage full, letting go can lose the unfinished sketch. The page says that it
+  couldn't save, and after a reload that day is blank.
 - If a saved week, an unfinished sketch or the best total can't be read, just that is left out, and
   the page says so once.
 
@@ -35,6 +37,7 @@ It's written in Stet, whose pages are experimental. It has only been tried in Ch
 
     stet run --watch    # serves it at http://127.0.0.1:8080
     stet test           # runs the tests, some of which need Chromium
+    stet test --scripts # also tries Back and Forward in Chromium itself, driven by node
     stet prove          # proves the claims
     stet release        # writes the site to site/dist
     slow/every_round.sh # tries all 699,993 rounds, in a quarter of an hour or more
@@ -74,15 +77,13 @@ Where the ticket left it open:
 - Corners are found by the week's rule (below), which suits a very light load less well. There the
   rope curves beside a peg, so an exact freehand trace can lose a kink, as it did on 233 of 16,714
   lines that were changed at random. Pinning the pegs found every kink on all of them.
+- **A limit:** a trace loses a kink much more often when the line has only socks. With 1 kg socks
+  alone, it did on 2,189 of 9,672 lines.
 
 In practice and in the week, garments that share a kind are named by their pegs, as in "the wet
 overcoat at 1.5 m".
 
 ## A link to a practice line
-
-**A question for the owner:** should a link open on a day that the friend hasn't handed in yet? Its
-ticket doesn't say, and practice's own rule is that it opens only on a day that's been handed in,
-since it gives the answer away. That rule stands, so such a link is refused until they have.
 
 **Copy link,** before or after a drop, copies the page's address with the week, the day, the rope's
 length, and each garment's kind, weight and peg, from left to right:
@@ -94,6 +95,8 @@ If the browser won't copy it, the page shows it to copy by hand.
 
 - Opening it goes to that week, and opens practice on exactly that line, with the rope coiled and
   the sketch blank. The line is compared with the day's, which **Start over** brings back.
+- **A link to a day that isn't handed in is refused,** since it would give that day's answer away.
+  Its week still becomes the latest.
 - The address becomes the plain week's, so a reload returns to the week.
 - Neither copying nor opening changes a sketch of the week, a mark or the best total.
 - If a link can't be opened, the page shows the week as usual, and says why, once. It never guesses.
@@ -120,10 +123,11 @@ Where the ticket left it open:
 - **A sketch whose depth is 10 cm or less,** in the whole centimetres that the page gives, **has no
   low point,** and gets 0 of 30 for it. Its depth and kinks are marked like any other's. The week's
   average miss and its counts of left and right leave such days out, and say how many there were.
-- A garment needs a kink if it bends the rope by 13° or more. A corner still counts if the sketch is
-  too shallow, or if the corner has moved along with the low point, so that the same mistake isn't
-  charged again. Each garment is looked for either in its own place or in the moved one, whichever
-  is better for the player, so long as they stay in order.
+- A garment needs a kink if it bends the rope by 13° or more. The sharpest kink is always asked for,
+  even if it's under 13°.
+- A corner still counts if the sketch is too shallow, or if the corner has moved along with the low
+  point, so that the same mistake isn't charged again. Each garment is looked for either in its own
+  place or in the moved one, whichever is better for the player, so long as they stay in order.
 - A corner of 25° or more costs 6, unless it dips within 70 cm of where a garment is looked for, or
   is within a metre of a post. A garment excuses a corner however sharp it is.
 - A slow wobble may earn a kink, within the limit below. Asking more of a corner would cost an
@@ -207,8 +211,10 @@ And of practice:
   checks that for opening it, letting go and leaving it (site/src/practice.stet). For drawing,
   changing the line, Try again and Start over, it's only tested.
 
-And of a link to a practice line (site/src/rules/link.stet and session.stet):
+And of links (site/src/rules/link.stet and session.stet):
 
+- **A link's week is read exactly when it's given once, as the page writes it, from 1 to 99999.**
+  That the page then opens that week, or else says that it can't, is only tested.
 - **A copied link opens exactly the line that was copied,** with the rope coiled, for anyone who has
   handed in that day of that week. It opens for nobody else.
 - **No part of the line is guessed.** A link only opens practice if it gives the week, the day, the
@@ -216,8 +222,8 @@ And of a link to a practice line (site/src/rules/link.stet and session.stet):
 - **Copying a link saves nothing, and nor does opening its line in practice.** The compiler checks
   that. The link's week is opened like any other, so it's saved as the latest week.
 
-**Keeping an unfinished sketch isn't proved,** and REVIEWS.md has cases in which one is lost or
-changed. Measuring a sketch isn't proved either, so the rules on marks start from what was measured.
+**Keeping an unfinished sketch isn't proved.** Measuring a sketch isn't proved either, so the rules on
+marks start from what was measured.
 
 These are **only tested**:
 
@@ -244,6 +250,11 @@ These are **only tested**:
 - All that the page shows: that **every weight is shown beforehand**, that the coil and the rope are
   drawn to length, that each garment's drawing fits its box, and the figures in the feedback.
 - That a stroke is drawn where the pointer went, at any speed and in either direction.
+- **That the sketch that's handed in is the one that was last drawn for that day,** after Back or
+  Forward (test/back_button.mjs) or in another tab.
+- **That pressing a button twice, pinching, or scrolling beside the picture never draws.** Touch has
+  only been tried as Chromium emulates it, and not on a real phone.
+- That the picture and its buttons stay in sight on a sideways phone, with room to scroll.
 - Drawing by mouse, touch and keyboard, saving, keeping an unfinished sketch, and playing in two
   tabs at once.
 - In practice:
@@ -253,7 +264,7 @@ These are **only tested**:
   - The comparison, and that with no clear low point a kink is only looked for at its own place.
   - That the page's controls and keys reach practice and not the week, whose unfinished sketch and
     Undo steps are as they were afterward, and that practice ends when the week changes.
-  - That the picture, its buttons and the ground's warning stay in sight on an upright phone.
+  - That the picture, its buttons and the ground's warning stay in sight on a phone.
 - For a link: its exact spelling, that the page passes it between the rules and the clipboard or the
   address, that the sketch starts blank, which reason is given for a refusal, and that it's said
   just once.
@@ -277,6 +288,7 @@ then eased onto the checked shape.
 | rules/ | Plain functions and their claims. Start with line, statics and round, and then verdict. Practice's are setup, session and link. |
 | picture/ | The SVG drawings, which keep no state. |
 | progress.stet, game.stet, practice.stet | The state of the week, of the round in play, and of practice. |
+| presses.stet | What keeps a double press or a pinch from drawing. |
 | The rest | The screens, from app.stet down. |
 
 Rounds aren't saved, but dealt again from the week's number. So a change to rules/deal.stet changes

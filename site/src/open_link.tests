@@ -146,6 +146,14 @@ test "a link goes by its own week, and leaves the one that's under way alone" {
   expect tab.count(css(".pin")) == 1
 }
 
+test "a link that's refused for its day still makes its week the latest" {
+  tab = open_tab("/?week=2")
+  tab.visit(more_rope)
+  expect tab.count(css(".practice")) == 0
+  tab.visit("/")
+  expect shows_week(tab, 1)
+}
+
 test "a link is only followed once, and not on coming back to its week" {
   tab = on_wednesday()
   tab.visit(each(more_rope + "&from=chat#top", monday + "&rope=11"))
