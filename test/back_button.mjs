@@ -12,11 +12,14 @@ import { setTimeout as sleep } from "node:timers/promises"
 
 const types = { ".html": "text/html", ".js": "text/javascript", ".svg": "image/svg+xml" }
 const server = http.createServer((request, response) => {
-  const name = new URL(request.url, process.env.URL).pathname
+  const name = request.url.split("?")[0]
   const file = path.join(process.env.SITE, name === "/" ? "index.html" : name)
   if (!fs.existsSync(file)) return response.writeHead(404).end()
   response.writeHead(200, { "content-type": types[path.extname(file)] }).end(fs.readFileSync(file))
 })
+
+await once(server.listen(0, "127.0.0.1").unref(), "listening")
+const origin = `http://127.0.0.1:${server.address().port}`
 
 const profile = fs.mkdtempSync(path.join(os.tmpdir(), "washing-"))
 const flags = ["--headless", "--remote-debugging-pipe", `--user-data-dir=${profile}`]
@@ -101,7 +104,7 @@ async function openTab() {
 
   return {
     expect, press, pin,
-    visit: (name, address) => load(name, "Page.navigate", { url: process.env.URL + address }),
+    visit: (name, address) => load(name, "Page.navigate", { url: origin + address }),
     reload: () => load("reloaded", "Page.reload"),
     back: name => travel(-1, name),
     forward: name => travel(1, name),
@@ -152,11 +155,9 @@ try {
 }
 
 try {
-  await once(server.listen(process.env.PORT, "127.0.0.1"), "listening")
   await backFromThePlainAddress()
   await backFromAPracticeLink()
 } finally {
-  server.close()
   send("Browser.close")
   await once(chromium, "exit")
   fs.rmSync(profile, { recursive: true, maxRetries: 10 })
