@@ -2,7 +2,6 @@
 import json { Json }
 import router
 import storage
-import tab
 import widgets/toasts
 import ./picture/figures
 import ./rules/days { Day }
@@ -79,10 +78,11 @@ task mend_drafts { mend(drafts_key, Drafts.read) }
 
 // A tab that's frozen in the background isn't told what the others save.
 task catch_up {
-  run while tab.visible
-
-  @diary.read_again()
-  @drafts.read_again()
+  loop {
+    await Window.wait_for(["visibilitychange"])
+    @diary.read_again()
+    @drafts.read_again()
+  }
 }
 
 // With the week in the address, it can be shared, and Back returns to the week before.
