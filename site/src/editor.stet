@@ -37,7 +37,8 @@ view GarmentRow(setup: Setup, index: Size, garment: Garment, on.change: Change) 
 
   <li class="part">
     <h3>{figures.capitalised(garment.kind.label)}</h3>
-    // The next garment moves into this row, and its button mustn't pass for the one that was pressed.
+    // The next garment moves into this row, and its button mustn't pass for the one that was
+    // pressed.
     <button
       key={setup.line.garments.size}
       class="ghost icon take-off"
