@@ -1,27 +1,23 @@
 import test_tabs { BrowserTab, css, role, wait }
 import ./playing {
   draw, enter, let_go, open_first_week, open_played, open_practice, open_verdict, place_of,
-  points_of, scene,
+  points_of, press_keys, scene,
 }
 
 with test_tabs
 
-fn press_all(tab: BrowserTab, keys: Str) {
-  for key in keys.split(' ') { tab.press(key) }
-}
-
 test "a round can be played with the keyboard alone" {
   tab = open_first_week()
-  tab.focus(scene())
-  tab.press("enter")
-  expect tab.is_disabled("Let go of the rope")
+  press_keys(tab, "enter")
+  expect tab.is_disabled("Let go of the rope") and tab.is_focused(scene())
 
-  press_all(tab, "shift+left left left shift+down shift+down shift+down up up up space")
+  press_keys(tab, "shift+left left left shift+down shift+down shift+down up up up space")
   expect points_of(tab, ".sketch") == [(225.0, 350.0), (585.0, 620.0), (1175.0, 350.0)]
   expect tab.texts(css("main [role=status]"))
     == ["3.6 m across, and 2.7 m below the left post. 1 corner pinned."]
+  expect tab.is_focused(scene())
 
-  press_all(tab, "shift+right space ctrl+z enter space ctrl+z enter")
+  press_keys(tab, "shift+right space ctrl+z enter space ctrl+z enter")
   wait(4s)
   expect tab.texts(css(".score")) == ["100 / 100"]
   tab.press("enter")
@@ -31,8 +27,7 @@ test "a round can be played with the keyboard alone" {
 
 test "the pencil can't leave the gap between the posts" {
   tab = open_first_week()
-  tab.focus(scene())
-  for _ in 0..12 { press_all(tab, "shift+left shift+down") }
+  for _ in 0..12 { press_keys(tab, "shift+left shift+down") }
   expect place_of(tab, ".cursor") == (265.0, 1050.0)
 }
 

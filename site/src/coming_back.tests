@@ -2,7 +2,7 @@
 // browser's Back and Forward.
 import random
 import test_tabs { BrowserTab, css, open_tab, wait }
-import ./playing { drawn, open_first_week, open_on, pin, scene }
+import ./playing { drawn, open_first_week, open_on, pin, pin_by_keys, scene }
 
 with test_tabs
 
@@ -50,10 +50,8 @@ test "whichever tab is come back to, it shows and hands in the sketch that was d
 
     move = if last_drawn[week].is_empty() { Move.pin_left } else { Move.all[rng.below(5)] }
     match move {
-      :pin_left | :pin_right => {
-        across = if move == :pin_left { "shift+left" } else { "shift+right" }
-        for key in [across, "down", "space"] { tab.press_in(scene(), key) }
-      }
+      :pin_left => pin_by_keys(tab, "shift+left down")
+      :pin_right => pin_by_keys(tab, "shift+right down")
       :undo => tab.press_in(scene(), "ctrl+z")
       :clear => tab.click("Clear")
       :hand_in => {
@@ -69,17 +67,13 @@ test "whichever tab is come back to, it shows and hands in the sketch that was d
   }
 }
 
-fn pin_by_keys(tab: BrowserTab) {
-  for key in ["shift+left", "down", "space"] { tab.press_in(scene(), key) }
-}
-
 test "Undo can't take back another tab's drawing, even after practice" {
   first = open_on(1, :tuesday)
   second = open_first_week()
-  pin_by_keys(first)
+  pin_by_keys(first, "shift+left down")
   is_practising = each(true, false)
   if is_practising { first.click("Practise Monday's line") }
-  for key in ["shift+right", "down", "space"] { second.press_in(scene(), key) }
+  pin_by_keys(second, "shift+right down")
   if is_practising { first.click("Back to the week") }
   first.press_in(scene(), "ctrl+z")
   expect first.count(css(".pin")) == 2 and second.count(css(".pin")) == 2
@@ -87,9 +81,9 @@ test "Undo can't take back another tab's drawing, even after practice" {
 
 test "coming back keeps the sketch and its Undo steps if only another week has changed" {
   (tab, other) = (open_first_week(), open_tab("/?week=2"))
-  for it in [tab, other] { pin_by_keys(it) }
+  for it in [tab, other] { pin_by_keys(it, "shift+left down") }
   tab.set_storage_full(each(true, false))
-  pin_by_keys(tab)
+  pin_by_keys(tab, "shift+left down")
   tab.hide()
   other.click("Clear")
   tab.show()

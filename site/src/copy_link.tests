@@ -1,4 +1,4 @@
-import test_tabs { css, role, wait }
+import test_tabs { css, role }
 import ./playing { copied_link, enter, let_go, open_on, open_practice, peg_on, pin, saved }
 
 with test_tabs

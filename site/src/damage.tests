@@ -1,7 +1,7 @@
 // Opening the page when some of what was saved can't be read.
 import json
-import test_tabs { BrowserTab, css, open_blank_tab, wait }
-import ./playing { open_first_week, scene }
+import test_tabs { BrowserTab, css, wait }
+import ./playing { messages, open_first_week, open_saved, pin_by_keys }
 
 with test_tabs
 
@@ -14,15 +14,7 @@ const one_bad_week = `{"weeks":[{"number":2,"days_done":5},{"number":1,"sketches
   + curve
   + `],"days_done":1}],"best_total":612}`
 
-fn open_saved(diary: Str? = none, drafts: Str? = none, address: Str = "/?week=1") -> BrowserTab {
-  tab = open_blank_tab()
-  tab.store(:local, "diary", diary)
-  tab.store(:local, "drafts", drafts)
-  tab.visit(address)
-  tab
-}
-
-fn warnings(tab: BrowserTab) -> Int { tab.texts(css(".toast")).count(it => it.contains(warning)) }
+fn warnings(tab: BrowserTab) -> Int { messages(tab).count(it => it == warning) }
 
 test "one bad week costs only itself, and the page says so once" {
   tab = open_saved(diary: one_bad_week, address: each("/?week=1", "/"))
@@ -55,7 +47,7 @@ test "one bad unfinished sketch costs only itself" {
 test "a first visit gets no warning, and nor does a return to what the page saved" {
   tab = open_first_week()
   expect warnings(tab) == 0
-  for key in ["down", "space"] { tab.press_in(scene(), key) }
+  pin_by_keys(tab)
   tab.reload()
   expect tab.count(css(".pin")) == 1 and warnings(tab) == 0
 }
@@ -151,17 +143,16 @@ test "damage that's done while the page is open isn't written over without a wor
   tab = open_first_week()
   (key, is_heard) = (each("diary", "drafts"), each(true, false))
   tab.store(:local, key, if key == "diary" { one_bad_week } else { "?" }, is_heard: is_heard)
-  for pressed in ["down", "space", "enter"] { tab.press_in(scene(), pressed) }
+  pin_by_keys(tab)
+  tab.press("enter")
   expect warnings(tab) == 1
   expect (tab.stored(:local, "diary") else "").contains(`"best_total":612`) == (key == "diary")
 }
 
 test "when nothing can be saved, the good week is still played, with one warning" {
-  tab = open_blank_tab()
-  tab.store(:local, "diary", one_bad_week)
-  tab.set_storage_full(true)
-  tab.visit("/?week=1")
-  for key in ["down", "space", "enter"] { tab.press_in(scene(), key) }
+  tab = open_saved(diary: one_bad_week, is_full: true)
+  pin_by_keys(tab)
+  tab.press("enter")
   expect tab.texts(css(".scored")) == ["Mon 100"] and tab.is_visible("On to Wednesday")
   expect warnings(tab) == 1
 }

@@ -2,7 +2,7 @@
 import clock { FakeRandom }
 import test_tabs { BrowserTab, css, role, wait }
 import ./playing {
-  drawn, let_go, open_on, open_practice, pin, pin_by_finger, saved, scene, touch_window,
+  drawn, let_go, open_on, open_practice, pin, pin_by_finger, press_keys, saved, scene, touch_window,
 }
 
 with test_tabs
@@ -103,7 +103,6 @@ fn press(tab: BrowserTab, target: Str, hand: Hand, is_double: Bool) -> State {
 fn play_through(hand: Hand, width: Int, height: Int, is_double: Bool) -> List<(Text, State)> {
   tab = open_on(1, :saturday)
   tab.resize(width, height)
-  tab.store(:local, "drafts", none)
   tab.visit("/?week=1&rope=11")
   tab.set_frame_rate(10)
 
@@ -136,7 +135,7 @@ fn play_through(hand: Hand, width: Int, height: Int, is_double: Bool) -> List<(T
 
   var states = List<(Text, State)>()
   for (keys, target) in steps {
-    for key in keys.words() { tab.press_in(scene(), key) }
+    if not keys.is_empty() { press_keys(tab, keys) }
 
     // This one stays, and only opens the question.
     states.push((target, press(tab, target, hand, is_double and target != new_week)))

@@ -1,14 +1,7 @@
 import test_tabs { BrowserTab, css }
-import ./playing { let_go, open_practice, pin, place_of }
+import ./playing { frame, let_go, open_practice, pin, pixels, place_of }
 
 with test_tabs
-
-// The grips are in the picture's frame, which is pointed at in pixels and not in centimetres.
-fn frame() -> Text { css(".frame") }
-
-fn pixels(tab: BrowserTab, centimetres: F64) -> F64 {
-  centimetres * tab.bounding_box(frame()).width / 1400.0
-}
 
 fn point_at(tab: BrowserTab, x: F64, y: F64) {
   tab.point_at(frame(), pixels(tab, x), pixels(tab, y))

@@ -1,12 +1,13 @@
 // Starting a new week, when chance falls on one that isn't new.
 import clock { FakeRandom }
 import json
-import test_tabs { BrowserTab, css, open_blank_tab }
+import test_tabs { BrowserTab, css }
+import ./playing { open_saved, play_days }
 import ./rules/days { Day }
 import ./rules/deal { deal }
 import ./rules/drafts { Drafts }
+import ./rules/examples { with_pins }
 import ./rules/point { Point }
-import ./rules/sketch { Sketch }
 import ./rules/week { Diary, HandedIn, WeekNumber }
 
 with test_tabs
@@ -14,9 +15,7 @@ with test_tabs
 type Start = header_button | summary_button | first_visit
 
 fn one_pin(number: WeekNumber) -> HandedIn {
-  var sketch = Sketch(deal(number, :monday).line)
-  sketch.add_pin(Point { x: 6.0, y: 4.0 })
-  sketch.curve()
+  with_pins(deal(number, :monday), [Point { x: 6.0, y: 4.0 }])
 }
 
 // Starts a new week from the current one. Every browser draws the same numbers.
@@ -27,18 +26,10 @@ fn start_in(
   take diary: Diary = Diary {},
   drafts: Drafts = Drafts(),
 ) -> BrowserTab {
-  if start == :summary_button {
-    for day in Day.all {
-      diary.hand_in(current, day, Sketch(deal(current, day).line).curve())
-      diary.go_on_from(current, day, 0)
-    }
-  }
-
+  if start == :summary_button { play_days(edit diary, current, List.filled(7, []), 7) }
+  address: Text = if start == :first_visit { "/" } else { "/?week={current}" }
   with Random = FakeRandom() {
-    tab = open_blank_tab(browser: browser)
-    tab.store(:local, "diary", json.encode(diary))
-    tab.store(:local, "drafts", json.encode(drafts))
-    tab.visit(if start == :first_visit { "/" } else { "/?week={current}" })
+    tab = open_saved(json.encode(diary), json.encode(drafts), address, browser)
     match start {
       :header_button => tab.click("New week")
       :summary_button => tab.click("Start a new week")

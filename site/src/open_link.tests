@@ -1,6 +1,8 @@
 // Opening a link to a practice line.
 import test_tabs { BrowserTab, css, open_tab, wait }
-import ./playing { copied_link, let_go, open_on, open_played, peg_on, pin, place_of, saved, scene }
+import ./playing {
+  copied_link, let_go, messages, open_on, open_weeks_end, peg_on, pin, pin_by_keys, place_of, saved,
+}
 
 with test_tabs
 
@@ -9,7 +11,7 @@ const more_rope = monday + "&rope=11.5&washing=overcoat-9-4.5"
 
 fn on_wednesday() -> BrowserTab {
   tab = open_on(1, :wednesday)
-  for key in ["shift+down", "space"] { tab.press_in(scene(), key) }
+  pin_by_keys(tab, "shift+down")
   tab
 }
 
@@ -19,11 +21,6 @@ fn shows_wednesday(tab: BrowserTab) -> Bool {
 
 fn shows_week(tab: BrowserTab, number: Int) -> Bool {
   tab.attribute(css(".calendar"), "aria-label") == "Week {number}"
-}
-
-// The × is the button that dismisses one.
-fn messages(tab: BrowserTab) -> List<Text> {
-  tab.texts(css(".toast")).map(it => it.replace(" ×", ""))
 }
 
 test "a copied link opens that line in a new tab, and it's compared with the day's" {
@@ -46,7 +43,7 @@ test "a copied link opens that line in a new tab, and it's compared with the day
 
 test "a friend at the week's end gets the line with no sketch, and keeps their own totals" {
   set_time_limit(120s)
-  tab = open_played(1, List.filled(6, []) + [[(3.9, 2.16)]], 7, best_total: 150)
+  tab = open_weeks_end(best_total: 150)
   before = saved(tab)
   tab.visit(more_rope)
   expect place_of(tab, ".garment") == (580.0, 95.0) and tab.count(css(".sketch, .score")) == 0
@@ -127,7 +124,8 @@ test "a link that can't be opened shows the week, and says why once" {
 test "a link gives nothing away to someone who hasn't played its day, and opens once they have" {
   tab = open_tab(more_rope)
   expect tab.texts(css("h2")) == ["One wet overcoat"] and messages(tab).size == 1
-  for key in ["down", "space", "enter"] { tab.press_in(scene(), key) }
+  pin_by_keys(tab)
+  tab.press("enter")
   tab.visit(more_rope)
   expect tab.texts(css("h2")) == ["Practising Monday's line"] and messages(tab) == []
 }
@@ -136,7 +134,7 @@ test "a link goes by its own week, and leaves the one that's under way alone" {
   tab = on_wednesday()
   tab.visit("/?week=2&practise=monday&rope=11&washing=socks-1-4.5")
   expect tab.address() == "/?week=2" and tab.count(css(".practice")) == 0
-  for key in ["down", "space"] { tab.press_in(scene(), key) }
+  pin_by_keys(tab)
 
   tab.visit(more_rope)
   expect tab.texts(css(".rope-length")) == ["11.5 m"]

@@ -1,7 +1,9 @@
 // Touching the picture with more than one finger.
 import random
 import test_tabs { css }
-import ./playing { drawn, open_on, open_practice, pin_by_finger, place_at, saved, scene }
+import ./playing {
+  drawn, frame, open_on, open_practice, pin_by_finger, pixels, place_at, saved, scene,
+}
 
 with test_tabs
 
@@ -11,7 +13,7 @@ test "a pinch leaves the sketch as it was, and one finger then draws as usual" {
   pin_by_finger(tab, 4.0, 2.0)
   (sketch, before) = (drawn(tab), saved(tab))
   (x, y) = place_at(tab, each(5.0, 4.0), 2.0)
-  pixel = 1400.0 / tab.bounding_box(scene()).width
+  pixel = 1.0 / pixels(tab, 1.0)
   tab.finger_down(scene(), x, y)
   tab.finger_down(scene(), x + 30.0 * pixel, y, finger: 2)
   tab.finger_move(scene(), x - 60.0 * pixel, y)
@@ -41,8 +43,6 @@ test "from a second finger until the last one lifts, nothing is drawn, saved or 
 
   // These are the pin, the sky, the ground and the ruler, where practice has a peg to drag.
   places = [place_at(tab, 4.0, 2.0), (900.0, 450.0), (400.0, 900.0), (580.0, 60.0)]
-  pixels = tab.bounding_box(scene()).width / 1400.0
-  frame = css(".frame")
   pegs = tab.bounding_boxes(css("#scene .tag")).map(box => box.x.round())
   for _ in 0..3 {
     // The first finger may be well into a stroke by the time that the second comes.
@@ -51,17 +51,17 @@ test "from a second finger until the last one lifts, nothing is drawn, saved or 
     var is_down = [false; 3], is_pinch = false
     for finger in steps {
       (x, y) = places[rng.below(places.size)]
-      (left, top) = (x * pixels + 5.0 * F64(finger), y * pixels)
+      (left, top) = (pixels(tab, x) + 5.0 * F64(finger), pixels(tab, y))
       fingers = is_down.count(it => it)
       if not is_down[finger] {
-        tab.finger_down(frame, left, top, finger: finger + 1)
+        tab.finger_down(frame(), left, top, finger: finger + 1)
         is_down[finger] = true
         is_pinch = is_pinch or fingers > 0
       } else if fingers > 1 and rng.below(2) == 0 {
         tab.finger_up(finger: finger + 1)
         is_down[finger] = false
       } else {
-        tab.finger_move(frame, left + 40.0, top, finger: finger + 1)
+        tab.finger_move(frame(), left + 40.0, top, finger: finger + 1)
       }
 
       if is_pinch { expect drawn(tab) == sketch }
@@ -98,9 +98,8 @@ test "a pinch that has just one finger on the picture draws nothing" {
 
 test "a pinch puts back a peg that its first finger has dragged" {
   tab = open_practice(:monday)
-  pixels = tab.bounding_box(scene()).width / 1400.0
-  tab.finger_down(css(".frame"), 580.0 * pixels, 60.0 * pixels)
-  tab.finger_move(css(".frame"), 380.0 * pixels, 60.0 * pixels)
+  tab.finger_down(frame(), pixels(tab, 580.0), pixels(tab, 60.0))
+  tab.finger_move(frame(), pixels(tab, 380.0), pixels(tab, 60.0))
   expect tab.value("Peg of the wet overcoat") == "2.5"
   tab.finger_down(scene(), 900.0, 500.0, finger: 2)
   expect tab.value("Peg of the wet overcoat") == "4.5"

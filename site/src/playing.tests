@@ -4,8 +4,7 @@ import json
 import test_tabs { BrowserTab, css, open_blank_tab, open_tab, wait }
 import ./rules/days { Day }
 import ./rules/deal { deal }
-import ./rules/point { Point }
-import ./rules/sketch { Sketch }
+import ./rules/examples { pinned_at }
 import ./rules/week { Diary, WeekNumber }
 
 // Monday has 11 m of rope between posts at (225, 350) and (1175, 350), with a 9 kg overcoat 4.5 m
@@ -18,8 +17,33 @@ pub fn open_on(number: WeekNumber, today: Day, best_total: Int = 0) -> BrowserTa
   open_played(number, List.filled(Int(today), []), Int(today), best_total: best_total)
 }
 
-// Opens a week in which a sketch was handed in for each list of pins, from Monday on. They're in
-// metres across from the left post and down from the lower one, and needn't fall on whole pixels.
+// Opens the page in a browser that has these texts saved, and no others.
+pub fn open_saved(
+  diary: Str? = none,
+  drafts: Str? = none,
+  address: Str = "/?week=1",
+  browser: Str = "tab",
+  is_full: Bool = false,
+) -> BrowserTab {
+  tab = open_blank_tab(browser: browser)
+  tab.store(:local, "diary", diary)
+  tab.store(:local, "drafts", drafts)
+  if is_full { tab.set_storage_full(true) }
+  tab.visit(address)
+  tab
+}
+
+// Hands in a sketch for each list of pins, from Monday on. They're in metres across from the left
+// post and down from the lower one, and needn't fall on whole pixels.
+pub fn play_days(edit diary: Diary, number: WeekNumber, days: [List<(F64, F64)>], days_done: Int) {
+  for i, pins in days {
+    day = Day.all[i]
+    diary.hand_in(number, day, pinned_at(deal(number, day), pins))
+    if i < days_done { diary.go_on_from(number, day, 0) }
+  }
+}
+
+// Opens a week that has been played as `play_days` says.
 pub fn open_played(
   number: WeekNumber,
   days: [List<(F64, F64)>],
@@ -27,22 +51,13 @@ pub fn open_played(
   best_total: Int = 0,
 ) -> BrowserTab {
   var diary = Diary { best_total }
-  for i, pins in days {
-    day = Day.all[i]
-    line = deal(number, day).line
-    var sketch = Sketch(line)
-    for (across, down) in pins {
-      sketch.add_pin(Point { x: line.left.x + across, y: min(line.left.y, line.right.y) - down })
-    }
+  play_days(edit diary, number, days, days_done)
+  open_saved(diary: json.encode(diary), address: "/?week={number}")
+}
 
-    diary.hand_in(number, day, sketch.curve())
-    if i < days_done { diary.go_on_from(number, day, 0) }
-  }
-
-  tab = open_blank_tab()
-  tab.store(:local, "diary", json.encode(diary))
-  tab.visit("/?week={number}")
-  tab
+// Opens the end of week 1, in which Sunday earned 100 and six straight lines earned nothing.
+pub fn open_weeks_end(best_total: Int = 0) -> BrowserTab {
+  open_played(1, List.filled(6, []) + [[(3.9, 2.16)]], 7, best_total: best_total)
 }
 
 // Opens the verdict on a sketch that has these pins.
@@ -51,6 +66,13 @@ pub fn open_verdict(number: WeekNumber, day: Day, pins: List<(F64, F64)>) -> Bro
 }
 
 pub fn scene() -> Text { css("#scene") }
+
+// The grips are in the picture's frame, which is pointed at in pixels and not in centimetres.
+pub fn frame() -> Text { css(".frame") }
+
+pub fn pixels(tab: BrowserTab, centimetres: F64) -> F64 {
+  centimetres * tab.bounding_box(frame()).width / 1400.0
+}
 
 // With one place, this is a click.
 pub fn draw(tab: BrowserTab, places: [(F64, F64)]) {
@@ -116,6 +138,15 @@ pub fn pin_by_finger(tab: BrowserTab, across: F64, down: F64) {
   tab.finger_up()
 }
 
+// Gives the picture the focus, and then presses each of these keys.
+pub fn press_keys(tab: BrowserTab, keys: Str) {
+  tab.focus(scene())
+  for key in keys.words() { tab.press(key) }
+}
+
+// Moves the pencil by these arrow keys, and pins a corner there.
+pub fn pin_by_keys(tab: BrowserTab, arrows: Str = "down") { press_keys(tab, "{arrows} space") }
+
 // Puts a finger on a place in the window, whatever is there.
 pub fn touch_window(tab: BrowserTab, x: F64, y: F64, finger: Int = 1) {
   page = tab.bounding_box(css("html"))
@@ -142,4 +173,9 @@ pub fn copied_link(tab: BrowserTab) -> Text {
   tab.click("Copy link")
   link = tab.copied() else panic("Nothing was copied.")
   "/?{link.cut('?').1 else panic("{link} has no query.")}"
+}
+
+// The × is the button that dismisses one.
+pub fn messages(tab: BrowserTab) -> List<Text> {
+  tab.texts(css(".toast")).map(it => it.replace(" ×", ""))
 }

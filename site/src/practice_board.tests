@@ -1,7 +1,7 @@
 import test_tabs { BrowserTab, css, open_tab, wait }
 import ./playing {
-  enter, is_at, let_go, open_first_week, open_on, open_played, open_practice, peg_on, pin, place_of,
-  points_of, saved, scene,
+  enter, is_at, let_go, open_first_week, open_on, open_practice, open_weeks_end, peg_on, pin,
+  pin_by_keys, place_of, points_of, saved, scene,
 }
 
 with test_tabs
@@ -43,7 +43,7 @@ test "practice is offered beside a verdict and not before, and leads back to tha
 }
 
 test "a postcard opens practice, and the week's end is as it was" {
-  tab = open_played(1, List.filled(6, []) + [[(3.9, 2.16)]], 7, best_total: 150)
+  tab = open_weeks_end(best_total: 150)
   before = saved(tab)
   tab.click(css("figure.sky-friday button"))
   expect tab.texts(css(".tag")) == ["8 kg", "8 kg", "1 kg", "2 kg", "2 kg"]
@@ -128,8 +128,8 @@ test "dropping it again keeps the sketch and its marks" {
 test "trying again coils the rope and blanks the sketch, all by the keyboard" {
   tab = open_practice(:monday)
   tab.set_frame_rate(10)
-  tab.focus(scene())
-  for key in ["shift+down", "space", "enter"] { tab.press(key) }
+  pin_by_keys(tab, "shift+down")
+  tab.press("enter")
   wait(4s)
   expect tab.count(css(".score")) == 1 and tab.is_focused("Try again")
   tab.press("enter")
@@ -158,11 +158,9 @@ test "practice ends when the week changes, and Back doesn't open it again" {
 
 test "another tab can play on, and neither disturbs the other" {
   tab = open_practice(:monday)
-  tab.focus(scene())
-  for key in ["shift+down", "space"] { tab.press(key) }
+  pin_by_keys(tab, "shift+down")
   other = open_tab("/?week=1")
-  other.focus(scene())
-  for key in ["down", "space"] { other.press(key) }
+  pin_by_keys(other)
   let_go(other)
   other.click("On to Wednesday")
   before = saved(other)
@@ -245,7 +243,7 @@ test "a line with no clear low point is given none, and is marked out of 70" {
 }
 
 test "a line that never dips sinks 0.00 m, and its 70 of 70 leaves the week's totals alone" {
-  tab = open_played(1, List.filled(6, []) + [[(3.9, 2.16)]], 7, best_total: 150)
+  tab = open_weeks_end(best_total: 150)
   before = saved(tab)
   tab.click(css("figure.sky-friday button"))
   for name in ["shirt", "trousers", "socks", "wet overcoat at 3.5 m"] {

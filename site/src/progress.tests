@@ -1,8 +1,9 @@
 import json
 import random
-import test_tabs { css, open_blank_tab, open_tab, wait }
+import test_tabs { css, open_tab, wait }
 import ./playing {
-  draw, drawn, is_at, let_go, open_first_week, open_on, place_of, points_of, scene,
+  draw, drawn, is_at, let_go, open_first_week, open_on, open_saved, pin_by_keys, place_of,
+  points_of, scene,
 }
 import ./rules/curve { Curve }
 import ./rules/days { Day }
@@ -90,7 +91,7 @@ test "looking through twenty new weeks doesn't lose the one that's under way" {
 
 test "an unfinished sketch is still there after a reload, or a look at another week" {
   tab = open_first_week()
-  for key in ["shift+down", "space"] { tab.press_in(scene(), key) }
+  pin_by_keys(tab, "shift+down")
   sketch = points_of(tab, ".sketch")
   if each("reload", "new week") == "reload" {
     tab.reload()
@@ -105,7 +106,7 @@ test "an unfinished sketch is still there after a reload, or a look at another w
 
 test "an unfinished sketch is kept on any day" {
   tab = open_on(1, each(Day.all))
-  for key in ["shift+down", "space"] { tab.press_in(scene(), key) }
+  pin_by_keys(tab, "shift+down")
   sketch = points_of(tab, ".sketch")
   tab.reload()
   expect tab.count(css(".pin")) == 1 and points_of(tab, ".sketch") == sketch
@@ -113,11 +114,11 @@ test "an unfinished sketch is kept on any day" {
 
 test "handing in leaves another week's unfinished sketch alone" {
   tab = open_tab("/?week=2")
-  for key in ["shift+down", "space"] { tab.press_in(scene(), key) }
+  pin_by_keys(tab, "shift+down")
   sketch = points_of(tab, ".sketch")
 
   tab.visit("/?week=1")
-  for key in ["down", "space"] { tab.press_in(scene(), key) }
+  pin_by_keys(tab)
   let_go(tab)
   expect tab.count(css(".scored")) == 1
 
@@ -134,10 +135,8 @@ test "whatever is drawn in two weeks, each shows its own sketch on coming back" 
   for _ in 0..15 {
     move = Move.all[rng.below(Move.all.size)]
     match move {
-      :pin_left | :pin_right => {
-        across = if move == :pin_left { "shift+left" } else { "shift+right" }
-        for key in [across, "down", "space"] { tab.press_in(scene(), key) }
-      }
+      :pin_left => pin_by_keys(tab, "shift+left down")
+      :pin_right => pin_by_keys(tab, "shift+right down")
       :undo => tab.press_in(scene(), "ctrl+z")
       :clear => if tab.is_enabled("Clear") { tab.click("Clear") }
       :reload => tab.reload()
@@ -170,9 +169,7 @@ test "a stroke is saved when it's lifted, and a tab that's only clicked doesn't 
 }
 
 test "the game can be played when nothing can be saved" {
-  tab = open_blank_tab()
-  tab.set_storage_full(true)
-  tab.visit("/?week=1")
+  tab = open_saved(is_full: true)
   draw(tab, [(725.0, 550.0)])
   let_go(tab)
   tab.click("On to Tuesday")
@@ -189,17 +186,13 @@ test "a saved sketch is marked afresh, and the best total stands" {
 
   var saved = Diary { best_total: 700 }
   saved.hand_in(4, :monday, Curve { points: bowl })
-  tab = open_blank_tab()
-  tab.store(:local, "diary", json.encode(saved))
-  tab.visit("/?week=4")
+  tab = open_saved(diary: json.encode(saved), address: "/?week=4")
   expect tab.texts(css(".kinks .headline")) == ["0 of 1 drawn"]
   expect tab.texts(css(".kinks .earned")) == ["0 / 30"]
   expect (tab.stored(:local, "diary") else "").contains(`"best_total":700`)
 }
 
 test "a diary that can't be read is started afresh" {
-  tab = open_blank_tab()
-  tab.store(:local, "diary", `{"weeks":[{"number":1,"days_done":5}]}`)
-  tab.visit("/?week=1")
+  tab = open_saved(diary: `{"weeks":[{"number":1,"days_done":5}]}`)
   expect tab.texts(css("[aria-current]")) == ["Mon"]
 }

@@ -1,6 +1,6 @@
 // These check the brief's rules against what is really drawn.
 import test_tabs { css }
-import ./playing { draw, let_go, open_on, place_of, points_of, scene }
+import ./playing { draw, let_go, open_on, pin_by_keys, place_of, points_of, scene }
 import ./rules/days { Day }
 import ./rules/deal { deal }
 import ./rules/week { last_week }
@@ -43,7 +43,7 @@ test "on every day, the page shows each weight beforehand, and draws the round t
   expect tab.texts(css(".tag")) == weights and tab.texts(css(".basket strong")) == weights
   expect is_drawing_of(points_of(tab, ".turf")[..57], round.ground.outline())
 
-  for key in ["down", "space"] { tab.press_in(scene(), key) }
+  pin_by_keys(tab)
   let_go(tab)
   expect is_drawing_of(points_of(tab, ".rope"), round.joints)
 }

@@ -1,5 +1,7 @@
 import test_tabs { BrowserTab, css }
-import ./playing { draw, is_at, let_go, open_first_week, open_on, open_played, points_of }
+import ./playing {
+  draw, is_at, let_go, open_first_week, open_on, open_played, open_weeks_end, points_of,
+}
 import ./rules/days { Day }
 import ./rules/deal { deal }
 
@@ -74,7 +76,7 @@ test "a better week replaces the best total, and a worse one doesn't" {
 }
 
 test "days with no low point are counted, and left out of the average" {
-  tab = open_played(1, List.filled(6, []) + [[(3.9, 2.16)]], 7)
+  tab = open_weeks_end()
   expect tab.texts(css(".total")) == ["100 / 700"]
   expect tab.texts(css(".low-point p"))
     == ["30 / 210", "0.03 m out on average", "No low point on 6 days."]

@@ -1,9 +1,4 @@
-import ./curve { Curve }
-import ./point { Point }
-
-fn dip(y: F64) -> HandedIn {
-  Curve { points: [Point { x: 2.0, y: 7.0 }, Point { x: 7.0, y }, Point { x: 12.0, y: 7.0 }] }
-}
+import ./examples { dip }
 
 test "a draft is only found for its own week and day" {
   var drafts = Drafts()

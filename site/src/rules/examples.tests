@@ -1,9 +1,12 @@
-// Rounds for the tests, which are simple enough to work out by hand.
+// Rounds and sketches for the tests, which are simple enough to work out by hand.
+import ./curve { Curve }
 import ./ground { Ground, ground_spots }
 import ./line { Garment, Line }
 import ./point { Point }
 import ./round { Round }
+import ./sketch { Sketch }
 import ./statics
+import ./week { HandedIn }
 
 pub fn flat_ground(height: F64) -> Ground { Ground { heights: List.filled(ground_spots, height) } }
 
@@ -17,3 +20,25 @@ pub fn triangle_line() -> Line {
 }
 
 pub fn offer(line: Line, ground: Ground) -> Round? { Round.of(line, ground, statics.settle(line)) }
+
+// A V between two level posts, with its corner at this height.
+pub fn dip(y: F64) -> HandedIn {
+  Curve { points: [Point { x: 2.0, y: 7.0 }, Point { x: 7.0, y }, Point { x: 12.0, y: 7.0 }] }
+}
+
+// The place that's this many metres across from the left post, and down from the lower one.
+pub fn place(round: Round, across: F64, down: F64) -> Point {
+  Point { x: round.line.left.x + across, y: round.curve().brim() - down }
+}
+
+pub fn with_pins(round: Round, pins: [Point]) -> Curve {
+  var sketch = Sketch(round.line)
+  for pin in pins { sketch.add_pin(pin) }
+
+  sketch.curve()
+}
+
+// The same, with each pin given as for `place`.
+pub fn pinned_at(round: Round, pins: [(F64, F64)]) -> Curve {
+  with_pins(round, pins.map(((across, down)) => place(round, across, down)))
+}

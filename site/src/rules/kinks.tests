@@ -3,13 +3,10 @@
 import random
 import ./days { Day }
 import ./deal { deal }
+import ./examples { place }
 import ./sketch { Sketch }
 import ./verdict { Verdict, judge }
 import ./week { WeekNumber }
-
-fn place(round: Round, across: F64, down: F64) -> Point {
-  Point { x: round.line.left.x + across, y: round.curve().brim() - down }
-}
 
 // A pointer lands on a whole pixel, whose size is in the picture's metres.
 table Pointer | pixel: F64 {

@@ -1,11 +1,9 @@
-import ./curve { Curve }
-import ./point { Point }
+import ./examples { dip }
 
 test "chance passes over the open week, a played one and an unfinished one, and no others" {
-  dip = Curve { points: [Point { x: 2.0, y: 7.0 }, Point { x: 7.0 }, Point { x: 12.0, y: 7.0 }] }
   var diary = Diary {}, drafts = Drafts()
-  for number in [2, last_week] { diary.hand_in(number, :monday, dip) }
-  drafts.keep(3, each(Day.all), dip)
+  for number in [2, last_week] { diary.hand_in(number, :monday, dip(0.0)) }
+  drafts.keep(3, each(Day.all), dip(0.0))
 
   // Week 4 has only been looked at.
   diary.open(4)

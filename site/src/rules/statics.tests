@@ -1,13 +1,13 @@
 import ./line { Garment }
 
-fn level_line(span: F64, links: Int, garments: List<Garment>) -> Line {
+fn line_from_origin(span: F64, links: Int, garments: List<Garment>) -> Line {
   Line { left: Point {}, right: Point { x: span }, links, garments }
 }
 
 test "a bare rope hangs in a catenary" {
   // The curve y = a cosh(x / a) is 2 a sinh(x / a) long between -x and x. Here a is 4.
   half_span = 4.0 * (5.0 / 4.0).asinh()
-  joints = settle(level_line(2.0 * half_span, 40, []))
+  joints = settle(line_from_origin(2.0 * half_span, 40, []))
   for joint in joints {
     height = 4.0 * (((joint.x - half_span) / 4.0).cosh() - (half_span / 4.0).cosh())
     expect joint.y.is_near(height, 0.002)
@@ -16,12 +16,12 @@ test "a bare rope hangs in a catenary" {
 
 test "a great weight pulls the rope into a triangle" {
   // Legs of 6 m and 8 m under a span of 10 m meet at a right angle, 3.6 m along and 4.8 m down.
-  joints = settle(level_line(10.0, 56, [Garment { kind: :quilt, kilograms: 99, peg: 24 }]))
+  joints = settle(line_from_origin(10.0, 56, [Garment { kind: :quilt, kilograms: 99, peg: 24 }]))
   expect joints[24].distance_to(Point { x: 3.6, y: -4.8 }) < 0.001
 }
 
 test "a rope that is too short doesn't reach the far post" {
-  expect settle(level_line(10.0, 36, []))[36].x <= 9.0
+  expect settle(line_from_origin(10.0, 36, []))[36].x <= 9.0
 }
 
 type Peg = Int where 1 <= it <= 43

@@ -1,7 +1,7 @@
 import random
 import ./days { Day }
 import ./deal { deal }
-import ./examples { flat_ground, level_line, offer, triangle_line }
+import ./examples { flat_ground, level_line, offer, pinned_at, triangle_line, with_pins }
 import ./line { Garment, Line }
 import ./setup { Change, Move, changed }
 import ./sketch { Sketch }
@@ -77,13 +77,6 @@ pub fn traced(round: Round, scale: F64, shake: F64) -> Curve {
 test "tracing the rope earns full marks in any round" (week: u32, day: Day) {
   round = deal(week, day)
   expect judge(round, traced(round, 1.0, 0.0)).score() == 100
-}
-
-fn with_pins(round: Round, pins: [Point]) -> Curve {
-  var sketch = Sketch(round.line)
-  for pin in pins { sketch.add_pin(pin) }
-
-  sketch.curve()
 }
 
 pub fn pinned(round: Round) -> Curve {
@@ -299,13 +292,7 @@ fn hung(day: Day, changes: [Change]) -> Round {
 }
 
 // The pins are across from the left post, and down from the lower one.
-fn judge_pins(round: Round, pins: [(F64, F64)]) -> Verdict {
-  corner = Point { x: round.line.left.x, y: round.curve().brim() }
-  judge(
-    round,
-    with_pins(round, pins.map(((across, down)) => corner + Point { x: across, y: -down })),
-  )
-}
+fn judge_pins(round: Round, pins: [(F64, F64)]) -> Verdict { judge(round, pinned_at(round, pins)) }
 
 const twin_overcoats: List<Change> = [:add(:overcoat, 13), :weight(1, 9)]
 

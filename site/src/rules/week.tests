@@ -1,8 +1,4 @@
-import ./point { Point }
-
-fn dip(y: F64) -> HandedIn {
-  Curve { points: [Point { x: 2.0, y: 7.0 }, Point { x: 7.0, y }, Point { x: 12.0, y: 7.0 }] }
-}
+import ./examples { dip }
 
 test "a day takes one sketch, and can't be skipped or left twice" {
   var week = Week(1)
