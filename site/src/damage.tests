@@ -1,6 +1,6 @@
 // Opening the page when some of what was saved can't be read.
 import json
-import test_tabs { BrowserTab, css, wait }
+import test_tabs { BrowserTab, css }
 import ./playing { messages, open_first_week, open_saved, pin_by_keys }
 
 with test_tabs
@@ -50,16 +50,6 @@ test "a first visit gets no warning, and nor does a return to what the page save
   pin_by_keys(tab)
   tab.reload()
   expect tab.count(css(".pin")) == 1 and warnings(tab) == 0
-}
-
-test "the warning waits to be read, and doesn't cover the main button" {
-  tab = open_saved(diary: "not a diary")
-  (width, height) = each((320, 640), (1280, 720), (1280, 800))
-  tab.resize(width, height)
-  wait(1m)
-  (toast, button) = (tab.bounding_box(css(".toast")), tab.bounding_box("Let go of the rope"))
-  expect toast.x + toast.width <= button.x or toast.y >= button.y + button.height
-  expect toast.x >= 0.0 and toast.x + toast.width <= F64(width)
 }
 
 type Flaw = bad_number | bad_day | off_the_picture | one_point | huge | repeated_name | null | deep

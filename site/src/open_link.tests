@@ -1,8 +1,6 @@
 // Opening a link to a practice line.
 import test_tabs { BrowserTab, css, open_tab, wait }
-import ./playing {
-  copied_link, let_go, messages, open_on, open_weeks_end, peg_on, pin, pin_by_keys, place_of, saved,
-}
+import ./playing { copied_link, let_go, messages, open_on, open_weeks_end, peg_on, pin, pin_by_keys, place_of, saved }
 
 with test_tabs
 

@@ -1,8 +1,5 @@
 import test_tabs { BrowserTab, css, open_tab, wait }
-import ./playing {
-  enter, is_at, let_go, open_first_week, open_on, open_practice, open_weeks_end, peg_on, pin,
-  pin_by_keys, place_of, points_of, saved, scene,
-}
+import ./playing { enter, is_at, let_go, open_first_week, open_on, open_practice, open_weeks_end, peg_on, pin, pin_by_keys, place_of, points_of, saved, scene }
 
 with test_tabs
 

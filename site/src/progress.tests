@@ -1,10 +1,7 @@
 import json
 import random
 import test_tabs { css, open_tab, wait }
-import ./playing {
-  draw, drawn, is_at, let_go, open_first_week, open_on, open_saved, pin_by_keys, place_of,
-  points_of, scene,
-}
+import ./playing { draw, drawn, is_at, let_go, open_first_week, open_on, open_saved, pin_by_keys, place_of, points_of, scene }
 import ./rules/curve { Curve }
 import ./rules/days { Day }
 import ./rules/point { Point }
