@@ -1,7 +1,5 @@
 import test_tabs { css, role, wait }
-import ./playing {
-  draw, let_go, open_first_week, open_practice, place_of, points_of, press_keys, scene,
-}
+import ./playing { draw, open_first_week, open_practice, place_of, points_of, press_keys, scene }
 
 with test_tabs
 
@@ -55,23 +53,6 @@ test "the help opens and closes without disturbing the sketch" {
   tab.press("ctrl+z")
   tab.click("Back to the washing")
   expect tab.count(role(:dialog)) == 0 and tab.count(css(".pin")) == 1
-}
-
-test "leaving a week that's under way asks first, and Back returns to it" {
-  tab = open_first_week()
-  draw(tab, [(725.0, 550.0)])
-  let_go(tab)
-  tab.click("New week")
-  tab.click("Cancel")
-  expect tab.address() == "/?week=1"
-
-  tab.click("Drop it again")
-  tab.click("New week")
-  tab.click("Start")
-  expect tab.address() != "/?week=1" and tab.is_visible("Draw how the line will hang")
-  expect place_of(tab, ".garment").1 == 95.0
-  tab.back()
-  expect tab.texts(css(".score")) == ["61 / 100"]
 }
 
 test "clicking about at random breaks nothing" {

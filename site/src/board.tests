@@ -1,5 +1,5 @@
 import test_tabs { css, wait }
-import ./playing { draw, is_at, let_go, open_first_week, place_of, points_of, scene }
+import ./playing { draw, is_at, let_go, open_first_week, place_of, points_of, scene, swipe }
 
 with test_tabs
 
@@ -58,16 +58,10 @@ test "a swipe that starts beside the picture never draws, however near it is" {
     for (across, down) in [(-1.0, 0.0), (1.0, 0.0), (0.0, -1.0), (0.0, 1.0)] {
       tab.scroll_by(css("h2"), 0.0, -2000.0)
       wait(1s)
-      (picture, page) = (tab.bounding_box(scene()), tab.bounding_box(css("body")))
-      x = picture.x - page.x + picture.width / 2.0
-      y = picture.y - page.y + picture.height / 2.0
-      tab.finger_down(
-        css("body"),
-        x + across * (picture.width / 2.0 + gap),
-        y + down * (picture.height / 2.0 + gap),
-      )
-      tab.finger_move(css("body"), x, y)
-      tab.finger_up()
+      picture = tab.bounding_box(scene())
+      (x, y) = (picture.x + picture.width / 2.0, picture.y + picture.height / 2.0)
+      beside = (x + across * (picture.width / 2.0 + gap), y + down * (picture.height / 2.0 + gap))
+      swipe(tab, beside, (x, y))
       expect tab.count(css(".sketch")) == 0
     }
   }
@@ -122,4 +116,20 @@ test "with reduced motion, the rope is in place without falling" {
   tab.click("Let go of the rope")
   wait(600ms)
   expect is_at(place_of(tab, ".garment"), 584.0, 621.0)
+}
+
+test "the next day starts with a clean pad and its own washing" {
+  tab = open_first_week()
+  draw(tab, [(725.0, 550.0)])
+  tab.click("Let go of the rope")
+  expect tab.is_disabled("On to Tuesday") and tab.count(css(".scored")) == 0
+  wait(4s)
+  expect tab.texts(css(".scored")) == ["Mon 61"] and tab.is_focused("On to Tuesday")
+
+  tab.double_click("On to Tuesday")
+  expect tab.texts(css("[aria-current]")) == ["Tue"]
+  expect tab.is_disabled("Undo") and tab.count(css(".sketch")) == 0
+  expect tab.texts(css(".basket li"))
+    == ["Socks at 1.5 m 1 kg", "Trousers at 5.5 m 3 kg", "Sheet at 8.5 m 5 kg"]
+  expect tab.texts(css(".tag")) == ["1 kg", "3 kg", "5 kg"]
 }

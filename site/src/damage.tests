@@ -29,8 +29,8 @@ test "one bad week costs only itself, and the page says so once" {
   expect tab.stored(:local, "diary.unread") == one_bad_week
 }
 
-test "what isn't a diary at all is started afresh, and the page says so once" {
-  tab = open_saved(diary: "not a diary")
+test "a diary with nothing that can be read is started afresh, and the page says so once" {
+  tab = open_saved(diary: each("not a diary", `{"weeks":[{"number":1,"days_done":5}]}`))
   expect tab.texts(css("[aria-current]")) == ["Mon"] and warnings(tab) == 1
   tab.reload()
   expect warnings(tab) == 0

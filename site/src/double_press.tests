@@ -1,7 +1,9 @@
 // Pressing twice, where the first press takes away what was pressed.
 import clock { FakeRandom }
 import test_tabs { BrowserTab, css, role, wait }
-import ./playing { drawn, let_go, open_on, open_practice, pin, pin_by_finger, press_keys, saved, scene, touch_window }
+import ./playing {
+  drawn, let_go, open_on, open_practice, pin, pin_by_finger, press_keys, saved, scene, touch_window,
+}
 
 with test_tabs
 

@@ -1,5 +1,7 @@
 import test_tabs { css, wait }
-import ./playing { draw, is_at, let_go, open_first_week, open_on, open_verdict, place_of, points_of, scene }
+import ./playing {
+  draw, is_at, let_go, open_first_week, open_on, open_verdict, place_of, points_of, scene,
+}
 
 with test_tabs
 

@@ -2,7 +2,7 @@
 import test_tabs { BrowserTab, css, wait }
 import ./playing {
   draw, drawn, enter, let_go, open_first_week, open_on, open_played, open_practice, open_saved,
-  open_verdict, pin_by_finger, scene,
+  open_verdict, pin_by_finger, scene, swipe,
 }
 
 with test_tabs
@@ -35,10 +35,7 @@ fn scroll_down_to(tab: BrowserTab, control: Str, height: Int) {
 
 // Swipes up by 100 px, from this place in the window.
 fn swipe_up(tab: BrowserTab, x: F64, y: F64) {
-  page = tab.bounding_box(css("body"))
-  tab.finger_down(css("body"), x - page.x, y - page.y)
-  tab.finger_move(css("body"), x - page.x, y - page.y - 100.0)
-  tab.finger_up()
+  swipe(tab, (x, y), (x, y - 100.0))
   wait(1s)
 }
 

@@ -1,8 +1,8 @@
-// Starting a new week, when chance falls on one that isn't new.
+// Starting a new week, even when chance falls on one that isn't new.
 import clock { FakeRandom }
 import json
 import test_tabs { BrowserTab, css }
-import ./playing { open_saved, play_days }
+import ./playing { draw, let_go, open_first_week, open_on, open_saved, place_of, play_days }
 import ./rules/days { Day }
 import ./rules/deal { deal }
 import ./rules/drafts { Drafts }
@@ -83,4 +83,31 @@ test "a new week isn't the one that's open" {
   drawn = drawn_by(start)
   tab = start_in("player", start, current: drawn)
   expect week_of(tab) != drawn and is_blank_monday(tab)
+}
+
+test "leaving a week that's under way asks first, and Back returns to it" {
+  tab = open_first_week()
+  draw(tab, [(725.0, 550.0)])
+  let_go(tab)
+  tab.click("New week")
+  tab.click("Cancel")
+  expect tab.address() == "/?week=1"
+
+  tab.click("Drop it again")
+  tab.click("New week")
+  tab.click("Start")
+  expect tab.address() != "/?week=1" and tab.is_visible("Draw how the line will hang")
+  expect place_of(tab, ".garment").1 == 95.0
+  tab.back()
+  expect tab.texts(css(".score")) == ["61 / 100"]
+}
+
+test "looking through twenty new weeks doesn't lose the one that's under way" {
+  set_time_limit(120s)
+  tab = open_on(1, :sunday)
+  tab.click("New week")
+  tab.click("Start")
+  for _ in 0..19 { tab.click("New week") }
+  tab.visit("/?week=1")
+  expect tab.texts(css("[aria-current]")) == ["Sun"] and tab.count(css(".scored")) == 6
 }

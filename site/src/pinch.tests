@@ -1,7 +1,9 @@
 // Touching the picture with more than one finger.
 import random
 import test_tabs { css }
-import ./playing { drawn, frame, open_on, open_practice, pin_by_finger, pixels, place_at, saved, scene }
+import ./playing {
+  drawn, frame, open_on, open_practice, pin_by_finger, pixels, place_at, saved, scene,
+}
 
 with test_tabs
 

@@ -153,6 +153,14 @@ pub fn touch_window(tab: BrowserTab, x: F64, y: F64, finger: Int = 1) {
   tab.finger_down(css("html"), x - page.x, y - page.y, finger: finger)
 }
 
+// Swipes from one place in the window to another.
+pub fn swipe(tab: BrowserTab, from: (F64, F64), to: (F64, F64)) {
+  page = tab.bounding_box(css("html"))
+  touch_window(tab, from.0, from.1)
+  tab.finger_move(css("html"), to.0 - page.x, to.1 - page.y)
+  tab.finger_up()
+}
+
 pub fn enter(tab: BrowserTab, field: Str, text: Str) {
   tab.type(field, text)
   tab.press_in(field, "enter")

@@ -1,5 +1,8 @@
-import test_tabs { BrowserTab, css, open_tab, wait }
-import ./playing { enter, is_at, let_go, open_first_week, open_on, open_practice, open_weeks_end, peg_on, pin, pin_by_keys, place_of, points_of, saved, scene }
+import test_tabs { BrowserTab, css, wait }
+import ./playing {
+  enter, is_at, let_go, open_first_week, open_on, open_practice, open_weeks_end, peg_on, pin,
+  pin_by_keys, place_of, points_of, saved, scene,
+}
 
 with test_tabs
 
@@ -151,21 +154,6 @@ test "practice ends when the week changes, and Back doesn't open it again" {
   expect not is_practising(tab) and tab.count(css(".calendar button")) == 0
   tab.back()
   expect not is_practising(tab) and tab.texts(css("[aria-current]")) == ["Tue"]
-}
-
-test "another tab can play on, and neither disturbs the other" {
-  tab = open_practice(:monday)
-  pin_by_keys(tab, "shift+down")
-  other = open_tab("/?week=1")
-  pin_by_keys(other)
-  let_go(other)
-  other.click("On to Wednesday")
-  before = saved(other)
-
-  expect tab.count(css(".pin")) == 1
-  let_go(tab)
-  tab.click("Back to the week")
-  expect tab.texts(css("[aria-current]")) == ["Wed"] and saved(tab) == before
 }
 
 test "a heavier coat changes nothing, and more rope is compared with Monday's" {

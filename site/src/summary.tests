@@ -1,5 +1,7 @@
 import test_tabs { BrowserTab, css }
-import ./playing { draw, is_at, let_go, open_first_week, open_on, open_played, open_weeks_end, points_of }
+import ./playing {
+  draw, is_at, let_go, open_first_week, open_on, open_played, open_weeks_end, points_of,
+}
 import ./rules/days { Day }
 import ./rules/deal { deal }
 

@@ -1,8 +1,11 @@
-// Coming back to a page whose sketch has been changed elsewhere. test/back_button.mjs has the
-// browser's Back and Forward.
+// Playing in two tabs at once. test/back_button.mjs has the browser's Back and Forward, which also
+// return to a page whose sketch has been changed elsewhere.
 import random
 import test_tabs { BrowserTab, css, open_tab, wait }
-import ./playing { drawn, open_first_week, open_on, pin, pin_by_keys, scene }
+import ./playing {
+  draw, drawn, is_at, let_go, open_first_week, open_on, open_practice, pin, pin_by_keys, place_of,
+  points_of, saved, scene,
+}
 
 with test_tabs
 
@@ -90,4 +93,59 @@ test "coming back keeps the sketch and its Undo steps if only another week has c
   expect tab.count(css(".pin")) == 2
   tab.click("Undo")
   expect tab.count(css(".pin")) == 1
+}
+
+test "a half-drawn sketch in one tab gives way to the one that another hands in" {
+  (first, second) = (open_first_week(), open_first_week())
+  draw(second, [(585.0, 621.0)])
+  draw(first, [(585.0, 621.0), (725.0, 550.0)])
+  let_go(first)
+  expect second.texts(css(".score")) == ["61 / 100"]
+
+  second.click("Drop it again")
+  first.click("On to Tuesday")
+  wait(200ms)
+  expect second.is_disabled("Let go of the rope") and second.count(css(".sketch")) == 0
+  expect place_of(second, ".garment.dye-0") == (280.0, 95.0)
+}
+
+test "two tabs on different weeks each keep their own" {
+  (first, second) = (open_first_week(), open_tab("/?week=2"))
+  draw(first, [(725.0, 550.0)])
+  draw(second, [(525.0, 450.0)])
+  first.click("Let go of the rope")
+  let_go(second)
+  first.click("On to Tuesday")
+
+  for tab in [first, second] { tab.reload() }
+  expect first.texts(css(".scored")) == ["Mon 61"] and first.texts(css("[aria-current]")) == ["Tue"]
+  expect is_at(points_of(second, ".sketch")[1], 525.0, 450.0) and second.is_enabled("On to Tuesday")
+}
+
+test "a stroke is saved when it's lifted, and a tab that's only clicked doesn't erase it" {
+  (first, second) = (open_first_week(), open_first_week())
+  draw(first, [(300.0, 400.0), (585.0, 621.0), (900.0, 500.0)])
+  sketch = points_of(first, ".sketch")
+  draw(second, [(50.0, 500.0)])
+  first.reload()
+  expect drawn(first) == sketch
+
+  let_go(first)
+  first.click("On to Tuesday")
+  expect drawn(first).is_empty() and first.stored(:local, "drafts") == `{"all":[]}`
+}
+
+test "another tab can play on during practice, and neither disturbs the other" {
+  tab = open_practice(:monday)
+  pin_by_keys(tab, "shift+down")
+  other = open_tab("/?week=1")
+  pin_by_keys(other)
+  let_go(other)
+  other.click("On to Wednesday")
+  before = saved(other)
+
+  expect tab.count(css(".pin")) == 1
+  let_go(tab)
+  tab.click("Back to the week")
+  expect tab.texts(css("[aria-current]")) == ["Wed"] and saved(tab) == before
 }

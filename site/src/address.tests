@@ -1,6 +1,8 @@
-// Opening a link to a practice line.
+// Opening the page at each kind of address: a link to a line, a link to a week, or neither.
 import test_tabs { BrowserTab, css, open_tab, wait }
-import ./playing { copied_link, let_go, messages, open_on, open_weeks_end, peg_on, pin, pin_by_keys, place_of, saved }
+import ./playing {
+  copied_link, let_go, messages, open_on, open_weeks_end, peg_on, pin, pin_by_keys, place_of, saved,
+}
 
 with test_tabs
 
@@ -194,6 +196,7 @@ test "a link whose week can't be read shows the latest, and says so once" {
       "/?week=0",
       "/?week=100000",
       "/?week=01",
+      "/?week=socks",
       "/?week=1&week=3",
       "/?week=01&practise=monday&rope=11.5&washing=overcoat-9-4.5",
     )
@@ -206,9 +209,21 @@ test "a link whose week can't be read shows the latest, and says so once" {
 
 test "an address with a sound week, or with none, gets no message" {
   tab = open_tab("/?week=2")
-  (address, number) = each(("/", 2), ("/?week=99999", 99999), ("/?week=1&from=chat", 1))
+  (address, number, becomes) = each(
+    ("/", 2, "/?week=2"),
+    ("/?week=99999", 99999, "/?week=99999"),
+    ("/?week=1&from=chat", 1, "/?week=1&from=chat"),
+  )
   tab.visit(address)
-  expect shows_week(tab, number) and messages(tab) == []
+  expect shows_week(tab, number) and messages(tab) == [] and tab.address() == becomes
+}
+
+test "a first visit picks a week, and stays with it" {
+  tab = open_tab("/")
+  address = tab.address()
+  expect address.starts_with("/?week=")
+  tab.visit("/")
+  expect tab.address() == address
 }
 
 test "a new player whose link is mangled gets a new week, and is told" {
