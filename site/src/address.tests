@@ -264,3 +264,17 @@ test "a link of either kind opens the one week that it names, or else the page s
     expect messages(tab) == if parts.is_empty() { [] } else { [bad_week] }
   }
 }
+
+test "only the query's own parts are read, and nothing after a #" {
+  (address, told) = each(
+    ("/?from=chat", false),
+    ("/?week=1#week=2", false),
+    ("/?week=1#&practise=monday&rope=11.5&washing=overcoat-9-4.5", false),
+    ("/?rope=11", true),
+  )
+  open_on(1, :tuesday).close()
+  tab = open_tab(address)
+  expect shows_week(tab, 1) and tab.texts(css("h2")) == ["A light wash"]
+  expect messages(tab) == if told { [bad_week] } else { [] }
+  expect tab.address() == if address.has('#') { address } else { "/?week=1" }
+}

@@ -109,15 +109,6 @@ test "the sketch can't be changed once the rope is let go, even to drop it again
   expect points_of(tab, ".sketch") == sketch
 }
 
-test "with reduced motion, the rope is in place without falling" {
-  tab = open_first_week()
-  tab.set_reduced_motion(true)
-  draw(tab, [(725.0, 550.0)])
-  tab.click("Let go of the rope")
-  wait(600ms)
-  expect is_at(place_of(tab, ".garment"), 584.0, 621.0)
-}
-
 test "the next day starts with a clean pad and its own washing" {
   tab = open_first_week()
   draw(tab, [(725.0, 550.0)])

@@ -146,3 +146,17 @@ test "when nothing can be saved, the good week is still played, with one warning
   expect tab.texts(css(".scored")) == ["Mon 100"] and tab.is_visible("On to Wednesday")
   expect warnings(tab) == 1
 }
+
+test "damage and a link whose week can't be read each get their message, once" {
+  tab = open_saved(diary: one_bad_week, address: "/?week=1.")
+  expect tab.texts(css("[aria-current]")) == ["Tue"] and tab.address() == "/?week=1"
+  expect messages(tab) == ["That link can't be opened because its week can't be read.", warning]
+  tab.reload()
+  expect messages(tab) == []
+}
+
+test "damage to another week doesn't stop a link from opening practice" {
+  link = "/?week=1&practise=monday&rope=11.5&washing=overcoat-9-4.5"
+  tab = open_saved(diary: one_bad_week, address: link)
+  expect tab.texts(css("h2")) == ["Practising Monday's line"] and messages(tab) == [warning]
+}

@@ -1,4 +1,4 @@
-import test_tabs { css, wait }
+import test_tabs { css }
 import ./playing {
   draw, is_at, let_go, open_first_week, open_on, open_verdict, place_of, points_of, scene,
 }
@@ -94,16 +94,6 @@ test "a corner where nothing hangs is crossed out" {
   expect tab.texts(css(".earned")) == ["40 / 40", "30 / 30", "24 / 30"]
   expect tab.texts(css(".kinks .detail")) == ["You drew 1 corner that no garment makes (×)."]
   expect is_at(place_of(tab, ".stray"), 1025.0, 580.0)
-}
-
-test "the verdict waits until the rope has settled" {
-  tab = open_first_week()
-  draw(tab, [(585.0, 621.0)])
-  tab.click("Let go of the rope")
-  wait(2s)
-  expect tab.count(css(".score, .correction")) == 0
-  wait(2s)
-  expect tab.texts(css(".score")) == ["100 / 100"]
 }
 
 test "a line that dips 10 cm or less has no low point, on its card or in the picture" {

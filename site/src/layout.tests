@@ -251,3 +251,19 @@ test "a warning is in sight, and leaves the buttons clear" {
     expect not tab.bounding_box(css(".toast")).overlaps(tab.bounding_box(target))
   }
 }
+
+test "turning the phone sideways keeps the sketch and its Undo steps" {
+  tab = open_on(1, :tuesday)
+  tab.resize(390, 800)
+  pin_by_finger(tab, 4.7, 2.8)
+  first_pin = drawn(tab)
+  pin_by_finger(tab, 7.2, 1.9)
+  tab.resize(800, 390)
+  expect tab.count(css(".pin")) == 2
+  expect are_in_sight(tab, [scene(), "Let go of the rope"], 800, 390)
+
+  tab.tap("Undo")
+  expect drawn(tab) == first_pin
+  let_go(tab)
+  expect tab.texts(css(".score")) == ["85 / 100"]
+}

@@ -2,7 +2,8 @@
 import random
 import test_tabs { css }
 import ./playing {
-  drawn, frame, open_on, open_practice, pin_by_finger, pixels, place_at, saved, scene,
+  drawn, frame, let_go, open_on, open_practice, pin_by_finger, pixels, place_at, place_of, saved,
+  scene,
 }
 
 with test_tabs
@@ -103,4 +104,20 @@ test "a pinch puts back a peg that its first finger has dragged" {
   expect tab.value("Peg of the wet overcoat") == "2.5"
   tab.finger_down(scene(), 900.0, 500.0, finger: 2)
   expect tab.value("Peg of the wet overcoat") == "4.5"
+}
+
+test "a rope that the first finger's drag has coiled stays coiled, though its peg goes back" {
+  tab = open_practice(:monday)
+  tab.resize(390, 800)
+  pin_by_finger(tab, 3.6, 2.7)
+  let_go(tab)
+  expect tab.texts(css(".score")) == ["100 / 100"]
+
+  tab.finger_down(frame(), pixels(tab, 580.0), pixels(tab, 60.0))
+  tab.finger_move(frame(), pixels(tab, 480.0), pixels(tab, 60.0))
+  expect tab.value("Peg of the wet overcoat") == "3.5"
+  tab.finger_down(scene(), 900.0, 500.0, finger: 2)
+  for finger in [1, 2] { tab.finger_up(finger: finger) }
+  expect tab.value("Peg of the wet overcoat") == "4.5"
+  expect place_of(tab, ".garment") == (580.0, 95.0) and tab.count(css(".sketch, .score")) == 0
 }

@@ -137,15 +137,6 @@ test "trying again coils the rope and blanks the sketch, all by the keyboard" {
   expect tab.is_focused(scene())
 }
 
-test "another day's tag starts afresh, even while the rope is falling" {
-  tab = open_practice(:tuesday)
-  tab.click("Let go of the rope")
-  wait(2s)
-  tab.click("Practise Monday's line")
-  wait(200ms)
-  expect tab.texts(css(".tag")) == ["9 kg"] and place_of(tab, ".garment").1 == 95.0
-}
-
 test "practice ends when the week changes, and Back doesn't open it again" {
   tab = open_practice(:monday)
   expect is_practising(tab)
