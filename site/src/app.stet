@@ -4,6 +4,7 @@ import widgets/dialog
 import widgets/shortcuts
 import widgets/toasts
 import widgets/tooltips
+import ./address
 import ./board { Board }
 import ./calendar { Calendar }
 import ./copy_link { BrowserCopier, Copier }
@@ -44,7 +45,7 @@ action leave_week() {
     if not await dialog.confirm("Start a new week?", detail: detail, accept: "Start") { return }
   }
 
-  progress.start_new_week()
+  address.start_new_week()
 }
 
 view Page() {

@@ -4,7 +4,6 @@ import ./briefing { Briefing }
 import ./controls { Buttons, announcement }
 import ./findings { Findings, Score }
 import ./game
-import ./practice
 import ./rules/days { Day }
 import ./scene { Scene }
 
@@ -36,7 +35,7 @@ pub view Board() {
     <div class="notes">
       if game.verdict is some(verdict) {
         <Score verdict={verdict}>
-          <button class="small" on.click={practice.open(game.day)}>
+          <button class="small" on.click={game.practise(game.day)}>
             <Icon name={icons.pencil_ruler}/>"Practise this line"
           </button>
         </Score>

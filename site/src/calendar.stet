@@ -1,4 +1,5 @@
 // The week at a glance: seven cloths on a line, each of which shows its score once it's earned.
+import ./address
 import ./game
 import ./practice
 import ./progress
@@ -18,12 +19,12 @@ pub view PracticeCover(day: Day) {
     class.practised={practice.current?.day == day}
     aria-label={@label}
     data-tip={@label}
-    on.click={practice.open(day)}
+    on.click={game.practise(day)}
   ></button>
 }
 
 pub view Calendar() {
-  <ol class="calendar" aria-label="Week {progress.number}">
+  <ol class="calendar" aria-label="Week {address.week_number}">
     for day in Day.all {
       score = score_for(day)
       <li

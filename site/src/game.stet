@@ -1,6 +1,8 @@
 // The round that's in play, and all that the player can do in it.
+import ./address
 import ./controls { Phase }
 import ./falling
+import ./practice
 import ./progress
 import ./rules/days { Day }
 import ./rules/deal { deal }
@@ -9,7 +11,7 @@ import ./rules/pad { Input, Pad }
 import ./rules/verdict { Drop, Verdict, judge }
 
 pub live day = progress.this_week.today() else Day.sunday
-pub live round = deal(progress.number, @day)
+pub live round = deal(address.week_number, @day)
 live handed_in = progress.this_week.sketches.get(Int(@day))
 
 live saved_draft = progress.draft_for(@day)
@@ -32,7 +34,7 @@ pub live can_let_go = @phase == :sketching and not @pad.sketch.is_blank()
 
 // The round changes with the day, and also by Back or by a move in another tab.
 task lay_out_the_pad {
-  restart on progress.number, @day
+  restart on address.week_number, @day
 
   drop_rope.stop()
   @fall = none
@@ -58,8 +60,13 @@ pub fn use_pad(input: Input) {
   if draft.is_blank() { progress.forget_draft() } else { progress.keep_draft(@day, draft.curve()) }
 }
 
-// Once the picture has gone, it won't hear that a stroke has ended.
-pub fn abandon_gesture() { @pad.abandon_gesture() }
+pub fn practise(day: Day) {
+  claim never uses Storage.set
+
+  // Once the picture has gone, it won't hear that a stroke has ended.
+  @pad.abandon_gesture()
+  practice.open(progress.this_week, day)
+}
 
 pub fn let_go() {
   if not @can_let_go { return }

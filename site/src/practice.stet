@@ -1,9 +1,6 @@
 // The line that's being practised, if any. It has a pad and a fall of its own, so the week's are
 // left as they were, and each way in claims that it saves nothing.
-import router
 import ./falling
-import ./game
-import ./progress
 import ./rules/days { Day }
 import ./rules/fall { Fall }
 import ./rules/link { Link }
@@ -11,40 +8,24 @@ import ./rules/pad { Input }
 import ./rules/round { Round }
 import ./rules/session { Session }
 import ./rules/setup { Change }
+import ./rules/week { Week }
 
 pub var current: Session? = none
 pub var fall: Fall? = none
 
-// The query that the page was loaded with, until it has been acted on. It's kept here, since one
-// with no week in it is soon replaced.
-var first_query: Text? = progress.query
-
-// The week changes with "New week", and also by the browser's Back and Forward.
-task keep_to_the_week {
-  restart on progress.number
-
-  close()
-  query = @first_query.take() else return
-
-  // If its week can't be read, progress says so.
-  if link.is_to_a_line(query) and link.week_in(query) is not none { follow_link(query) }
-}
-
-fn follow_link(query: Str) {
+pub fn open(week: Week, day: Day) {
   claim never uses Storage.set
 
-  router.replace("?week={progress.number}")
-  @current = Session.follow(progress.this_week, Link.read(query)) catch why {
-    progress.refuse_link(why)
-    return
-  }
+  opened = Session.open(week, day) else return
+  stop_fall()
+  @current = opened
 }
 
-pub fn open(day: Day) {
+// It fails if the link's day hasn't been handed in.
+pub fn follow(week: Week, link: Link) {
   claim never uses Storage.set
 
-  opened = Session.open(progress.this_week, day) else return
-  game.abandon_gesture()
+  opened = Session.follow(week, link)
   stop_fall()
   @current = opened
 }

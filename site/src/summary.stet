@@ -2,6 +2,7 @@
 import browser
 import icons { Icon }
 import widgets/toasts
+import ./address
 import ./calendar { PracticeCover }
 import ./findings { Card }
 import ./picture/figures
@@ -18,7 +19,7 @@ action copy_result() {
   skip if running
 
   scores = progress.outcomes.map(outcome => "{outcome.verdict.score()}").join(" · ")
-  heading = "How the Washing Hangs, week {progress.number}: {progress.total} / 700"
+  heading = "How the Washing Hangs, week {address.week_number}: {progress.total} / 700"
   if await Clipboard.write("{heading}\n{scores}\n{window.location.href}") {
     toasts.show("Copied. The link gives a friend the same seven lines.", kind: :success)
   } else {
@@ -43,7 +44,7 @@ pub view Summary() {
     for outcome in progress.outcomes { <Postcard outcome={outcome}/> }
     <div class="onward">
       <p class="muted">"Pick a postcard to practise its line."</p>
-      <button class="primary" on.click={progress.start_new_week()}>"Start a new week"</button>
+      <button class="primary" on.click={address.start_new_week()}>"Start a new week"</button>
       <button on.click={copy_result()}><Icon name={icons.share_2}/>"Copy result and link"</button>
     </div>
   </main>

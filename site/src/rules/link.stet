@@ -1,4 +1,4 @@
-// A practice line as the query of an address, such as
+// Reads the query of an address, and writes a practice line as one, such as
 // week=1&practise=tuesday&rope=11&washing=socks-1-1.5_quilt-24-3.5
 import url { Param }
 import ./days { Day }
@@ -55,18 +55,45 @@ fn write_metres(links: Size) -> Text {
   if marks % 2 == 0 { "{marks / 2}" } else { "{marks / 2}.5" }
 }
 
-// An address that has none of the parts only asks for the page.
-pub fn is_link(query: Str) -> Bool {
-  url.parse_query(query).any(param => Part.from_name(param.name) is not none)
+// What an address asks for. Anything in its query that isn't a Part is ignored.
+pub type Request =
+  // It has none of the parts, as in ?from=chat.
+  | just_the_page
+  // It has some, but no week that can be read, as in ?week=01 or ?rope=11.
+  | bad_week
+  // It has a week and no other part, as in ?week=1.
+  | week(number: WeekNumber)
+  // It has a week and more, which isn't a line that can be practised, as in ?week=1&rope=11.
+  | bad_line(number: WeekNumber, why: Refusal)
+  | line(link: Link)
+
+pub fn Request.read(query: Str) -> Request {
+  // It names the week that `week_in` reads, and the line that `Link.read` does, or else none.
+  claim result.named_week() == week_in(query)
+  claim if Link.read(query) returns link {
+    result is :line(asked) and identical(asked, link)
+  } else {
+    result is not :line(_)
+  }
+
+  parts = url.parse_query(query).filter_map(param => Part.from_name(param.name))
+  if parts.is_empty() { return :just_the_page }
+  number = week_in(query) else return :bad_week
+  if parts.all(part => part == :week) { return :week(number) }
+  link = Link.read(query) catch why { return :bad_line(number, why) }
+  :line(link)
 }
 
-// A week alone is a link to that week, and not to a line.
-pub fn is_to_a_line(query: Str) -> Bool {
-  url.parse_query(query).any(param => Part.from_name(param.name) is some(part) and part != :week)
+pub fn Request.named_week(self) -> WeekNumber? {
+  match self {
+    :just_the_page | :bad_week => none
+    :week(number) | :bad_line(number, _) => number
+    :line(link) => link.number
+  }
 }
 
 // The one rule for a link's week, whether or not it has a line too.
-pub fn week_in(query: Str) -> WeekNumber? {
+fn week_in(query: Str) -> WeekNumber? {
   // A week is read exactly when it's given once, as the page writes it. So no other is ever opened.
   spec given = url.parse_query(query).filter(param => param.name == "week")
   claim every number: WeekNumber {

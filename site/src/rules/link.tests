@@ -19,7 +19,7 @@ expect Day.all.map(it => it.name).join(" ")
 
 test "any line reads back as it was" (number: WeekNumber, day: Day, moves: List<Move>) {
   link = Link { number, day, setup: changed(number, day, moves.map(it => it.change())) }
-  expect is_to_a_line(link.query()) and Link.read(link.query()) == link
+  expect Request.read(link.query()) == :line(link) and Link.read(link.query()) == link
 }
 
 test "the parts may be in any order, escaped, or among others" {
@@ -31,8 +31,22 @@ test "the parts may be in any order, escaped, or among others" {
   expect Link.read(query) == Link { number: 1, day: :monday, setup: changed(1, :monday, []) }
 }
 
-expect not ["", "week=1", "week=1&week=2&from=rope"].any(it => is_to_a_line(it))
-expect ["practise", "week=1&rope=11", "washing="].all(it => is_to_a_line(it))
+test "each kind of address is told from the others" {
+  requests: List<(Str, Request)> = [
+    ("", :just_the_page),
+    ("from=rope", :just_the_page),
+    ("week=1", :week(1)),
+    ("week=7&from=rope", :week(7)),
+    ("week=1&week=2&from=rope", :bad_week),
+    ("practise", :bad_week),
+    ("washing=", :bad_week),
+    ("rope=11", :bad_week),
+    ("week=1&practise", :bad_line(1, :unreadable(:practise))),
+    ("week=1&rope=11", :bad_line(1, :missing(:practise))),
+    ("week=7&washing=", :bad_line(7, :missing(:practise))),
+  ]
+  for (query, request) in requests { expect Request.read(query) == request }
+}
 
 fn refusal_of(query: Str) -> Refusal? {
   _ = Link.read(query) catch why { return why }
