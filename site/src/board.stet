@@ -16,24 +16,24 @@ pub view Board() {
         ground={game.round.ground}
         pad={game.pad}
         drop={game.drop}
-        fall={game.fall}
-        verdict={game.verdict}
+        fall={game.rope.fall}
+        verdict={game.rope.verdict}
         on.input={game.use_pad(value)}
         on.let_go={game.let_go()}
       />
     </div>
     <Buttons
-      phase={game.phase}
+      phase={game.rope.phase}
       pad={game.pad}
       can_let_go={game.can_let_go}
       onward={onward()}
       on.input={game.use_pad(value)}
       on.let_go={game.let_go()}
-      on.drop_again={game.drop_rope()}
+      on.drop_again={game.rope.play_fall()}
       on.go_on={game.go_on()}
     />
     <div class="notes">
-      if game.verdict is some(verdict) {
+      if game.rope.verdict is some(verdict) {
         <Score verdict={verdict}>
           <button class="small" on.click={game.practise(game.day)}>
             <Icon name={icons.pencil_ruler}/>"Practise this line"
@@ -44,7 +44,9 @@ pub view Board() {
         <Briefing line={game.round.line} day={game.day}/>
       }
     </div>
-    <p class="sr-only" role="status">{announcement(game.phase, game.pad, game.verdict)}</p>
+    <p class="sr-only" role="status">
+      {announcement(game.rope.phase, game.pad, game.rope.verdict)}
+    </p>
   </main>
 }
 

@@ -6,7 +6,7 @@ import ./progress
 import ./rules/days { Day }
 
 fn score_for(day: Day) -> Int? {
-  if day == game.day and game.phase == :falling { return none }
+  if day == game.day and game.rope.phase == :falling { return none }
   progress.outcomes.get(Int(day))?.verdict.score()
 }
 

@@ -1,11 +1,10 @@
 // What goes with the picture, in the week and in practice: its buttons, and its words for a screen
 // reader.
 import icons { Icon }
+import ./falling { Phase }
 import ./picture/figures
 import ./rules/pad { Input, Pad }
 import ./rules/verdict { Verdict }
-
-pub type Phase = sketching | falling | settled
 
 // `onward` is the label of the button that follows a drop.
 pub view Buttons(

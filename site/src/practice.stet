@@ -2,22 +2,20 @@
 // left as they were, and each way in claims that it saves nothing.
 import ./falling
 import ./rules/days { Day }
-import ./rules/fall { Fall }
 import ./rules/link { Link }
 import ./rules/pad { Input }
-import ./rules/round { Round }
 import ./rules/session { Session }
 import ./rules/setup { Change }
 import ./rules/week { Week }
 
 pub var current: Session? = none
-pub var fall: Fall? = none
+pub live rope = falling.rope(@current?.drop)
 
 pub fn open(week: Week, day: Day) {
   claim never uses Storage.set
 
   opened = Session.open(week, day) else return
-  stop_fall()
+  @rope.stop_fall()
   @current = opened
 }
 
@@ -26,14 +24,14 @@ pub fn follow(week: Week, link: Link) {
   claim never uses Storage.set
 
   opened = Session.follow(week, link)
-  stop_fall()
+  @rope.stop_fall()
   @current = opened
 }
 
 pub fn close() {
   claim never uses Storage.set
 
-  stop_fall()
+  @rope.stop_fall()
   @current = none
 }
 
@@ -43,7 +41,7 @@ fn change_session(change: fn(edit Session)) {
 
   edit changing = @current else return
   change(edit changing)
-  if changing.drop is none { stop_fall() }
+  if changing.drop is none { @rope.stop_fall() }
 }
 
 pub fn use_pad(input: Input) { change_session(it => it.use_pad(input)) }
@@ -55,22 +53,5 @@ pub fn let_go() {
   claim never uses Storage.set
 
   edit changing = @current else return
-  if changing.let_go() { drop_rope() }
-}
-
-pub fn drop_rope() {
-  claim never uses Storage.set
-
-  if @current?.drop is some(drop) { play_fall(drop.round) }
-}
-
-action play_fall(round: Round) {
-  skip if running
-
-  await falling.play(round, fall => @fall = fall)
-}
-
-fn stop_fall() {
-  play_fall.stop()
-  @fall = none
+  if changing.let_go() { @rope.play_fall() }
 }
