@@ -7,7 +7,7 @@ import widgets/tooltips
 import ./address
 import ./board { Board }
 import ./calendar { Calendar }
-import ./copy_link { BrowserCopier, Copier }
+import ./copier { BrowserCopier, Copier }
 import ./game
 import ./help { Help }
 import ./practice

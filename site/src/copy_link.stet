@@ -3,20 +3,8 @@ import browser
 import icons { Icon }
 import widgets/dialog
 import widgets/toasts
+import ./copier { Copier }
 import ./practice
-
-// The clipboard is behind a port, so that a test can have it refuse.
-pub port Copier {
-  write(text: Str) within forever -> copied | refused
-}
-
-pub data BrowserCopier {}
-
-pub BrowserCopier is Copier {
-  fn write(self, text: Str) -> Copier.write {
-    if await Clipboard.write(text) { :copied } else { :refused }
-  }
-}
 
 // Returns the link if the browser wouldn't copy it.
 fn try_to_copy() -> Text? {

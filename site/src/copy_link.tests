@@ -1,4 +1,5 @@
 import test_tabs { css, role }
+import ./copier { Refusing }
 import ./playing { copied_link, enter, let_go, open_on, open_practice, peg_on, pin, saved }
 
 with test_tabs
@@ -46,12 +47,6 @@ test "copying changes nothing but to say so, before or after a drop" {
   expect tab.texts(css(".score")) == if is_dropped { ["86 / 100"] } else { [] }
   expect tab.count(css(".sketch")) == 1 and tab.count(role(:dialog)) == 0
   expect saved(tab) == before and tab.address() == "/?week=1"
-}
-
-data Refusing {}
-
-Refusing is Copier {
-  fn write(self, _text: Str) -> Copier.write { :refused }
 }
 
 test "if the browser won't copy, the link is shown to copy by hand" with Copier = Refusing {} {

@@ -4,6 +4,7 @@ import icons { Icon }
 import widgets/toasts
 import ./address
 import ./calendar { PracticeCover }
+import ./copier { Copier }
 import ./findings { Card }
 import ./picture/figures
 import ./picture/pencil
@@ -20,7 +21,7 @@ action copy_result() {
 
   scores = progress.outcomes.map(outcome => "{outcome.verdict.score()}").join(" · ")
   heading = "How the Washing Hangs, week {address.week_number}: {progress.total} / 700"
-  if await Clipboard.write("{heading}\n{scores}\n{window.location.href}") {
+  if await Copier.write("{heading}\n{scores}\n{window.location.href}") is :copied {
     toasts.show("Copied. The link gives a friend the same seven lines.", kind: :success)
   } else {
     toasts.show("This browser wouldn't copy it, but this page's address gives the same week.")

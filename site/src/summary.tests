@@ -1,6 +1,7 @@
-import test_tabs { BrowserTab, css }
+import test_tabs { BrowserTab, css, role }
+import ./copier { Refusing }
 import ./playing {
-  draw, is_at, let_go, open_first_week, open_on, open_played, open_weeks_end, points_of,
+  draw, is_at, let_go, messages, open_first_week, open_on, open_played, open_weeks_end, points_of,
 }
 import ./rules/days { Day }
 import ./rules/deal { deal }
@@ -46,12 +47,21 @@ test "a whole week is added up, shared, and followed by another" {
   expect heading == "How the Washing Hangs, week 1: 661 / 700"
   expect scores == "61 · 100 · 100 · 100 · 100 · 100 · 100"
   expect link.starts_with("http") and link.ends_with("/?week=1")
+  expect messages(tab) == ["Copied. The link gives a friend the same seven lines."]
 
   tab.click("Start a new week")
   expect tab.texts(css("[aria-current]")) == ["Mon"] and tab.count(css(".scored")) == 0
   expect tab.is_disabled("Let go of the rope")
   tab.back()
   expect tab.texts(css(".total")) == ["661 / 700"]
+}
+
+test "if the browser won't copy the result, the page says so" with Copier = Refusing {} {
+  tab = open_weeks_end()
+  tab.click("Copy result and link")
+  expect messages(tab)
+    == ["This browser wouldn't copy it, but this page's address gives the same week."]
+  expect tab.count(role(:dialog)) == 0 and tab.copied() is none
 }
 
 test "a better week replaces the best total, and a worse one doesn't" {
