@@ -44,10 +44,29 @@ fn change_session(change: fn(edit Session)) {
   if changing.drop is none { @rope.stop_fall() }
 }
 
-pub fn use_pad(input: Input) { change_session(it => it.use_pad(input)) }
-pub fn change_line(change: Change) { change_session(it => it.change(change)) }
-pub fn try_again() { change_session(it => it.try_again()) }
-pub fn start_over() { change_session(it => it.start_over()) }
+pub fn use_pad(input: Input) {
+  claim never uses Storage.set
+
+  change_session(it => it.use_pad(input))
+}
+
+pub fn change_line(change: Change) {
+  claim never uses Storage.set
+
+  change_session(it => it.change(change))
+}
+
+pub fn try_again() {
+  claim never uses Storage.set
+
+  change_session(it => it.try_again())
+}
+
+pub fn start_over() {
+  claim never uses Storage.set
+
+  change_session(it => it.start_over())
+}
 
 pub fn let_go() {
   claim never uses Storage.set

@@ -1,5 +1,5 @@
-// How far the player has got in each week. This is all that's saved, apart from their best total,
-// since the rounds and the marks can be worked out again from it.
+// The diary, which is saved: how far the player has got in each week, and their best total. The
+// rounds and the marks are worked out again from it. Unfinished sketches are in drafts.stet.
 import json { Json }
 import ./curve { Curve }
 import ./days { Day }
