@@ -39,7 +39,7 @@ fn run_shortcut(event: KeyEvent) {
 action leave_week() {
   skip if running
 
-  is_under_way = progress.this_week.today() is not none and not progress.outcomes.is_empty()
+  is_under_way = progress.this_week.today() is not none and not progress.played_days.is_empty()
   if is_under_way {
     detail = "Your browser's Back button will return you to this one."
     if not await dialog.confirm("Start a new week?", detail: detail, accept: "Start") { return }

@@ -7,7 +7,7 @@ import ./rules/days { Day }
 
 fn score_for(day: Day) -> Int? {
   if day == game.day and game.rope.phase == :falling { return none }
-  progress.outcomes.get(Int(day))?.verdict.score()
+  progress.played_days.get(Int(day))?.verdict.score()
 }
 
 // Makes a button of the whole of a day's tag, or its postcard.
@@ -34,7 +34,7 @@ pub view Calendar() {
       >
         <span>"{day.label.first_bytes(3)} "</span>
         if score is some(marks) { <strong>"{marks}"</strong> }
-        if Int(day) < progress.outcomes.size { <PracticeCover day={day}/> }
+        if Int(day) < progress.played_days.size { <PracticeCover day={day}/> }
       </li>
     }
   </ol>

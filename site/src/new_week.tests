@@ -8,13 +8,13 @@ import ./rules/deal { deal }
 import ./rules/drafts { Drafts }
 import ./rules/examples { with_pins }
 import ./rules/point { Point }
-import ./rules/week { Diary, HandedIn, WeekNumber }
+import ./rules/week { Diary, SavedSketch, WeekNumber }
 
 with test_tabs
 
 type Start = header_button | summary_button | first_visit
 
-fn one_pin(number: WeekNumber) -> HandedIn {
+fn one_pin(number: WeekNumber) -> SavedSketch {
   with_pins(deal(number, :monday), [Point { x: 6.0, y: 4.0 }])
 }
 

@@ -5,26 +5,26 @@ import ./rules/deal { deal }
 import ./rules/round { Round }
 import ./rules/tally
 import ./rules/verdict { Verdict, judge }
-import ./rules/week { HandedIn }
+import ./rules/week { SavedSketch }
 import ./saves
 
-pub data Outcome { key day: Day, round: Round, sketch: HandedIn, verdict: Verdict }
+pub data PlayedDay { key day: Day, round: Round, sketch: SavedSketch, verdict: Verdict }
 
 pub live this_week = saves.diary.week(address.week_number)
 
 // There's one for each sketch that has been handed in.
-pub live outcomes = List.filled_by(@this_week.sketches.size, index => {
+pub live played_days = List.filled_by(@this_week.sketches.size, index => {
   (day, sketch) = (Day.all[index], @this_week.sketches[index])
   round = deal(address.week_number, day)
-  Outcome { day, round, sketch, verdict: judge(round, sketch) }
+  PlayedDay { day, round, sketch, verdict: judge(round, sketch) }
 })
 
-pub live total = tally.total(@outcomes.map(outcome => outcome.verdict))
+pub live total = tally.total(@played_days.map(played => played.verdict))
 pub live best_total = saves.diary.best_total
 
-pub fn draft_for(day: Day) -> HandedIn? { saves.drafts.find(address.week_number, day) }
+pub fn draft_for(day: Day) -> SavedSketch? { saves.drafts.find(address.week_number, day) }
 
-pub fn keep_draft(day: Day, sketch: HandedIn) {
+pub fn keep_draft(day: Day, sketch: SavedSketch) {
   current = address.week_number
   saves.change_drafts(it => it.keep(current, day, sketch))
 }
@@ -34,7 +34,7 @@ pub fn forget_draft() {
   saves.change_drafts(it => it.forget(current))
 }
 
-pub fn hand_in(day: Day, sketch: HandedIn) {
+pub fn hand_in(day: Day, sketch: SavedSketch) {
   current = address.week_number
   saves.change_diary(it => it.hand_in(current, day, sketch))
   forget_draft()

@@ -11,7 +11,7 @@ import ./picture/pencil
 import ./picture/scenery
 import ./picture/svg
 import ./picture/washing
-import ./progress { Outcome }
+import ./progress { PlayedDay }
 import ./rules/marks
 import ./rules/tally { Habit }
 import ./rules/verdict { Verdict }
@@ -19,7 +19,7 @@ import ./rules/verdict { Verdict }
 action copy_result() {
   skip if running
 
-  scores = progress.outcomes.map(outcome => "{outcome.verdict.score()}").join(" · ")
+  scores = progress.played_days.map(played => "{played.verdict.score()}").join(" · ")
   heading = "How the Washing Hangs, week {address.week_number}: {progress.total} / 700"
   if await Copier.write("{heading}\n{scores}\n{window.location.href}") is :copied {
     toasts.show("Copied. The link gives a friend the same seven lines.", kind: :success)
@@ -41,8 +41,8 @@ pub view Summary() {
         }
       </p>
     </div>
-    <Habits verdicts={progress.outcomes.map(outcome => outcome.verdict)}/>
-    for outcome in progress.outcomes { <Postcard outcome={outcome}/> }
+    <Habits verdicts={progress.played_days.map(played => played.verdict)}/>
+    for played in progress.played_days { <Postcard played={played}/> }
     <div class="onward">
       <p class="muted">"Pick a postcard to practise its line."</p>
       <button class="primary" on.click={address.start_new_week()}>"Start a new week"</button>
@@ -118,15 +118,15 @@ fn describe(habit: Habit, under: Str, over: Str) -> Text {
   }
 }
 
-view Postcard(outcome: Outcome) {
-  live round = outcome.round
+view Postcard(played: PlayedDay) {
+  live round = played.round
 
-  <figure class="sky-{outcome.day.name}">
+  <figure class="sky-{played.day.name}">
     <svg
       class="picture"
       viewBox="0 0 {svg.width} {svg.height}"
       role="img"
-      aria-label="{outcome.day.label}'s line and your sketch"
+      aria-label="{played.day.label}'s line and your sketch"
     >
       <scenery.Land ground={@round.ground}/>
       <scenery.Households line={@round.line}/>
@@ -134,9 +134,9 @@ view Postcard(outcome: Outcome) {
       for garment in @round.line.garments key garment.peg {
         <washing.Hanging garment={garment} at={@round.peg_of(garment)}/>
       }
-      <pencil.Stroke curve={outcome.sketch}/>
+      <pencil.Stroke curve={played.sketch}/>
     </svg>
-    <figcaption>"{outcome.day.label} "<strong>"{outcome.verdict.score()}"</strong></figcaption>
-    <PracticeCover day={outcome.day}/>
+    <figcaption>"{played.day.label} "<strong>"{played.verdict.score()}"</strong></figcaption>
+    <PracticeCover day={played.day}/>
   </figure>
 }

@@ -3,6 +3,7 @@ import random { Rng }
 import ./days { Day }
 import ./ground { Ground, Valley, picture_width }
 import ./line { Garment, Kind, Line, link_length }
+import ./low_point { has_one_clear_low_point, is_low_point_clear }
 import ./point { Point }
 import ./round { Round }
 import ./ruler
@@ -19,18 +20,6 @@ pub const most_marks = 2 * ruler.metres
 
 // At least one line in ten is good on any day, so this is never reached in practice.
 const most_attempts = 1000
-
-// The bottom is at least 80 cm below the lower end of the rope, and the joints that come within
-// 15 cm of its height are all within a metre of each other.
-pub spec fn has_one_clear_low_point(round: Round) -> Bool {
-  bottom = round.curve().low_point().y
-  min(round.joints[0].y, round.joints[round.line.links].y) - bottom >= 0.8
-    and every one in round.joints {
-      every other in round.joints {
-        if one.y <= bottom + 0.15 and other.y <= bottom + 0.15 { other.x - one.x <= 1.0 }
-      }
-    }
-}
 
 pub fn deal(week: Int, day: Day) -> Round {
   claim has_one_clear_low_point(result)
@@ -49,15 +38,9 @@ fn attempt(edit rng: Rng, day: Day) -> Round? {
   line = random_line(edit rng, day)
   ground = Ground.between(line.left, line.right, random_valley(edit rng))
   round = try Round.of(line, ground, statics.settle(line))
-  if is_fair(round) { round } else { none }
-}
 
-// It's only fair to ask for the low point if there is a real dip, with one clear bottom.
-pub fn is_fair(round: Round) -> Bool {
-  claim result == has_one_clear_low_point(round)
-
-  rope = round.curve()
-  rope.depth() >= 0.8 and rope.has_one_bottom(0.15, 1.0)
+  // Otherwise it wouldn't be fair to ask for the low point.
+  if is_low_point_clear(round) { round } else { none }
 }
 
 // Stet promises that `below` gives the same numbers in every release, and doesn't for `between`.

@@ -1,4 +1,3 @@
-import ./examples { flat_ground, level_line, offer, triangle_line }
 import ./records { fingerprint, line_record }
 
 test "each day has its own washing and peaks" (week: u32, day: Day) {
@@ -26,18 +25,6 @@ test "a round's rope falls to one bottom and rises again, and is marked from the
   }
 
   expect round.curve().low_point() == lowest
-}
-
-test "a line isn't fair if it hardly dips, or if it runs level between two garments" {
-  (first, second) = (
-    Garment { kind: :sheet, kilograms: 6, peg: 19 },
-    Garment { kind: :sheet, kilograms: 6, peg: 25 },
-  )
-  taut = Line { ..level_line(40, [first]), right: Point { x: 11.9, y: 8.0 } }
-  rounds = [triangle_line(), taut, level_line(44, [first, second])].filter_map(
-    it => offer(it, flat_ground(0.0))
-  )
-  expect rounds.map(is_fair) == [true, false, false]
 }
 
 test "a week's rounds are the same every time, and differ from another week's" {

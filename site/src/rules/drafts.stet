@@ -3,12 +3,12 @@
 import json { Json }
 import ./days { Day }
 import ./salvage
-import ./week { HandedIn, WeekNumber }
+import ./week { SavedSketch, WeekNumber }
 
 const drafts_kept = 20
 
 // `day` counts from 0 on Monday.
-data Draft { number: WeekNumber, day: Int, curve: HandedIn }
+data Draft { number: WeekNumber, day: Int, curve: SavedSketch }
 Draft is Json
 
 // A week has one at most, and the one that changed last comes last.
@@ -24,7 +24,7 @@ pub fn Drafts.read(text: Str) -> Drafts? {
   Drafts { all: salvage.items<Draft>(saved.at("all")) }
 }
 
-pub fn Drafts.find(self, number: WeekNumber, day: Day) -> HandedIn? {
+pub fn Drafts.find(self, number: WeekNumber, day: Day) -> SavedSketch? {
   @all.first_where(it => it.number == number and it.day == Int(day))?.curve
 }
 
@@ -32,7 +32,7 @@ pub fn Drafts.has(self, number: WeekNumber) -> Bool { @all.any(it => it.number =
 
 pub fn Drafts.forget(edit self, number: WeekNumber) { @all.retain(it => it.number != number) }
 
-pub fn Drafts.keep(edit self, number: WeekNumber, day: Day, curve: HandedIn) {
+pub fn Drafts.keep(edit self, number: WeekNumber, day: Day, curve: SavedSketch) {
   @forget(number)
   if @all.size >= drafts_kept { @all.remove(0) }
   @all.push(Draft { number, day: Int(day), curve })

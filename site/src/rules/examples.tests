@@ -6,7 +6,7 @@ import ./point { Point }
 import ./round { Round }
 import ./sketch { Sketch }
 import ./statics
-import ./week { HandedIn }
+import ./week { SavedSketch }
 
 pub fn flat_ground(height: F64) -> Ground { Ground { heights: List.filled(ground_spots, height) } }
 
@@ -22,7 +22,7 @@ pub fn triangle_line() -> Line {
 pub fn offer(line: Line, ground: Ground) -> Round? { Round.of(line, ground, statics.settle(line)) }
 
 // A V between two level posts, with its corner at this height.
-pub fn dip(y: F64) -> HandedIn {
+pub fn dip(y: F64) -> SavedSketch {
   Curve { points: [Point { x: 2.0, y: 7.0 }, Point { x: 7.0, y }, Point { x: 12.0, y: 7.0 }] }
 }
 

@@ -2,8 +2,8 @@
 // low point is in the wrong place, has lost marks for that already, so this allows for both.
 import ./corners { Corner }
 import ./curve { Curve }
-import ./deal { is_fair }
 import ./line { Garment }
+import ./low_point { is_low_point_clear }
 import ./point { Point }
 import ./round { Round }
 
@@ -67,7 +67,7 @@ fn wanted_kinks(round: Round) -> List<Kink> {
 // Every way for each garment either to stay where it is or to move with the low point, without
 // passing another. In the first, they all stay, and with no clear low point that's the only way.
 fn placings(round: Round, sketch: Curve) -> List<List<Place>> {
-  if not is_fair(round) {
+  if not is_low_point_clear(round) {
     return [round.line.garments.map(garment => Place { garment, x: round.peg_of(garment).x })]
   }
 

@@ -1,5 +1,5 @@
 import ./examples { triangle_line }
-import ./week { HandedIn }
+import ./week { SavedSketch }
 
 const mouse = 1
 const reach = 0.3
@@ -137,7 +137,7 @@ test "whatever two fingers do, the sketch joins the posts, and can be handed in,
     curve = pad.sketch.curve()
     expect (curve.start(), curve.end()) == (at(2.0, 8.0), at(12.0, 8.0))
     expect curve.points.all(point => 0.0 <= point.y <= 10.5)
-    expect HandedIn.of(curve) is not none
+    expect SavedSketch.of(curve) is not none
     expect Pad(triangle_line(), draft: curve).sketch == pad.sketch
   }
 

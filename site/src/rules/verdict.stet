@@ -1,7 +1,7 @@
 // Compares a sketch with the settled rope in three separate ways.
 import ./curve { Curve }
-import ./deal { has_one_clear_low_point, is_fair }
 import ./kinks { Kink }
+import ./low_point { has_one_clear_low_point, is_low_point_clear }
 import ./marks
 import ./point { Point }
 import ./round { Round }
@@ -9,10 +9,10 @@ import ./round { Round }
 // A rope that has been let go, and the sketch that it fell over, if one was drawn.
 pub data Drop { round: Round, sketch: Curve? }
 
-// One measurement, in whole centimetres, so that the figures on the page add up exactly.
-pub data Comparison { drawn: Int, real: Int }
+// The sketch's depth and the rope's, in whole centimetres, so that the page's figures add up.
+pub data Depth { drawn: Int, real: Int }
 
-pub fn Comparison.error(self) -> Int { @drawn - @real }
+pub fn Depth.error(self) -> Int { @drawn - @real }
 
 // The same for the low point, which a sketch may not have. In practice, nor may the rope.
 pub data LowPoint { drawn: Int?, real: Int? }
@@ -26,15 +26,14 @@ pub fn measure(round: Round) -> Hang {
   claim (result.low_point is not none) == has_one_clear_low_point(round)
 
   rope = round.curve()
-  Hang {
-    depth: centimetres(rope.depth()),
-    low_point: if is_fair(round) { centimetres(rope.low_point().x - rope.start().x) } else { none },
-  }
+  depth = centimetres(rope.depth())
+  if not is_low_point_clear(round) { return Hang { depth, low_point: none } }
+  Hang { depth, low_point: centimetres(rope.low_point().x - rope.start().x) }
 }
 
 // `depth` is measured down from the lower post, and `low_point` across from the left one.
 pub type Verdict {
-  pub readonly depth: Comparison,
+  pub readonly depth: Depth,
   pub readonly low_point: LowPoint,
   pub readonly kinks: List<Kink>,
   pub readonly strays: List<Point>,
@@ -47,7 +46,7 @@ pub fn judge(round: Round, sketch: Curve) -> Verdict {
 
   real = measure(round)
   reading = kinks.read(round, sketch)
-  depth = Comparison { drawn: centimetres(sketch.depth()), real: real.depth }
+  depth = Depth { drawn: centimetres(sketch.depth()), real: real.depth }
   across = centimetres(sketch.low_point().x - round.line.left.x)
   has_low_point = depth.drawn > marks.level_depth
   Verdict {

@@ -17,7 +17,7 @@ fn Verdict.parts(self) -> (Int, Int, Int) { (@depth_marks(), @low_point_marks(),
 
 test "a sketch that is only too shallow loses only the marks for depth" {
   verdict = judge_corners(triangle_line(), [(5.6, 4.0)])
-  expect verdict.depth == Comparison { drawn: 400, real: 480 }
+  expect verdict.depth == Depth { drawn: 400, real: 480 }
   expect verdict.parts() == (20, 30, 30) and verdict.score() == 80
 }
 

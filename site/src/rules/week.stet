@@ -12,8 +12,9 @@ const weeks_kept = 20
 
 pub type WeekNumber = Int where 1 <= it <= last_week
 
-// What's saved may have been edited by hand, and only a curve like this can be judged.
-pub type HandedIn = Curve where could_be_drawn(it)
+// A sketch as it's saved, whether it's unfinished or handed in. What's saved may have been edited
+// by hand, and only a curve like this can be judged.
+pub type SavedSketch = Curve where could_be_drawn(it)
 
 fn could_be_drawn(curve: Curve) -> Bool {
   for i, point in curve.points {
@@ -27,7 +28,7 @@ fn could_be_drawn(curve: Curve) -> Bool {
 // A day isn't done until the player has seen its verdict and gone on.
 pub type Week {
   pub readonly number: WeekNumber,
-  pub readonly sketches: List<HandedIn> = [],
+  pub readonly sketches: List<SavedSketch> = [],
   pub readonly days_done: Size = 0,
 }
   claim @days_done <= @sketches.size <= min(@days_done + 1, days_in_week)
@@ -44,14 +45,14 @@ pub fn Week.new(number: WeekNumber) -> Week {
 pub fn Week.today(self) -> Day? { Day.all.get(@days_done) }
 
 // The caller names the day, as another tab may have moved on since.
-pub fn Week.hand_in(edit self, day: Day, sketch: HandedIn) {
+pub fn Week.hand_in(edit self, day: Day, sketch: SavedSketch) {
   claim has_handed_in(old self, self, day, sketch)
 
   if Int(day) == @days_done and @sketches.size == @days_done { @sketches.push(sketch) }
 }
 
 // Each day takes one sketch, which then stands.
-spec fn has_handed_in(was: Week, now: Week, day: Day, sketch: HandedIn) -> Bool {
+spec fn has_handed_in(was: Week, now: Week, day: Day, sketch: SavedSketch) -> Bool {
   is_due = Int(day) == was.days_done and was.sketches.size == was.days_done
   identical(now.sketches, if is_due { was.sketches + [sketch] } else { was.sketches })
     and now.days_done == was.days_done
@@ -131,7 +132,7 @@ pub fn Diary.open(edit self, number: WeekNumber) {
 }
 
 // A move opens its week first, since another tab may have opened a different one.
-pub fn Diary.hand_in(edit self, number: WeekNumber, day: Day, sketch: HandedIn) {
+pub fn Diary.hand_in(edit self, number: WeekNumber, day: Day, sketch: SavedSketch) {
   claim has_handed_in(old @week(number), @week(number), day, sketch)
   claim @best_total == old @best_total
 
