@@ -38,7 +38,7 @@ test "a stroke follows the pointer, and ends when it's let go outside the pictur
   expect is_at(points[40], 625.0, 750.0) and is_at(points[60], 825.0, 650.0)
 }
 
-test "a touch that's interrupted leaves no mark, and the next one works" {
+test "a touch that's interrupted draws nothing, and the next one works" {
   tab = open_first_week()
   tab.finger_down(scene(), 300.0, 400.0)
   tab.finger_move(scene(), 600.0, 600.0)

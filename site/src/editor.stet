@@ -1,11 +1,9 @@
 // The controls that change a line in practice.
 import icons { Icon }
 import ./picture/figures
-import ./rules/deal { most_marks }
 import ./rules/line { Garment, Kind }
-import ./rules/setup {
-  Change, Limits, Setup, mark_of, metres_per_mark, most_garments, weight_limits,
-}
+import ./rules/notches { metres_per_notch, most_notches, notch_of }
+import ./rules/setup { Change, Limits, Setup, most_garments, weight_limits }
 
 pub view Editor(setup: Setup, on.change: Change, on.start_over) {
   <section class="editor" aria-label="Change the line" tabindex="-1">
@@ -16,7 +14,7 @@ pub view Editor(setup: Setup, on.change: Change, on.start_over) {
         less="Shorten the rope"
         more="Lengthen the rope"
         unit={:metres}
-        steps={setup.marks()}
+        steps={setup.notches()}
         limits={setup.rope_limits()}
         on.change={on.change(:rope(value))}
       />
@@ -54,7 +52,7 @@ view GarmentRow(setup: Setup, index: Size, garment: Garment, on.change: Change) 
       less="Move {@name} left"
       more="Move {@name} right"
       unit={:metres}
-      steps={mark_of(garment)}
+      steps={notch_of(garment)}
       limits={setup.peg_limits(index)}
       on.change={on.change(:peg(index, value))}
     />
@@ -74,8 +72,8 @@ view NewGarment(setup: Setup, on.change: Change) {
   var kind = Kind.socks
   var chosen = 0
 
-  live free = List.filled_by(most_marks, mark => mark).filter(mark => setup.can_add_at(mark))
-  live place = @free.min_by(mark => (mark - @chosen).abs())
+  live free = List.filled_by(most_notches, notch => notch).filter(notch => setup.can_add_at(notch))
+  live place = @free.min_by(notch => (notch - @chosen).abs())
 
   <div class="part">
     <h3>"More washing"</h3>
@@ -86,8 +84,8 @@ view NewGarment(setup: Setup, on.change: Change) {
         }
       </select>
       <select aria-label="Where to peg it" value={place} on.change={@chosen = value}>
-        for mark in @free {
-          <option value={mark}>"at {figures.metres(F64(mark) * metres_per_mark)}"</option>
+        for notch in @free {
+          <option value={notch}>"at {figures.metres(F64(notch) * metres_per_notch)}"</option>
         }
       </select>
       <button class="whole" on.click={on.change(:add(@kind, place))}>"Peg it on"</button>
@@ -100,7 +98,7 @@ view NewGarment(setup: Setup, on.change: Change) {
 }
 
 table Unit  | symbol: Str | step: F64 {
-  metres    | "m"         | metres_per_mark
+  metres    | "m"         | metres_per_notch
   kilograms | "kg"        | 1.0
 }
 

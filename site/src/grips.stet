@@ -3,14 +3,15 @@
 import ./presses
 import ./rules/ground { picture_height, picture_width }
 import ./rules/line { Garment, Line }
+import ./rules/notches { metres_per_notch, notch_of }
 import ./rules/ruler
-import ./rules/setup { Change, mark_of, metres_per_mark }
+import ./rules/setup { Change }
 
 // In metres. Pegs are 1.5 m apart, so no two grips overlap.
 const grip_width = 1.4
 
-// `grabbed_at` is in the window's pixels, and `mark` is where the peg was then.
-data Hold { pointer: Int, grabbed_at: F64, mark: Int }
+// `grabbed_at` is in the window's pixels, and `notch` is where the peg was then.
+data Hold { pointer: Int, grabbed_at: F64, notch: Int }
 
 pub view Grips(line: Line, is_coiled: Bool, on.change: Change) {
   for index, garment in line.garments key index {
@@ -22,19 +23,19 @@ pub view Grips(line: Line, is_coiled: Bool, on.change: Change) {
 view Grip(garment: Garment, is_coiled: Bool, on.move: Int) {
   var hold: Hold? = none
 
-  live peg = ruler.mark(garment.metres())
+  live peg = ruler.place_at(garment.metres())
   live height = picture_height - @peg.y + if is_coiled { garment.kind.height + 0.2 } else { 0.3 }
 
   fn grab(event: PointerEvent) {
     if event.button != 0 { return }
-    @hold = Hold { pointer: event.id, grabbed_at: event.client_x, mark: mark_of(garment) }
+    @hold = Hold { pointer: event.id, grabbed_at: event.client_x, notch: notch_of(garment) }
   }
 
   fn drag(event: PointerEvent) {
     held = @hold else return
     if held.pointer != event.id { return }
     metres = (event.client_x - held.grabbed_at) * grip_width / event.width
-    on.move(held.mark + (metres / metres_per_mark).round().to_int_clamped(-100, 100))
+    on.move(held.notch + (metres / metres_per_notch).round().to_int_clamped(-100, 100))
   }
 
   task call_off_at_a_pinch {
@@ -43,7 +44,7 @@ view Grip(garment: Garment, is_coiled: Bool, on.move: Int) {
     held = @hold else return
     if presses.pinching_finger != held.pointer { return }
     @hold = none
-    on.move(held.mark)
+    on.move(held.notch)
   }
 
   <div

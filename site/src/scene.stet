@@ -45,7 +45,7 @@ pub view Scene(
   live rope = fall?.rope() else drop?.round.joints else ruler.coil(line.length(), 0.0)
 
   fn peg_of(garment: Garment) -> Point {
-    fall?.peg_of(garment) else drop?.round.peg_of(garment) else ruler.mark(garment.metres())
+    fall?.peg_of(garment) else drop?.round.peg_of(garment) else ruler.place_at(garment.metres())
   }
 
   fn press(event: PointerEvent) {

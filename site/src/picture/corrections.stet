@@ -1,4 +1,4 @@
-// The mistakes, marked on the picture. Depth is gauged at the side and the low point along the
+// The mistakes, shown on the picture. Depth is gauged at the side and the low point along the
 // bottom, like the two axes of a graph, so that neither can be taken for the other.
 import ../rules/curve { Curve }
 import ../rules/ground { picture_width }

@@ -26,7 +26,7 @@ pub view Cursor(at: Point) {
   <path class="cursor" transform={svg.move_to(at)} d="M-34 0h20M14 0h20M0-34v20M0 14v20"/>
 }
 
-// Shown until the first mark is made.
+// Shown until something is drawn.
 pub view Invitation(line: Line) {
   for i, post in [line.left, line.right] key i {
     <g transform={svg.move_to(post)}><circle class="beckon" r="24"/></g>

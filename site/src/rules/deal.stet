@@ -2,21 +2,12 @@
 import random { Rng }
 import ./days { Day }
 import ./ground { Ground, Valley, picture_width }
-import ./line { Garment, Kind, Line, link_length }
+import ./line { Garment, Kind, Line }
 import ./low_point { has_one_clear_low_point, is_low_point_clear }
+import ./notches { links_per_notch, metres_per_notch, most_notches, notches_apart }
 import ./point { Point }
 import ./round { Round }
-import ./ruler
 import ./statics
-
-// Pegs and lengths are in half metres, which are easy to read from the ruler.
-pub const links_per_mark = 2
-
-// Garments are this many marks from the posts and from each other, so that they don't overlap.
-pub const marks_apart = 3
-
-// The rope has to fit along the ruler.
-pub const most_marks = 2 * ruler.metres
 
 // At least one line in ten is good on any day, so this is never reached in practice.
 const most_attempts = 1000
@@ -48,10 +39,10 @@ fn between(edit rng: Rng, low: Int, high: Int) -> Int { low + rng.below(high - l
 
 fn random_line(edit rng: Rng, day: Day) -> Line {
   (left, right) = random_posts(edit rng, day.is_uneven)
-  taut_marks = (left.distance_to(right) / (links_per_mark * link_length)).ceil().to_int_clamped()
-  marks = min(taut_marks + between(edit rng, 1, 5), most_marks)
-  garments = random_garments(edit rng, days.basket(day), marks)
-  Line { left, right, links: marks * links_per_mark, garments }
+  taut_notches = (left.distance_to(right) / metres_per_notch).ceil().to_int_clamped()
+  notches = min(taut_notches + between(edit rng, 1, 5), most_notches)
+  garments = random_garments(edit rng, days.basket(day), notches)
+  Line { left, right, links: notches * links_per_notch, garments }
 }
 
 fn random_posts(edit rng: Rng, is_uneven: Bool) -> (Point, Point) {
@@ -62,17 +53,18 @@ fn random_posts(edit rng: Rng, is_uneven: Bool) -> (Point, Point) {
   (Point { x: margin, y: heights[0] }, Point { x: margin + span, y: heights[1] })
 }
 
-// Spaces the garments as closely as they may go, and then shares out the marks that are left over.
-fn random_garments(edit rng: Rng, take kinds: List<Kind>, marks: Int) -> List<Garment> {
+// Spaces the garments as closely as they may go, and then shares out the notches that are left
+// over.
+fn random_garments(edit rng: Rng, take kinds: List<Kind>, notches: Int) -> List<Garment> {
   rng.shuffle(edit kinds)
-  spare_marks = marks - (kinds.size + 1) * marks_apart
+  spare_notches = notches - (kinds.size + 1) * notches_apart
   var shifts = List<Int>()
-  for _ in kinds { shifts.push(between(edit rng, 0, spare_marks)) }
+  for _ in kinds { shifts.push(between(edit rng, 0, spare_notches)) }
   shifts.sort()
 
   var garments = List<Garment>()
   for i, kind in kinds {
-    peg = ((i + 1) * marks_apart + shifts[i]) * links_per_mark
+    peg = ((i + 1) * notches_apart + shifts[i]) * links_per_notch
     garments.push(Garment { kind, kilograms: between(edit rng, kind.lightest, kind.heaviest), peg })
   }
 

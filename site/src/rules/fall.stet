@@ -32,7 +32,7 @@ pub fn Fall.new(round: Round) -> Fall {
   beads = List.filled_by(line.links + 1, joint => {
     is_end = joint == 0 or joint == line.links
     lightness = if is_end { 0.0 } else { 1.0 / line.load_at(joint) }
-    Bead { at: ruler.mark(F64(joint) * link_length), lightness }
+    Bead { at: ruler.place_at(F64(joint) * link_length), lightness }
   })
 
   Fall { round, beads }
@@ -83,7 +83,7 @@ fn Fall.carry_ends(edit self) {
   line = @round.line
   progress = ease(@simulated / tied_at)
   @beads[0].at = ruler.zero.toward(line.left, progress)
-  @beads[line.links].at = ruler.mark(line.length()).toward(line.right, progress)
+  @beads[line.links].at = ruler.place_at(line.length()).toward(line.right, progress)
 }
 
 // The lighter bead gives way more.

@@ -2,8 +2,9 @@
 // week=1&practise=tuesday&rope=11&washing=socks-1-1.5_quilt-24-3.5
 import url { Param }
 import ./days { Day }
-import ./deal { deal, links_per_mark }
+import ./deal { deal }
 import ./line { Garment, Kilograms, Kind, Line, Links }
+import ./notches { links_per_notch }
 import ./setup { Setup }
 import ./week { WeekNumber }
 
@@ -49,10 +50,10 @@ fn write_garment(garment: Garment) -> Text {
   "{garment.kind.name}-{garment.kilograms}-{write_metres(garment.peg)}"
 }
 
-// Two marks make a metre.
+// Two notches make a metre.
 fn write_metres(links: Size) -> Text {
-  marks = links / links_per_mark
-  if marks % 2 == 0 { "{marks / 2}" } else { "{marks / 2}.5" }
+  notches = links / links_per_notch
+  if notches % 2 == 0 { "{notches / 2}" } else { "{notches / 2}.5" }
 }
 
 // What an address asks for. Anything in its query that isn't a Part is ignored.
@@ -160,8 +161,8 @@ fn read_metres(text: Str) -> Size? {
 
   (whole, fraction) = text.cut('.')
   if fraction is some(digits) and digits != "5" { return none }
-  marks = 2 * Int(try read_whole(whole)) + if fraction is none { 0 } else { 1 }
-  marks * links_per_mark
+  notches = 2 * Int(try read_whole(whole)) + if fraction is none { 0 } else { 1 }
+  notches * links_per_notch
 }
 
 // It takes no sign, and no zero in front.

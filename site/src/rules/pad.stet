@@ -5,7 +5,7 @@ import ./line { Line }
 import ./point { Point }
 import ./sketch { Sketch }
 
-// `trail` is the sketch with all of the stroke but its tip, which only leaves a mark if it's lifted
+// `trail` is the sketch with all of the stroke but its tip, which only leaves a dot if it's lifted
 // there. The stroke isn't shown while it may still be a tap.
 data Stroke { start: Point, tip: Point, trail: Sketch, is_tap: Bool = true }
 
@@ -15,7 +15,7 @@ type Motion = drawing(stroke: Stroke) | carrying_pin(pin: Point, grabbed_at: Poi
 data Gesture { pointer: Int, reach: F64, before: Sketch, motion: Motion }
 
 fn Stroke.new(take trail: Sketch, start: Point) -> Stroke {
-  trail.mark(start)
+  trail.add_dot(start)
   Stroke { start, tip: start, trail }
 }
 
@@ -32,7 +32,7 @@ pub type Pad {
 pub fn Pad.new(line: Line, draft: Curve? = none) -> Pad {
   var sketch = Sketch(line)
   if draft is some(curve) {
-    for point in curve.points { sketch.mark(point) }
+    for point in curve.points { sketch.add_dot(point) }
   }
 
   Pad { sketch, blank: Sketch(line) }
@@ -101,7 +101,7 @@ pub fn Pad.move(edit self, pointer: Int, to: Point) {
       if stroke.is_tap and stroke.start.distance_to(to) < gesture.reach / 2.0 { return }
       stroke.is_tap = false
       @sketch = stroke.trail
-      @sketch.mark(to)
+      @sketch.add_dot(to)
     }
     // Starting afresh each time brings back whatever the pin has passed over.
     :carrying_pin(pin, grabbed_at) => {

@@ -41,7 +41,7 @@ test "a slow stroke is drawn where the pointer went" {
 type Stride = Int where 1 <= it <= 30
 
 // Each move goes across by a number of centimetres, and up or down by any amount.
-test "at any speed and in either direction, a stroke leaves its marks on the pointer's path" (
+test "at any speed and in either direction, a stroke leaves its dots on the pointer's path" (
   moves: List<(Stride, i8)>,
   is_backward: Bool,
 ) {

@@ -11,11 +11,11 @@ const gap_between_turns = 0.11
 const step = 0.05
 
 // The place on the ruler's lower edge that is this many metres from its zero.
-pub fn mark(distance: F64) -> Point { zero + Point { x: distance } }
+pub fn place_at(distance: F64) -> Point { zero + Point { x: distance } }
 
 // A rope that has been unrolled this far along the ruler, with the rest of it still in a spiral.
 pub fn coil(length: F64, unrolled: F64) -> List<Point> {
-  var points: List<Point> = [zero, mark(unrolled)]
+  var points: List<Point> = [zero, place_at(unrolled)]
   var remaining = length - unrolled, heading = 0.0
   while remaining > 0.0 {
     stride = min(step, remaining)

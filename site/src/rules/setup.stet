@@ -1,12 +1,11 @@
-// A line that the player may change, within limits. Lengths and places are in the ruler's marks,
-// which are half metres.
-import ./deal { links_per_mark, marks_apart, most_marks }
+// A line that the player may change, within limits. Lengths and places are in notches, which are
+// half metres.
 import ./ground { Ground }
 import ./line { Garment, Kind, Line, link_length }
+import ./notches { links_per_notch, most_notches, notch_of, notches_apart }
 import ./round { Round, garment_at_fault }
 import ./statics
 
-pub const metres_per_mark = F64(links_per_mark) * link_length
 pub const most_garments = 5
 pub const weight_limits = Limits { least: 1, most: 40 }
 
@@ -32,60 +31,59 @@ pub fn Setup.of(line: Line) -> Setup? {
   claim (result is not none) == is_within_limits(line)
   claim if result is some(setup) { identical(setup.line, line) }
 
-  (marks, garments) = (line.links / links_per_mark, line.garments)
-  if line.links % links_per_mark != 0 or marks > most_marks { return none }
-  if not (is_slack(line, marks) and 1 <= garments.size <= most_garments) { return none }
+  (notches, garments) = (line.links / links_per_notch, line.garments)
+  if line.links % links_per_notch != 0 or notches > most_notches { return none }
+  if not (is_slack(line, notches) and 1 <= garments.size <= most_garments) { return none }
   for i, garment in garments {
-    if garment.kilograms > weight_limits.most or garment.peg % links_per_mark != 0 { return none }
-    if not has_room(garments[..i], marks, mark_of(garment)) { return none }
+    if garment.kilograms > weight_limits.most or garment.peg % links_per_notch != 0 { return none }
+    if not has_room(garments[..i], notches, notch_of(garment)) { return none }
     if i > 0 and garments[i - 1].peg > garment.peg { return none }
   }
 
   Setup { line }
 }
 
-pub fn mark_of(garment: Garment) -> Int { garment.peg / links_per_mark }
-pub fn Setup.marks(self) -> Int { @line.links / links_per_mark }
+pub fn Setup.notches(self) -> Int { @line.links / links_per_notch }
 
-fn is_slack(line: Line, marks: Int) -> Bool {
-  F64(marks * links_per_mark) * link_length > line.left.distance_to(line.right)
+fn is_slack(line: Line, notches: Int) -> Bool {
+  F64(notches * links_per_notch) * link_length > line.left.distance_to(line.right)
 }
 
-// Whether a peg at this mark would be far enough from the rope's ends and from the garments.
-fn has_room(garments: [Garment], rope_marks: Int, mark: Int) -> Bool {
-  marks_apart <= mark <= rope_marks - marks_apart
-    and garments.all(other => (mark_of(other) - mark).abs() >= marks_apart)
+// Whether a peg at this notch would be far enough from the rope's ends and from the garments.
+fn has_room(garments: [Garment], rope_notches: Int, notch: Int) -> Bool {
+  notches_apart <= notch <= rope_notches - notches_apart
+    and garments.all(other => (notch_of(other) - notch).abs() >= notches_apart)
 }
 
 pub fn Setup.rope_limits(self) -> Limits {
-  last_peg = mark_of(@line.garments[@line.garments.size - 1])
-  var least = @marks()
-  while least > last_peg + marks_apart and is_slack(@line, least - 1) { least -= 1 }
+  last_peg = notch_of(@line.garments[@line.garments.size - 1])
+  var least = @notches()
+  while least > last_peg + notches_apart and is_slack(@line, least - 1) { least -= 1 }
 
-  Limits { least, most: most_marks }
+  Limits { least, most: most_notches }
 }
 
 pub fn Setup.peg_limits(self, index: Size) -> Limits {
   require index < @line.garments.size
 
-  before = if index == 0 { 0 } else { mark_of(@line.garments[index - 1]) }
-  after = @line.garments.get(index + 1).map(mark_of) else @marks()
-  Limits { least: before + marks_apart, most: after - marks_apart }
+  before = if index == 0 { 0 } else { notch_of(@line.garments[index - 1]) }
+  after = @line.garments.get(index + 1).map(notch_of) else @notches()
+  Limits { least: before + notches_apart, most: after - notches_apart }
 }
 
 pub fn Setup.can_take_off(self) -> Bool { @line.garments.size > 1 }
 
-pub fn Setup.can_add_at(self, mark: Int) -> Bool {
-  @line.garments.size < most_garments and has_room(@line.garments, @marks(), mark)
+pub fn Setup.can_add_at(self, notch: Int) -> Bool {
+  @line.garments.size < most_garments and has_room(@line.garments, @notches(), notch)
 }
 
 // `index` counts the garments from the left.
 pub type Change =
-  | rope(marks: Int)
+  | rope(notches: Int)
   | weight(index: Size, kilograms: Int)
-  | peg(index: Size, mark: Int)
+  | peg(index: Size, notch: Int)
   | take_off(index: Size)
-  | add(kind: Kind, mark: Int)
+  | add(kind: Kind, notch: Int)
 
 // Goes as far as the limits allow, and moves nothing else to make room.
 pub fn Setup.apply(edit self, change: Change) {
@@ -94,11 +92,11 @@ pub fn Setup.apply(edit self, change: Change) {
 
   count = @line.garments.size
   match change {
-    :rope(marks) => @set_rope(marks)
+    :rope(notches) => @set_rope(notches)
     :weight(index, kilograms) => if index < count { @set_weight(index, kilograms) }
-    :peg(index, mark) => if index < count { @move_peg(index, mark) }
+    :peg(index, notch) => if index < count { @move_peg(index, notch) }
     :take_off(index) => if index < count { @take_off(index) }
-    :add(kind, mark) => @add(kind, mark)
+    :add(kind, notch) => @add(kind, notch)
   }
 }
 
@@ -120,8 +118,8 @@ spec fn changes_nothing_else(was: Line, now: Line, change: Change) -> Bool {
 
 fn Limits.nearest_to(self, wanted: Int) -> Int { wanted.clamp(@least, @most) }
 
-fn Setup.set_rope(edit self, marks: Int) {
-  @line.links = @rope_limits().nearest_to(marks) * links_per_mark
+fn Setup.set_rope(edit self, notches: Int) {
+  @line.links = @rope_limits().nearest_to(notches) * links_per_notch
 }
 
 fn Setup.set_weight(edit self, index: Size, kilograms: Int) {
@@ -130,10 +128,10 @@ fn Setup.set_weight(edit self, index: Size, kilograms: Int) {
   @line.garments[index].kilograms = weight_limits.nearest_to(kilograms)
 }
 
-fn Setup.move_peg(edit self, index: Size, mark: Int) {
+fn Setup.move_peg(edit self, index: Size, notch: Int) {
   require index < @line.garments.size
 
-  @line.garments[index].peg = @peg_limits(index).nearest_to(mark) * links_per_mark
+  @line.garments[index].peg = @peg_limits(index).nearest_to(notch) * links_per_notch
 }
 
 fn Setup.take_off(edit self, index: Size) {
@@ -142,10 +140,10 @@ fn Setup.take_off(edit self, index: Size) {
   if @can_take_off() { @line.garments.remove(index) }
 }
 
-fn Setup.add(edit self, kind: Kind, mark: Int) {
-  if not @can_add_at(mark) { return }
-  index = @line.garments.find_where(other => mark_of(other) > mark) else @line.garments.size
-  garment = Garment { kind, kilograms: kind.lightest, peg: mark * links_per_mark }
+fn Setup.add(edit self, kind: Kind, notch: Int) {
+  if not @can_add_at(notch) { return }
+  index = @line.garments.find_where(other => notch_of(other) > notch) else @line.garments.size
+  garment = Garment { kind, kilograms: kind.lightest, peg: notch * links_per_notch }
   @line.garments.insert(index, garment)
 }
 

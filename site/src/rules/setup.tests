@@ -86,19 +86,19 @@ fn is_allowed(line: Line) -> Bool {
 // The line after the least part of a change, whether or not that's allowed.
 fn one_step_on(take line: Line, change: Change) -> Line? {
   match change {
-    :rope(marks) => line.links += (2 * marks - line.links).clamp(-2, 2)
+    :rope(notches) => line.links += (2 * notches - line.links).clamp(-2, 2)
     :weight(index, kilograms) => {
       edit garment = line.garments.get(index) else return none
       garment.kilograms =
         try Kilograms.of(garment.kilograms + (kilograms - garment.kilograms).clamp(-1, 1))
     }
-    :peg(index, mark) => {
+    :peg(index, notch) => {
       edit garment = line.garments.get(index) else return none
-      garment.peg += (2 * mark - garment.peg).clamp(-2, 2)
+      garment.peg += (2 * notch - garment.peg).clamp(-2, 2)
     }
     :take_off(index) => if index < line.garments.size { line.garments.remove(index) }
-    :add(kind, mark) => {
-      line.garments.push(Garment { kind, kilograms: kind.lightest, peg: try Size.of(2 * mark) })
+    :add(kind, notch) => {
+      line.garments.push(Garment { kind, kilograms: kind.lightest, peg: try Size.of(2 * notch) })
       line.garments.sort_by(it => it.peg)
     }
   }
@@ -168,9 +168,9 @@ test "a line is only refused for the ground, and the leftmost garment at fault i
 }
 
 test "the lightest and heaviest loads are judged rightly, on every length of rope" {
-  (day, marks, kilograms) = (each(Day.all), each(18..=24), each(1, 40))
+  (day, notches, kilograms) = (each(Day.all), each(18..=24), each(1, 40))
   weights = List.filled_by(5, index => Change.weight(index, kilograms))
-  expect is_judged_rightly(changed(1, day, weights + [:rope(marks)]))
+  expect is_judged_rightly(changed(1, day, weights + [:rope(notches)]))
 }
 
 // The posts are 8.5 m apart. The trousers just clear the cliff, but the rope above them doesn't.

@@ -1,4 +1,4 @@
-// The player's drawing. It has at most one height for each column between the posts, so it can't
+// The player's drawing. It has at most one dot for each column between the posts, so it can't
 // loop or double back, and drawing over a part replaces it. Gaps are bridged by straight lines.
 import ./curve { Curve }
 import ./ground { picture_height }
@@ -24,7 +24,7 @@ pub fn Sketch.new(line: Line) -> Sketch {
 pub fn Sketch.curve(self) -> Curve {
   var points = List<Point>()
   for column in 0..@heights.size {
-    if @mark_at(column) is some(point) { points.push(point) }
+    if @dot_at(column) is some(point) { points.push(point) }
   }
 
   Curve { points }
@@ -34,18 +34,18 @@ pub fn Sketch.is_blank(self) -> Bool { @curve().points.size == 2 }
 
 pub fn Sketch.spans(self, x: F64) -> Bool { 0 < @column_of(x) < @last_column() }
 
-// The marks that stand alone, which the player can pick up and move.
+// The dots that stand alone, which the player can pick up and move.
 pub fn Sketch.pins(self) -> List<Point> {
   var pins = List<Point>()
   for column in 1..@last_column() {
     is_alone = @heights[column - 1] is none and @heights[column + 1] is none
-    if is_alone and @mark_at(column) is some(point) { pins.push(point) }
+    if is_alone and @dot_at(column) is some(point) { pins.push(point) }
   }
 
   pins
 }
 
-// Draws one straight piece of a stroke, in either direction. It only marks the columns that it
+// Draws one straight piece of a stroke, in either direction. It only dots the columns that it
 // crosses, so a stroke comes out the same however it's cut into pieces.
 pub fn Sketch.draw(edit self, from: Point, to: Point) {
   (left, right) = (min(from.x, to.x), max(from.x, to.x))
@@ -57,8 +57,8 @@ pub fn Sketch.draw(edit self, from: Point, to: Point) {
   }
 }
 
-// Marks the nearest column, unless that's a post's.
-pub fn Sketch.mark(edit self, point: Point) {
+// Dots the nearest column, unless that's a post's.
+pub fn Sketch.add_dot(edit self, point: Point) {
   if @spans(point.x) { @set_height(@column_of(point.x), point.y) }
 }
 
@@ -82,7 +82,7 @@ fn Sketch.set_height(edit self, column: Int, y: F64) {
   @heights[column] = y.clamp(0.0, picture_height).round_to(3)
 }
 
-fn Sketch.mark_at(self, column: Int) -> Point? {
+fn Sketch.dot_at(self, column: Int) -> Point? {
   Point { x: @x_of(column), y: try @heights[column] }
 }
 

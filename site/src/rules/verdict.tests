@@ -328,7 +328,7 @@ test "pinning the pegs of a changed line earns all the marks for kinks" (
 // The posts are 8.73 m apart, which leaves the least slack of any line.
 test "so it does when five garments share the slightest bend that there is" {
   crowded: List<Change> = [:take_off(1), :peg(0, 3), :rope(18)]
-  socks = [6, 9, 12, 15].map(mark => Change.add(:socks, mark))
+  socks = [6, 9, 12, 15].map(notch => Change.add(:socks, notch))
   kilograms = each(1, 40)
   weights = List.filled_by(5, index => Change.weight(index, kilograms))
   :clear(round) =
