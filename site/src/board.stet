@@ -3,6 +3,7 @@ import icons { Icon }
 import ./briefing { Briefing }
 import ./controls { Buttons, announcement }
 import ./findings { Findings, Score }
+import ./frame { Frame }
 import ./game
 import ./rules/days { Day }
 import ./scene { Scene }
@@ -10,7 +11,7 @@ import ./scene { Scene }
 pub view Board() {
   <main class="board sky-{game.day.name}">
     <hgroup><p>{game.day.label}</p><h2 id="day-title" tabindex="-1">{game.day.title}</h2></hgroup>
-    <div class="frame">
+    <Frame>
       <Scene
         line={game.round.line}
         ground={game.round.ground}
@@ -21,7 +22,7 @@ pub view Board() {
         on.input={game.use_pad(value)}
         on.let_go={game.let_go()}
       />
-    </div>
+    </Frame>
     <Buttons
       phase={game.rope.phase}
       pad={game.pad}

@@ -1,11 +1,5 @@
-.calendar {
-  position: relative;
-  display: flex;
-  gap: 0.4rem;
-  margin: 0.9rem 0 0;
-  padding: 0.3rem 0.9rem 0.7rem;
-  list-style: none;
-}
+/* site/layout.css spaces it. */
+.calendar { position: relative; display: flex; list-style: none }
 
 /* The line is the bottom edge of an ellipse, and each cloth is lowered to meet it. */
 .calendar::before {

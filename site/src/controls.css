@@ -1,3 +1,3 @@
-.buttons { grid-area: buttons; display: flex; gap: 0.5rem }
-button { min-width: 2.9rem; height: 2.9rem; font-size: 1rem }
+.buttons { display: flex; gap: 0.5rem }
+button { min-width: var(--button-height); height: var(--button-height); font-size: 1rem }
 .primary { flex: 1 }

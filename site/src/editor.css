@@ -1,4 +1,4 @@
-.editor { grid-area: editor; outline: none }
+.editor { outline: none }
 ol { margin: 0; padding: 0; list-style: none }
 
 .part {

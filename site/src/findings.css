@@ -1,4 +1,4 @@
-.result { display: flex; align-items: center; gap: 1rem }
+.result { display: flex; align-items: center; column-gap: 1rem }
 .score { color: var(--muted-foreground); white-space: nowrap }
 .score strong { color: var(--foreground); font: 700 3rem/1 var(--font-heading) }
 .beside { display: grid; justify-items: start; gap: 0.25rem }

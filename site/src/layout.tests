@@ -207,7 +207,7 @@ test "at any size and however far it's scrolled, the picture and its buttons are
     for distance in [-2000.0, 150.0, 2000.0] {
       tab.scroll_by(scene(), 0.0, distance)
       wait(1s)
-      for target in [scene(), css("div.buttons")] {
+      for target in [scene(), css(".buttons")] {
         expect are_in_sight(tab, [target], width, height)
         box = tab.bounding_box(target)
         others = tab.bounding_boxes(css("header, hgroup, .ways-out, .outcome, .editor, .notes"))
@@ -247,7 +247,7 @@ test "a warning is in sight, and leaves the buttons clear" {
 
   tab.visit("/?week=1&practise=sunday&rope=11&washing=socks-1-4.5")
   expect are_in_sight(tab, [css(".toast")], width, height)
-  for target in [scene(), css("div.buttons")] {
+  for target in [scene(), css(".buttons")] {
     expect not tab.bounding_box(css(".toast")).overlaps(tab.bounding_box(target))
   }
 }

@@ -5,6 +5,7 @@ import ./controls { Buttons, announcement }
 import ./copy_link { CopyLink }
 import ./editor { Editor }
 import ./findings { Findings, Score, how_deep, low_point_place }
+import ./frame { Frame }
 import ./game
 import ./grips { Grips }
 import ./picture/figures
@@ -73,7 +74,7 @@ view Stage(session: Session, prospect: Prospect, is_compared: Bool) {
   live faint_rope = if is_compared { some(session.dealt.joints) } else { none }
 
   <div class="stage">
-    <div class="frame">
+    <Frame>
       <Scene
         line={@setup.line}
         ground={@setup.ground()}
@@ -93,7 +94,7 @@ view Stage(session: Session, prospect: Prospect, is_compared: Bool) {
       <div class="on-picture" aria-live="polite">
         <GroundWarning line={@setup.line} prospect={prospect}/>
       </div>
-    </div>
+    </Frame>
     <Buttons
       phase={practice.rope.phase}
       pad={session.pad}
@@ -133,7 +134,7 @@ view Report(session: Session, prospect: Prospect, is_compared: Bool) {
   </div>
 }
 
-// It's drawn both on the picture and beside it, and the styles show just one.
+// It's drawn both on the picture and beside it, and site/layout.css shows just one.
 view GroundWarning(line: Line, prospect: Prospect) {
   if prospect is :too_low(garment) {
     name = garment.map(it => figures.name_of(it, line)) else "the rope"

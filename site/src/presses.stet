@@ -1,6 +1,7 @@
 // Drops the presses that weren't meant for what they land on, before the page hears them. Those are
 // the second half of a double press, and a pinch's later fingers.
 import browser
+import ./frame
 
 const double_press_time = 500ms
 
@@ -39,14 +40,14 @@ fn screen_finger(press: browser.PointerEvent) {
     @pinching_finger = none
   } else {
     @pinching_finger = @first_finger
-    if is_within(press, ".frame") { drop(press) }
+    if is_within(press, frame.selector) { drop(press) }
   }
 }
 
 // Stet itself drops a second click that lands on another control, but the picture isn't one.
 fn screen_press(press: browser.PointerEvent) {
   click = @first_half else return
-  if is_by_key(click) or not is_within(press, ".frame") { return }
+  if is_by_key(click) or not is_within(press, frame.selector) { return }
   distance = (press.client_x - click.client_x).hypot(press.client_y - click.client_y)
   if distance <= double_press_reach { drop(press) }
 }

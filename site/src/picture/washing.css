@@ -22,13 +22,13 @@
 .peg { fill: #f0cf94 }
 .drip { fill: #3d95d6; animation: drip 1.5s ease-in infinite }
 
-.wire, .seam, .stripe, .hem, .belt, .buttons { fill: none }
+.wire, .seam, .stripe, .hem, .belt, .coat-buttons { fill: none }
 .wire { stroke: #3b2f2b; stroke-width: 2.5 }
 .seam { stroke: #3b2f2b; stroke-width: 2; opacity: 0.35 }
 .stripe { stroke: #fffdf7; stroke-width: 5; stroke-linecap: butt }
 .hem { stroke: var(--dye); stroke-width: 6; stroke-linecap: butt }
 .belt { stroke: #23272f; stroke-width: 7; stroke-linecap: butt }
-.buttons { stroke: #f0cf94; stroke-width: 6 }
+.coat-buttons { stroke: #f0cf94; stroke-width: 6 }
 
 .binding { fill: #8c2f39 }
 .square-0 { fill: #e3a52f }

@@ -90,7 +90,7 @@ view Overcoat() {
   <path class="wool" d="M-14 16-38 26-53 94-39 97-30 56-37 130H37L30 56 39 97 53 94 38 26 14 16Z"/>
   <path class="lapel" d="M-14 14 0 24 14 14 23 32 0 60-23 32Z"/>
   <path class="belt" d="M-32 80H32"/>
-  <path class="buttons" d="M-10 66h0M10 66h0M-10 94h0M10 94h0M-10 108h0M10 108h0"/>
+  <path class="coat-buttons" d="M-10 66h0M10 66h0M-10 94h0M10 94h0M-10 108h0M10 108h0"/>
   for side in [-1, 1] {
     <g transform="translate({side * 46} 100)">
       <path class="drip" d="M0 0q9 13 0 13t0-13" style.animation-delay="{F64(side - 1) / 3.0}s"/>
