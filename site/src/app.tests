@@ -1,7 +1,25 @@
 import test_tabs { css, role, wait }
-import ./playing { draw, open_first_week, open_practice, place_of, points_of, press_keys, scene }
+import ./playing {
+  draw, let_go, open_first_week, open_practice, pin, pin_by_keys, place_of, points_of, press_keys,
+  scene,
+}
 
 with test_tabs
+
+test "the README's first round goes as it says" {
+  tab = open_first_week()
+  if each("mouse", "keys") == "mouse" {
+    pin(tab, 5.0, 2.0)
+  } else {
+    pin_by_keys(tab, "shift+down shift+down right right")
+  }
+
+  let_go(tab)
+  expect tab.texts(css(".score")) == ["61 / 100"]
+  expect tab.texts(css(".headline"))
+    == ["0.71 m too shallow", "1.41 m too far right", "1 of 1 drawn"]
+  expect tab.is_enabled("Practise this line") and tab.is_enabled("On to Tuesday")
+}
 
 test "a round can be played with the keyboard alone" {
   tab = open_first_week()
